@@ -1,0 +1,59 @@
+// A sculpture as its maker describes it, seen from the front.
+//
+// Lengths are in micrometres, so that a quarter of any width that she can write is a whole number.
+// Heights are measured up from the water in the basin. Times are in milliseconds.
+
+pub const micrometres_per_cm = 10_000
+
+// These limits are far beyond any garden, and keep all the arithmetic from overflowing.
+pub const max_length = 10_000_000_000  // 10 km
+pub const max_ms = 86_400_000          // a day
+pub const max_capacity = 1_000_000_000
+
+pub type Offset = Int where -max_length <= it <= max_length
+pub type Length = Int where 1 <= it <= max_length
+pub type Delay = Int where 1 <= it <= max_ms
+pub type Capacity = Int where 1 <= it <= max_capacity
+
+pub data Point { x: Int, height: Int }
+
+// So many drops in so many milliseconds. The clock can't tell apart drips that come any faster than
+// one in each millisecond.
+pub data Rate { drops: Int, ms: Int } where 1 <= drops <= ms <= 1000 * max_ms
+
+pub data Spout { name: Text, x: Offset, height: Length, rate: Rate }
+
+pub table Direction | sign: Int {
+  left              | -1
+  right             | 1
+}
+
+// A bucket fills a box that's half as deep as it's wide, with the pivot at its centre. The top of
+// the box is its mouth. When it has tipped, its lip is at one of the box's lower corners.
+pub data Bucket {
+  name: Text,
+  x: Offset,
+  height: Length,
+  width: Length,
+  capacity: Capacity,
+  pours: Direction,
+  tip_ms: Delay,     // from reaching its capacity until it spills
+  return_ms: Delay,  // from spilling until it's upright again
+} where height > width / 4
+
+pub data Plan { title: Text, spouts: List<Spout>, buckets: List<Bucket> }
+
+pub fn Spout.nozzle(self) -> Point { Point { x: @x, height: @height } }
+
+pub fn Bucket.left(self) -> Int { @x - @width / 2 }
+pub fn Bucket.right(self) -> Int { @x + @width / 2 }
+pub fn Bucket.mouth(self) -> Int { @height + @width / 4 }
+pub fn Bucket.floor(self) -> Int { @height - @width / 4 }
+
+// Where the water leaves the bucket when it spills.
+pub fn Bucket.lip(self) -> Point {
+  claim result.height == @floor()
+  claim result.x == if @pours is :left { @left() } else { @right() }
+
+  Point { x: @x + @pours.sign * (@width / 2), height: @floor() }
+}
