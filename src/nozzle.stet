@@ -1,0 +1,41 @@
+// The changing state of one spout: the drop that's forming on it.
+import ./plan { Rate }
+
+// In each millisecond a nozzle gathers `rate.drops` parts of water, and `rate.ms` parts make a
+// drop. What's left over starts the next drop, so a rate such as 7 a second never drifts.
+pub type Nozzle { pub readonly rate: Rate, pub readonly gathered: Int }
+  claim 0 <= @gathered < @rate.ms
+
+pub Nozzle is Equal
+
+pub fn Nozzle.new(rate: Rate) -> Nozzle { Nozzle { rate, gathered: 0 } }
+
+pub fn Nozzle.ms_to_drip(self) -> Int {
+  claim result >= 1
+  claim (result - 1) * @rate.drops < @rate.ms - @gathered <= result * @rate.drops
+
+  (@rate.ms - @gathered).ceil_div(@rate.drops)
+}
+
+// Lets time pass, as far as the next drip at most. Returns whether a drop fell.
+pub fn Nozzle.wait(edit self, ms: Int) -> Bool {
+  require 1 <= ms <= @ms_to_drip()
+  claim result == (ms == (old self).ms_to_drip())
+  claim @gathered + (if result { @rate.ms } else { 0 }) == old @gathered + ms * @rate.drops
+
+  gathered = @gathered + ms * @rate.drops
+  drips = gathered >= @rate.ms
+  @gathered = if drips { gathered - @rate.ms } else { gathered }
+  drips
+}
+
+test "seven drops a second take exactly a second" {
+  var nozzle = Nozzle(Rate { drops: 7, ms: 1000 }), gaps = List<Int>()
+  for _ in 0..7 {
+    gaps.push(nozzle.ms_to_drip())
+    expect nozzle.wait(nozzle.ms_to_drip())
+  }
+
+  expect gaps == [143, 143, 143, 143, 143, 143, 142]
+  expect nozzle == Nozzle(nozzle.rate)
+}

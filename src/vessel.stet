@@ -1,0 +1,82 @@
+// The changing state of one bucket: the water in it, and how far through its swing it is.
+import ./plan { Bucket, Capacity, Delay }
+
+// A swinging bucket holds the milliseconds that are left until its next pose.
+pub type Pose = upright | tipping(Int) | returning(Int)
+
+pub type Vessel {
+  pub readonly capacity: Capacity,
+  pub readonly tip_ms: Delay,
+  pub readonly return_ms: Delay,
+  pub readonly water: Int,
+  pub readonly pose: Pose,
+}
+  // A bucket is tipping if it's full, and never otherwise.
+  claim match @pose {
+    :upright => 0 <= @water < @capacity
+    :tipping(left) => @water == @capacity and left >= 1
+    :returning(left) => @water == 0 and left >= 1
+  }
+
+pub Vessel is Equal
+
+pub fn Vessel.new(bucket: Bucket) -> Vessel {
+  claim result.water == 0 and result.pose is :upright and result.capacity == bucket.capacity
+
+  Vessel {
+    capacity: bucket.capacity,
+    tip_ms: bucket.tip_ms,
+    return_ms: bucket.return_ms,
+    water: 0,
+    pose: :upright,
+  }
+}
+
+// Offers the bucket some falling drops, and returns how many it caught.
+pub fn Vessel.collect(edit self, drops: Int) -> Int {
+  require drops >= 1
+  claim 0 <= result <= drops and @water == old @water + result
+  claim if old @pose is :upright {
+    result == min(drops, @capacity - old @water)
+      and @pose == if @water == @capacity { :tipping(@tip_ms) } else { :upright }
+  } else {
+    result == 0 and self == old self
+  }
+
+  if @pose is not :upright { return 0 }
+  caught = min(drops, @capacity - @water)
+  @water += caught
+  if @water == @capacity { @pose = :tipping(@tip_ms) }
+  caught
+}
+
+// How long until the bucket spills or is upright again. An upright one waits for water.
+pub fn Vessel.ms_to_next_pose(self) -> Int? {
+  match @pose {
+    :upright => none
+    :tipping(left) | :returning(left) => left
+  }
+}
+
+// Lets time pass, as far as the next pose at most. Returns how many drops were spilled.
+pub fn Vessel.wait(edit self, ms: Int) -> Int {
+  require 1 <= ms <= (@ms_to_next_pose() else ms)
+  claim @water + result == old @water
+  claim result == if old @pose == :tipping(ms) { @capacity } else { 0 }
+
+  // Time alone never tips a bucket.
+  claim if old @pose is :upright { self == old self }
+
+  match @pose {
+    :upright => {}
+    :tipping(left) if left > ms => @pose = :tipping(left - ms)
+    :tipping(_) => {
+      @pose = :returning(@return_ms)
+      return replace(edit @water, 0)
+    }
+    :returning(left) if left > ms => @pose = :returning(left - ms)
+    :returning(_) => @pose = :upright
+  }
+
+  0
+}
