@@ -1,0 +1,184 @@
+// Runs a sculpture from dry, stepping from one event to the next.
+//
+// Within one millisecond, buckets swing first, then spouts drip, and then water lands, in the order
+// in which it began to fall.
+import ./layout { Fall, Layout, Source }
+import ./nozzle { Nozzle }
+import ./vessel { Vessel }
+
+// Drops that fall together: one from a spout, or a bucketful from a lip.
+pub data Parcel { source: Source, drops: Int, age_ms: Int = 0, stops_passed: Size = 0 }
+  where drops >= 1
+
+// All that decides what happens next. Its times are relative, so that it can recur. The air is in
+// the order in which it began to fall, so the same water always makes the same list.
+pub data State { nozzles: List<Nozzle>, vessels: List<Vessel>, air: List<Parcel> }
+
+pub type Target = bucket(Size) | basin
+
+pub data Landing { source: Source, target: Target, drops: Int, fall_ms: Int }
+
+pub type Event = landed(Landing) | missed(bucket: Size, drops: Int) | tipped(bucket: Size)
+
+pub type Run {
+  pub readonly layout: Frozen<Layout>,
+  pub readonly now: Int,
+  pub readonly state: State,
+  pub readonly dripped: Int,
+  pub readonly in_basin: Int,
+  pub readonly events: List<Event>,  // what happened at `now`
+}
+  // Every drop is in a bucket, in the air or in the basin.
+  claim @dripped == held(@state.vessels) + falling(@state.air) + @in_basin
+  claim @in_basin >= 0 and @now >= 0
+
+  // Only a full bucket is said to have tipped.
+  claim every event in @events { is_borne_out(event, @state.vessels) }
+
+spec fn held(vessels: [Vessel]) -> Int { vessels.sum(vessel => vessel.water) }
+spec fn falling(air: [Parcel]) -> Int { air.sum(parcel => parcel.drops) }
+
+spec fn is_borne_out(event: Event, vessels: [Vessel]) -> Bool {
+  if event is :tipped(index) {
+    index < vessels.size and vessels[index].water == vessels[index].capacity
+  } else {
+    true
+  }
+}
+
+pub fn Run.new(take layout: Frozen<Layout>) -> Run {
+  claim result.now == 0 and result.dripped == 0
+
+  state = State {
+    nozzles: layout.plan.spouts.map(spout => Nozzle(spout.rate)),
+    vessels: layout.plan.buckets.map(bucket => Vessel(bucket)),
+    air: [],
+  }
+
+  Run { layout, now: 0, state, dripped: 0, in_basin: 0, events: [] }
+}
+
+// How old the parcel will be when it reaches the next bucket in its way, or the basin.
+fn Parcel.due_ms(self, fall: Fall) -> Int {
+  fall.stops.get(@stops_passed)?.fall_ms else fall.basin_ms
+}
+
+// The time of the next event, or `deadline` if that comes first.
+pub fn Run.next_time(self, deadline: Int) -> Int {
+  claim result <= deadline
+
+  var ms = deadline - @now
+  for nozzle in @state.nozzles { ms = min(ms, nozzle.ms_to_drip()) }
+  for vessel in @state.vessels { ms = min(ms, vessel.ms_to_next_pose() else ms) }
+  for parcel in @state.air {
+    ms = min(ms, parcel.due_ms(@layout.fall(parcel.source)) - parcel.age_ms)
+  }
+
+  @now + ms
+}
+
+// Goes on to the next event, or to `deadline` if that comes first.
+pub fn Run.step(edit self, deadline: Int) {
+  require @now < deadline
+  claim old @now < @now <= deadline
+
+  ms = @next_time(deadline) - @now
+  if ms < 1 { panic("an event was left undone") }
+  @now += ms
+  @events.clear()
+  for edit parcel in @state.air { parcel.age_ms += ms }
+  swing(edit @state.vessels, edit @state.air, ms)
+  @dripped += drip(edit @state.nozzles, edit @state.air, ms)
+  @in_basin += land(edit @state.air, edit @state.vessels, edit @events, @layout)
+}
+
+pub fn Run.skip_to(edit self, time: Int) {
+  require @now <= time
+  claim @now == time
+
+  while @now < time { @step(time) }
+}
+
+fn swing(edit vessels: List<Vessel>, edit air: List<Parcel>, ms: Int) {
+  claim held(vessels) + falling(air) == held(old vessels) + falling(old air)
+
+  for index in 0..vessels.size {
+    drops = vessels[index].wait(ms)
+    if drops > 0 { air.push(Parcel { source: :lip(index), drops }) }
+  }
+}
+
+// Returns how many drops fell.
+fn drip(edit nozzles: List<Nozzle>, edit air: List<Parcel>, ms: Int) -> Int {
+  claim falling(air) == falling(old air) + result
+
+  var dripped = 0
+  for index in 0..nozzles.size {
+    if nozzles[index].wait(ms) {
+      air.push(Parcel { source: :spout(index), drops: 1 })
+      dripped += 1
+    }
+  }
+
+  dripped
+}
+
+// Lands all the water that's due, and returns how many drops reached the basin.
+fn land(
+  edit air: List<Parcel>,
+  edit vessels: List<Vessel>,
+  edit events: List<Event>,
+  layout: Layout,
+) -> Int {
+  require events.is_empty()
+  claim result >= 0
+  claim held(vessels) + falling(air) + result == held(old vessels) + falling(old air)
+  claim every event in events { is_borne_out(event, vessels) }
+
+  var to_basin = 0, at = 0
+  while at < air.size {
+    Parcel { source, drops, age_ms, stops_passed } = air[at]
+    fall = layout.fall(source)
+    if age_ms < air[at].due_ms(fall) {
+      at += 1
+    } else if fall.stops.get(stops_passed) is some(stop) {
+      missed = drops - meet_bucket(air[at], stop.bucket, edit vessels, edit events)
+
+      // What falls on is looked at again, since it may reach its next stop in this millisecond too.
+      if missed > 0 {
+        air[at] = Parcel { source, drops: missed, age_ms, stops_passed: stops_passed + 1 }
+      } else {
+        _ = air.remove(at)
+      }
+    } else {
+      events.push(:landed(Landing { source, target: :basin, drops, fall_ms: age_ms }))
+      to_basin += drops
+      _ = air.remove(at)
+    }
+  }
+
+  to_basin
+}
+
+// Returns how many of the parcel's drops the bucket caught.
+fn meet_bucket(
+  parcel: Parcel,
+  bucket: Size,
+  edit vessels: List<Vessel>,
+  edit events: List<Event>,
+) -> Int {
+  caught = vessels[bucket].collect(parcel.drops)
+  if caught > 0 {
+    events.push(:landed(Landing {
+      source: parcel.source,
+      target: :bucket(bucket),
+      drops: caught,
+      fall_ms: parcel.age_ms,
+    }))
+
+    if vessels[bucket].pose is :tipping(_) { events.push(:tipped(bucket)) }
+  }
+
+  if caught < parcel.drops { events.push(:missed(bucket, parcel.drops - caught)) }
+  caught
+}

@@ -1,0 +1,56 @@
+import ./plan { Plan }
+import ./samples { bucket, plan_of, spout }
+
+fn run_of(take plan: Plan) -> Run { Run(Frozen.of(Layout(plan))) }
+
+// Each tip up to a time, as its time and its bucket.
+fn tips_until(edit run: Run, end: Int) -> List<(Int, Size)> {
+  var tips = List<(Int, Size)>()
+  while run.now < end {
+    run.step(end)
+    for event in run.events {
+      if event is :tipped(index) { tips.push((run.now, index)) }
+    }
+  }
+
+  tips
+}
+
+test "a bucket misses the drip that falls while it swings" {
+  // Drops land 303 ms after each second. The fourth and the eighth come during a swing of 1.2 s.
+  var run = run_of(plan_of([spout(0, 100)], [bucket(0, 50)]))
+  expect tips_until(edit run, 9000) == [(3303, 0), (7303, 0)]
+  expect run.dripped == 9 and run.in_basin == 8
+  expect run.state.air == [Parcel { source: :spout(0), drops: 1 }]
+}
+
+test "a missed drip is caught by the next bucket down" {
+  var run = run_of(plan_of([spout(0, 100)], [bucket(0, 50), bucket(-5, 20, capacity: 1)]))
+  expect tips_until(edit run, 5000) == [(3303, 0), (4392, 1)]
+}
+
+test "a spill that's too much for a bucket fills it, and the rest falls on" {
+  buckets = [bucket(0, 80, capacity: 5), bucket(15, 50, capacity: 2), bucket(12, 20, capacity: 9)]
+  var run = run_of(plan_of([spout(0, 100)], buckets))
+  expect tips_until(edit run, 5900) == [(5175, 0), (5777, 1)]
+  expect run.state.vessels.map(vessel => vessel.water) == [0, 2, 3]
+}
+
+test "a bucket that's back in the millisecond that a drop arrives catches it" {
+  var in_time = run_of(plan_of([spout(0, 100)], [bucket(0, 50, capacity: 1, return_ms: 600)]))
+  expect tips_until(edit in_time, 3000) == [(1303, 0), (2303, 0)]
+  var late = run_of(plan_of([spout(0, 100)], [bucket(0, 50, capacity: 1, return_ms: 601)]))
+  expect tips_until(edit late, 3000) == [(1303, 0)]
+}
+
+test "of two drops that arrive together, the one that began to fall first is caught" {
+  // The high spout's drop falls for 303 ms from 1 s, and the low one's for 175 ms from 1.128 s.
+  spouts = [spout(-5, 70, ms: 1128), spout(5, 100)]
+  var run = run_of(plan_of(spouts, [bucket(0, 50, capacity: 1)]))
+  run.skip_to(1303)
+  expect run.events == [
+    :landed(Landing { source: :spout(1), target: :bucket(0), drops: 1, fall_ms: 303 }),
+    :tipped(0),
+    :missed(0, 1),
+  ]
+}
