@@ -1,5 +1,6 @@
 import ./plan { Plan }
-import ./samples { bucket, plan_of, spout }
+import ./model { Model }
+import ./samples { Sketch, bucket, plan_of, spout }
 
 fn run_of(take plan: Plan) -> Run { Run(Frozen.of(Layout(plan))) }
 
@@ -53,4 +54,20 @@ test "of two drops that arrive together, the one that began to fall first is cau
     :tipped(0),
     :missed(0, 1),
   ]
+}
+
+test "stepping by events matches a model that moves each drop in each millisecond" (
+  sketch: Sketch,
+) {
+  var run = run_of(sketch.plan()), model = Model(sketch.plan())
+  var tips = List<(Int, Size)>()
+  for end in 97..4000 by 97 {
+    tips.append(tips_until(edit run, end))
+    while model.now < end { model.tick() }
+    expect run.state.vessels.map(vessel => vessel.water) == model.scene.cups.map(cup => cup.water)
+    expect run.state.air.sum(parcel => parcel.drops) == model.scene.drops.size
+    expect run.in_basin == model.in_basin
+  }
+
+  expect tips == model.tips.map(tip => (tip.at, Size(tip.bucket)))
 }

@@ -34,3 +34,29 @@ pub fn bucket(
 pub fn plan_of(take spouts: List<Spout>, take buckets: List<Bucket>) -> Plan {
   Plan { title: "Sample", spouts, buckets }
 }
+
+// Small choices for a generated sculpture, so that its water often meets its buckets, and events
+// often fall in the same millisecond.
+pub type Column = Int where -2 <= it <= 2
+pub type Few = Int where 1 <= it <= 4
+
+pub data SpoutSketch { column: Column, level: Few, drops: Few, beats: Few }
+pub data BucketSketch { column: Column, capacity: Few, pours: Direction, tip: Few, back: Few }
+pub data Sketch { spout: SpoutSketch, second_spout: SpoutSketch?, rows: [BucketSketch; 4] }
+
+fn SpoutSketch.built(self) -> Spout { spout(4 * @column, 12 + 12 * @level, @drops, 100 * @beats) }
+
+// The buckets are listed in neither rising nor falling order, and the spouts are between their
+// rows.
+pub fn Sketch.plan(self) -> Plan {
+  var spouts: List<Spout> = [@spout.built()], buckets = List<Bucket>()
+  if @second_spout is some(second) { spouts.push(second.built()) }
+  for index, height in [30, 6, 42, 18] {
+    row = @rows[index]
+    buckets.push(
+      bucket(4 * row.column, height, row.capacity, row.pours, 25 * row.tip, 50 * row.back)
+    )
+  }
+
+  plan_of(spouts, buckets)
+}

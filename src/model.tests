@@ -1,0 +1,109 @@
+// A slow, plain model of a sculpture, which moves every drop by itself in every millisecond. It
+// shares only the plan's types with the real code.
+import ./plan { Plan }
+
+pub data Drop { source: Int, x: Int, from_height: Int, age: Int }
+
+// `tipped_for` is how long ago the bucket tipped, if it hasn't swung back yet.
+pub data Cup { water: Int, tipped_for: Int? }
+
+pub data Scene { spout_phases: List<Int>, cups: List<Cup>, drops: List<Drop> }
+
+pub data Tip { at: Int, bucket: Int }
+
+pub data Model {
+  plan: Plan,
+  now: Int = 0,
+  scene: Scene,
+  in_basin: Int = 0,
+  tips: List<Tip> = [],
+  missed: List<Int>,
+}
+
+pub fn Model.new(take plan: Plan) -> Model {
+  scene = Scene {
+    spout_phases: plan.spouts.map(_ => 0),
+    cups: plan.buckets.map(_ => Cup { water: 0, tipped_for: none }),
+    drops: [],
+  }
+
+  missed = plan.buckets.map(_ => 0)
+  Model { plan, scene, missed }
+}
+
+// Whether a drop has come down to a height after falling for so long: s = g t² / 2.
+fn Drop.has_reached(self, height: Int, age: Int) -> Bool {
+  981 * age * age >= 200 * (@from_height - height)
+}
+
+pub fn Model.tick(edit self) {
+  @now += 1
+  for edit drop in @scene.drops { drop.age += 1 }
+
+  @swing_buckets()
+  for index, spout in @plan.spouts {
+    @scene.spout_phases[index] = @now * spout.rate.drops % spout.rate.ms
+    if @now * spout.rate.drops / spout.rate.ms > (@now - 1) * spout.rate.drops / spout.rate.ms {
+      @scene.drops.push(Drop { source: index, x: spout.x, from_height: spout.height, age: 0 })
+    }
+  }
+
+  for drop in replace(edit @scene.drops, []) {
+    if drop.age == 0 or not @has_landed(drop) { @scene.drops.push(drop) }
+  }
+}
+
+fn Model.swing_buckets(edit self) {
+  for index, bucket in @plan.buckets {
+    edit cup = @scene.cups[index]
+    elapsed = (cup.tipped_for else continue) + 1
+    cup.tipped_for = if elapsed < bucket.tip_ms + bucket.return_ms { elapsed } else { none }
+    if elapsed != bucket.tip_ms { continue }
+
+    x = if bucket.pours is :left {
+      bucket.x - bucket.width / 2
+    } else {
+      bucket.x + bucket.width / 2
+    }
+
+    for _ in 0..replace(edit cup.water, 0) {
+      @scene.drops.push(Drop {
+        source: -1 - index,
+        x,
+        from_height: bucket.height - bucket.width / 4,
+        age: 0,
+      })
+    }
+  }
+}
+
+fn Model.has_landed(edit self, drop: Drop) -> Bool {
+  var crossed = List<(Int, Int)>()
+  for index, bucket in @plan.buckets {
+    mouth = bucket.height + bucket.width / 4
+    if 2 * (drop.x - bucket.x).abs() < bucket.width
+        and drop.has_reached(mouth, drop.age)
+        and not drop.has_reached(mouth, drop.age - 1) {
+      crossed.push((-mouth, index))
+    }
+  }
+
+  for (_, index) in crossed.sorted() {
+    edit cup = @scene.cups[index]
+    if cup.tipped_for is not none {
+      @missed[index] += 1
+      continue
+    }
+
+    cup.water += 1
+    if cup.water == @plan.buckets[index].capacity {
+      cup.tipped_for = 0
+      @tips.push(Tip { at: @now, bucket: index })
+    }
+
+    return true
+  }
+
+  if drop.has_reached(0, drop.age) { @in_basin += 1 }
+  drop.has_reached(0, drop.age)
+}
