@@ -1,0 +1,56 @@
+import ./model { Model, Scene }
+import ./plan { Plan }
+import ./samples { Sketch, bucket, plan_of, spout }
+
+// A cycle's start and period.
+fn found(take plan: Plan, search_ms: Int) -> (Int, Int)? {
+  find(Frozen.of(Layout(plan)), search_ms).map(cycle => (cycle.start(), cycle.period()))
+}
+
+// The same from the model, by remembering its state in every millisecond.
+fn first_recurrence(take plan: Plan, search_ms: Int) -> (Int, Int)? {
+  var model = Model(plan), seen = Map<Scene, Int>()
+  while model.now <= search_ms {
+    if seen.get(model.scene) is some(start) { return (start, model.now - start) }
+    seen[model.scene] = model.now
+    model.tick()
+  }
+
+  none
+}
+
+test "a lone spout repeats from when a drop would have cleared the air" {
+  expect found(plan_of([spout(0, 100)], []), 60_000) == (452, 1000)
+}
+
+test "a missed drip makes the period longer" {
+  expect found(plan_of([spout(0, 100)], [bucket(0, 50)]), 60_000) == (503, 4000)
+}
+
+test "buckets that repeat aren't a cycle while a spout that misses them is out of step" {
+  plan = plan_of([spout(0, 100), spout(90, 100, ms: 1001)], [bucket(0, 50)])
+  expect found(plan, 3_600_000) is none
+  expect found(plan, 4_005_000) == (503, 4_004_000)
+}
+
+test "a steady rhythm isn't a cycle while a large bucket below is still filling" {
+  plan = plan_of([spout(0, 100)], [bucket(0, 50), bucket(15, 20, capacity: 300)])
+  expect found(plan, 300_000) is none
+  expect found(plan, 500_000)?.1 == 400_000
+}
+
+type Tenths = Int where 1 <= it <= 40
+
+test "the cycle is the model's first recurrence" (sketch: Sketch, tenths: Tenths) {
+  search_ms = 100 * tenths
+  answer = found(sketch.plan(), search_ms)
+
+  // It has to find a cycle that closes within the search, and may find one that closes later.
+  model_ms = if answer is some((start, period)) { start + period } else { search_ms }
+  expect answer == first_recurrence(sketch.plan(), model_ms)
+}
+
+test "a search that's only just long enough finds the cycle" (sketch: Sketch) {
+  (start, period) = found(sketch.plan(), 3_600_000) else panic("a sketch has a short cycle")
+  expect found(sketch.plan(), start + period) == (start, period)
+}
