@@ -57,3 +57,14 @@ pub fn Bucket.lip(self) -> Point {
 
   Point { x: @x + @pours.sign * (@width / 2), height: @floor() }
 }
+
+pub fn Bucket.encloses(self, point: Point) -> Bool {
+  @left() <= point.x <= @right() and @floor() <= point.height <= @mouth()
+}
+
+pub fn Bucket.touches(self, other: Bucket) -> Bool {
+  @left() <= other.right()
+    and other.left() <= @right()
+    and @floor() <= other.mouth()
+    and other.floor() <= @mouth()
+}

@@ -1,0 +1,80 @@
+import ./samples { bucket, spout }
+
+const tap = "spout tap at 0 100 drips 1/s\n"
+const cup = "bucket cup at 0 50 holds 3 pours right"
+
+// The message for a mistake on the line after the tap.
+fn complaint(line: Str) -> Text {
+  _ = read_plan(tap + line) catch mistake {
+    expect mistake.line == 2
+    return mistake.message
+  }
+
+  "accepted"
+}
+
+test "a plan is read, with comments, defaults and settings in any order" {
+  plan = read_plan("""
+    \u{feff}# A comment
+    title  Two   cups\r
+
+    spout tap drips 2.5/s at -0.5 100  # Another
+    bucket cup at 0 50 holds 3 pours right
+    bucket cup2 return 2s tip 150ms width 7.5 pours left holds 12 at 30 20
+    """)
+  expect plan.title == "Two cups"
+  expect plan.spouts == [Spout { ..spout(0, 100, drops: 2500, ms: 1_000_000), x: -5000 }]
+  expect plan.buckets == [
+    bucket(0, 50),
+    Bucket { ..bucket(30, 20, 12, :left, 150, 2000), name: "cup2", width: 75_000 },
+  ]
+}
+
+expect read_plan(cup) fails Mistake { line: none, message: "there's no spout" }
+expect read_plan("title A\ntitle B") fails Mistake { line: 2, message: "there's already a title" }
+
+test "a line that doesn't parse says why" {
+  expect complaint("pump p").starts_with("expected `spout NAME")
+  expect complaint("spout tap at 5 90 drips 1/s") == "the name tap is already taken"
+  expect complaint("spout b at 5 90") == "`drips` is missing"
+  expect complaint("spout b drips 1/s at 5") == "`at` is missing a value"
+  expect complaint("spout b at 5 90 holds 3") == "expected one of at, drips, but found holds"
+  expect complaint("{cup} holds 4") == "`holds` is given twice"
+  expect complaint("title \u{1b}[2J") == "there's a control character"
+}
+
+test "a value that's out of range is refused" {
+  expect complaint("spout b at 5 90 drips 0/s").starts_with("`drips` takes")
+  expect complaint("spout b drips 1/s at {each("5 0", "1000000.1 5", "x 5")}")
+    .starts_with("`at` takes")
+  expect complaint("bucket b at 0 50 pours left holds {each("0", "2.5", "1000000001")}")
+    .starts_with("`holds` takes")
+  expect complaint("bucket b at 0 50 holds 1 pours up") == "`pours` takes left or right"
+  expect complaint("{cup} width 0").starts_with("`width` takes")
+  expect complaint("{cup} tip 0s").starts_with("`tip` takes")
+  expect complaint("{cup} return 25h").starts_with("`return` takes")
+}
+
+test "parts may not touch each other or the basin" {
+  expect complaint("bucket b at 0 5 holds 1 pours left") == "b dips into the basin"
+  expect complaint("bucket b at 10 95 holds 1 pours left") == "b touches tap"
+  expect read_plan("{cup}\nspout s at 0 55 drips 1/s") fails Mistake {
+    line: 2,
+    message: "s touches cup",
+  }
+
+  expect read_plan("{tap}{cup}\nbucket b at 20 40 holds 1 pours left") fails Mistake {
+    line: 3,
+    message: "b touches cup",
+  }
+
+  expect read_plan(
+    "{tap}{cup}\nbucket b at {each("20.1 40", "20 39.9")} holds 1 pours left"
+  ).buckets.size == 2
+}
+
+test "any word in any place is read or refused, without a panic" (position: u8, word: Text) {
+  var words = "{tap}{cup} width 10 tip 1s return 1s".split(' ').map(each_word => Text(each_word))
+  words[Int(position) % words.size] = word
+  _ = read_plan(words.join(" ")) catch _ { return }
+}
