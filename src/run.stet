@@ -99,6 +99,17 @@ pub fn Run.skip_to(edit self, time: Int) {
   while @now < time { @step(time) }
 }
 
+// Goes on to a time, and passes each event to `visit`, with when it happened.
+pub fn Run.watch_to(edit self, time: Int, visit: fn(Int, Event)) {
+  require @now <= time
+  claim @now == time
+
+  while @now < time {
+    @step(time)
+    for event in @events { visit(@now, event) }
+  }
+}
+
 fn swing(edit vessels: List<Vessel>, edit air: List<Parcel>, ms: Int) {
   claim held(vessels) + falling(air) == held(old vessels) + falling(old air)
 

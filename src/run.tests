@@ -7,12 +7,9 @@ fn run_of(take plan: Plan) -> Run { Run(Frozen.of(Layout(plan))) }
 // Each tip up to a time, as its time and its bucket.
 fn tips_until(edit run: Run, end: Int) -> List<(Int, Size)> {
   var tips = List<(Int, Size)>()
-  while run.now < end {
-    run.step(end)
-    for event in run.events {
-      if event is :tipped(index) { tips.push((run.now, index)) }
-    }
-  }
+  run.watch_to(end, (at, event) => {
+    if event is :tipped(index) { tips.push((at, index)) }
+  })
 
   tips
 }

@@ -1,0 +1,101 @@
+// Writes the log: what lies under each lip, every tip, and whether there's a cycle.
+import unicode
+import ./cycle { Cycle }
+import ./layout { Fall, Layout }
+import ./plan { Plan }
+import ./run { Run }
+import ./study { Study }
+import ./units { seconds, time_span }
+
+pub fn write(study: Study) -> Text {
+  sections: List<Text> = [
+    "{study.layout.plan.title}\n",
+    falls(study.layout),
+    tips(study),
+    if study.cycle is some(cycle) { cycle_note(study, cycle) } else { no_cycle_note(study) },
+  ]
+  sections.join("\n")
+}
+
+fn falls(layout: Layout) -> Text {
+  var rows = List<List<Text>>()
+  for index, spout in layout.plan.spouts {
+    rows.push(["spout {spout.name}", route(layout.from_spouts[index], layout.plan)])
+  }
+
+  for index, bucket in layout.plan.buckets {
+    rows.push(["lip of {bucket.name}", route(layout.from_lips[index], layout.plan)])
+  }
+
+  "What lies below, and the time to fall there:\n{unicode.format_table(rows, [])}"
+}
+
+fn route(fall: Fall, plan: Plan) -> Text {
+  var stops = fall.stops.map(stop => "{plan.buckets[stop.bucket].name} ({seconds(stop.fall_ms)} s)")
+  stops.push("the basin ({seconds(fall.basin_ms)} s)")
+  stops.join(", then ")
+}
+
+fn tips(study: Study) -> Text {
+  var run = study.start_run(), rows = List<List<Text>>()
+  run.watch_to(study.end, (at, event) => {
+    :tipped(index) = event else return
+    bucket = study.layout.plan.buckets[index]
+    spills_at = at + bucket.tip_ms
+    is_repeated = study.cycle is some(cycle) and at > cycle.start()
+    rows.push([
+      seconds(at),
+      seconds(spills_at),
+      seconds(spills_at + bucket.return_ms),
+      bucket.name,
+      "{bucket.capacity}",
+      if is_repeated { "in the cycle" } else { "" },
+    ])
+  })
+
+  span = "the first {time_span(study.end)}"
+  if rows.is_empty() { return "Nothing tips in {span}.\n{whereabouts(run)}" }
+  rows.insert(0, ["tips", "spills", "is back", "bucket", "drops"])
+  listing = unicode.format_table(rows, [:right, :right, :right, :left, :right])
+  "Tips in {span}, timed in seconds:\n{listing}{whereabouts(run)}"
+}
+
+fn whereabouts(run: Run) -> Text {
+  in_buckets = run.state.vessels.sum(vessel => vessel.water)
+  in_air = run.state.air.sum(parcel => parcel.drops)
+  "Drops so far: {run.dripped} dripped = {in_buckets} in buckets + {in_air} in the air + {run.in_basin} in the basin.\n"
+}
+
+fn cycle_note(study: Study, cycle: Cycle) -> Text {
+  var note = "Cycle: from {time_span(cycle.start())} on, everything repeats every {time_span(cycle.period())}.\n"
+  if study.loop_start() is none {
+    note += "To see all of it, use --show {seconds(cycle.end()).without_trailing_zeros()}s.\n"
+  }
+
+  note += "Each cycle takes {cycle.drops().with_noun("drop", "drops")} to the basin.\n"
+  note + tallies(cycle.first, cycle.end(), "in each cycle")
+}
+
+fn no_cycle_note(study: Study) -> Text {
+  "No cycle: the whole state doesn't recur in the first {time_span(study.search_ms)}.\n"
+    + tallies(study.start_run(), study.end, "in the first {time_span(study.end)}")
+}
+
+data Tally { tips: Int = 0, missed: Int = 0 }
+
+// How often each bucket tips, and how many drops it misses, from where a run is until a time.
+fn tallies(take run: Run, end: Int, span: Str) -> Text {
+  names = run.layout.plan.buckets.map(bucket => bucket.name)
+  if names.is_empty() { return "" }
+
+  var by_bucket = List.filled(names.size, Tally {})
+  run.watch_to(end, (_, event) => match event {
+    :tipped(index) => by_bucket[index].tips += 1
+    :missed(index, drops) => by_bucket[index].missed += drops
+    :landed(_) => {}
+  })
+
+  var rows: List<List<Text>> = [["bucket", "tips", "drops missed"]]
+  for index, tally in by_bucket { rows.push([names[index], "{tally.tips}", "{tally.missed}"]) }
+  "\nTotals {span}:\n{unicode.format_table(rows, [:left, :right, :right])}"
+}
