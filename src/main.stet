@@ -1,7 +1,8 @@
-// The command: reads a sculpture's file, and prints its log.
+// The command: reads a sculpture's file, saves its picture and prints its log.
 import cli
 import io
 import system
+import ./picture
 import ./reader
 import ./study { Study }
 import ./tip_log
@@ -11,12 +12,13 @@ type Span = Duration where it >= 1ms, "must be at least 1ms"
 // Works out when each bucket of a water sculpture tips, and whether the whole of it repeats.
 data Options {
   plan: cli.FileOrDash,  // the file that lists the spouts and buckets
+  svg: cli.File?,        // where to save the animation
   show: Span = 5m,       // the most time to cover, if the first cycle hasn't ended sooner
   search: Span = 24h,    // how far to look for a cycle
 }
 
 Options is cli.Cli {
-  plan as "PLAN", show as "--show TIME", search as "--search TIME"
+  plan as "PLAN", svg as "SVG", show as "--show TIME", search as "--search TIME"
 }
 
 table Problem  | exit_code: u8 {
@@ -35,6 +37,18 @@ fn read_text(path: Path?) -> Text {
   bytes.into_text() else fail Failure { problem: :bad_plan, message: "the plan isn't UTF-8 text" }
 }
 
+fn save_picture(study: Study, path: Path, plan_path: Path?) {
+  {
+    if plan_path is some(input) and io.is_same_file(input, path) {
+      fail Failure { problem: :cannot_write, message: "the picture would overwrite the plan" }
+    }
+
+    io.save_or_print(path, add => add(picture.draw(study)))
+  } catch io.Error(e) {
+    fail Failure { problem: :cannot_write, message: "{e}" }
+  }
+}
+
 fn run(options: Options) {
   plan = reader.read_plan(read_text(options.plan.path())) catch reader.Mistake(mistake) {
     place = if mistake.line is some(line) { "line {line}: " } else { "" }
@@ -42,6 +56,7 @@ fn run(options: Options) {
   }
 
   study = Study(plan, options.show.ms(), options.search.ms())
+  if options.svg is some(file) { save_picture(study, file.path(), options.plan.path()) }
   io.with_stdout(add => add(tip_log.write(study))) catch e {
     fail Failure { problem: :cannot_write, message: "the log is incomplete: {e}" }
   }

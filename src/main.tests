@@ -1,5 +1,7 @@
 // These tests run the real main on a simulated machine.
-import server/scenarios { CommandResult, run_command, start_command, write_file }
+import server/scenarios {
+  CommandResult, check_all_or_nothing, read_file, run_command, start_command, write_file,
+}
 
 const one_cup = "spout tap at 0 100 drips 1/s\nbucket cup at 0 50 holds 3 pours right\n"
 
@@ -38,6 +40,23 @@ test "each failure has its message and exit code" with scenarios {
     expect run_command("x")
       == CommandResult { exit_code: 2, stderr: "buckets: \"x\": no such file or folder\n" }
   })
+}
+
+test "the picture is saved, but never over the plan" with scenarios {
+  with_tool(() => {
+    expect run_command("cup.txt cup.svg") == run_command("cup.txt")
+    expect read_file("cup.svg") is some(svg)
+      and svg.starts_with("<svg")
+      and svg.ends_with("</svg>\n")
+    expect run_command("cup.txt ./cup.txt")
+      == CommandResult { exit_code: 3, stderr: "buckets: the picture would overwrite the plan\n" }
+    expect read_file("cup.txt") == one_cup
+    expect run_command("cup.txt missing/cup.svg").exit_code == 3
+  })
+}
+
+test "whatever fails, the picture is saved whole or not at all" with scenarios {
+  with_tool(() => check_all_or_nothing("cup.txt cup.svg"))
 }
 
 test "a reader that goes away ends the tool with 141" with scenarios {

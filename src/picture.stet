@@ -1,0 +1,105 @@
+// Draws the sculpture as an SVG file.
+import markup
+import ./layout { Fall, Layout }
+import ./plan { Bucket, Spout }
+import ./study { Study }
+import ./track { number }
+import ./units { time_span }
+import ./view { View, page_width }
+
+const style: Html = embed "style.html"
+
+// A bucket that pours to the right, 100 wide, around its pivot.
+const bucket_outline = "M-50 -25L-46 15Q-45 25 -35 25H-8Q0 25 6 19L50 -25"
+
+const metals: List<Text> = ["#e8955c", "#e9c46a", "#7fd1ae", "#e5838f", "#b9a7ea", "#c5d86d"]
+
+pub fn draw(study: Study) -> Text {
+  plan = study.layout.plan
+  view = View(plan)
+  height = number(view.y(0) + 70.0)
+  spouts = plan.spouts.map(spout => draw_spout(spout, view))
+  var buckets = List<Html>()
+  for index, bucket in plan.buckets { buckets.push(draw_bucket(bucket, index, view)) }
+
+  page: Html = """
+    <svg xmlns="http://www.w3.org/2000/svg" viewBox="0 0 {page_width} {height}">
+    <title>{plan.title}</title>
+    {style}
+    <clipPath id="inside"><path d="{bucket_outline}"/></clipPath>
+    <rect width="{page_width}" height="{height}" fill="url(#dusk)"/>
+    <text class="title" x="32" y="44">{plan.title}</text>
+    <text class="caption" x="32" y="67">{caption(study)}</text>
+    {draw_basin(view)}
+    {draw_supports(study.layout, view)}
+    {spouts}
+    {buckets}
+    </svg>
+
+    """
+  page.xml()
+}
+
+fn caption(study: Study) -> Text {
+  if study.cycle is some(cycle) {
+    "Repeats every {time_span(cycle.period())}, from {time_span(cycle.start())} on."
+  } else {
+    "No cycle in the first {time_span(study.search_ms)}."
+  }
+}
+
+fn metal(bucket: Size) -> Str { metals[bucket % metals.size] }
+
+// The posts that hold the buckets, and a dotted line under each spout and lip.
+fn draw_supports(layout: Layout, view: View) -> List<Html> {
+  var shapes = List<Html>()
+  for bucket in layout.plan.buckets {
+    (x, y) = (number(view.x(bucket.x)), number(view.y(bucket.height)))
+    shapes.push("<path class='post' d='M{x} {y}V{number(view.y(0))}'/>\n")
+  }
+
+  for fall in layout.from_spouts + layout.from_lips { shapes.push(draw_guide(fall, layout, view)) }
+  shapes
+}
+
+fn draw_guide(fall: Fall, layout: Layout, view: View) -> Html {
+  end = if fall.stops.first() is some(stop) { layout.plan.buckets[stop.bucket].mouth() } else { 0 }
+  (x, y) = (number(view.x(fall.from.x)), number(view.y(fall.from.height)))
+  "<path class='guide' d='M{x} {y}V{number(view.y(end))}'/>\n"
+}
+
+fn draw_basin(view: View) -> Html {
+  reach = number(view.reach() + 56.0)
+  """
+    <g transform="translate({page_width / 2.0} {number(view.y(0))})">
+    <path fill="url(#stone)" d="M-{reach} 0v12a{reach} 34 0 0 0 {number(2.0 * view.reach() + 112.0)} 0v-12z"/>
+    <ellipse class="basin" rx="{reach}" ry="19"/>
+    </g>
+    """
+}
+
+fn draw_spout(spout: Spout, view: View) -> Html {
+  """
+    <g transform="translate({number(view.x(spout.x))} {number(view.y(spout.height))})">
+    <path class="pipe" d="M0 -6v-10q0 -12 -12 -12h-16"/>
+    <path class="fitting" d="M-6 -8h12v8h-12zM-32 -36h5v16h-5z"/>
+    <text x="12" y="-14">{spout.name}</text>
+    </g>
+
+    """
+}
+
+fn draw_bucket(bucket: Bucket, index: Size, view: View) -> Html {
+  scale = view.size(bucket.width) / 100.0
+  """
+    <g transform="translate({number(view.x(bucket.x))} {number(view.y(bucket.height))})">
+    <g transform="scale({number(scale * F64(bucket.pours.sign), 6)} {number(scale, 6)})">
+    <path class="hollow" d="{bucket_outline}"/>
+    <path class="wall" stroke="{metal(index)}" d="{bucket_outline}"/>
+    <circle class="pivot" r="3" stroke="{metal(index)}"/>
+    </g>
+    <text class="name" y="{number(25.0 * scale + 17.0)}" fill="{metal(index)}">{bucket.name} · {bucket.capacity}</text>
+    </g>
+
+    """
+}

@@ -1,0 +1,18 @@
+<style>
+svg { font: 12px sans-serif; fill: #b5cbd3; background: #0b1720 }
+.title { font: 26px Georgia, serif; fill: #f4ead8 }
+.caption { font-size: 13px }
+.name { text-anchor: middle }
+.post { stroke: #000; stroke-opacity: 0.2; stroke-width: 4 }
+.guide { stroke: #8fd8ff; stroke-opacity: 0.3; stroke-dasharray: 1 6; stroke-linecap: round }
+.basin { fill: url(#pool); stroke: #7d8b8f; stroke-width: 6 }
+.pipe { fill: none; stroke: #b08d57; stroke-width: 7 }
+.fitting { fill: #d9b877 }
+.hollow { fill: #0c1f2a; fill-opacity: 0.75 }
+.wall, .pivot { stroke-linecap: round; stroke-linejoin: round; vector-effect: non-scaling-stroke }
+.wall { fill: none; stroke-width: 4 }
+.pivot { fill: #0c1f2a; stroke-width: 2 }
+</style>
+<linearGradient id="dusk" x2="0" y2="1"><stop stop-color="#101f33"/><stop offset="1" stop-color="#1d4448"/></linearGradient>
+<linearGradient id="stone" x2="0" y2="1"><stop stop-color="#66757a"/><stop offset="1" stop-color="#354247"/></linearGradient>
+<linearGradient id="pool" x2="0" y2="1"><stop stop-color="#16506e"/><stop offset="1" stop-color="#2d8cb5"/></linearGradient>

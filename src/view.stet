@@ -1,0 +1,29 @@
+// Fits a sculpture into the picture, with the same scale across and up.
+import ./plan { Plan, micrometres_per_cm }
+
+// In pixels.
+pub const page_width = 760.0
+const most_width = 600.0
+const most_height = 600.0
+const space_above = 130.0
+
+pub type View { left: Int, right: Int, top: Int, pixels_per_unit: F64 }
+
+pub fn View.new(plan: Plan) -> View {
+  xs = plan.spouts.map(spout => spout.x)
+    + plan.buckets.map(bucket => bucket.left())
+    + plan.buckets.map(bucket => bucket.right())
+  heights = plan.spouts.map(spout => spout.height) + plan.buckets.map(bucket => bucket.mouth())
+  (some(left), some(right), some(top)) =
+    (xs.min(), xs.max(), heights.max()) else panic("a plan has a spout")
+
+  width = max(right - left, micrometres_per_cm)
+  View { left, right, top, pixels_per_unit: min(most_width / F64(width), most_height / F64(top)) }
+}
+
+pub fn View.size(self, length: Int) -> F64 { F64(length) * @pixels_per_unit }
+pub fn View.x(self, x: Int) -> F64 { page_width / 2.0 + @size(2 * x - @left - @right) / 2.0 }
+pub fn View.y(self, height: Int) -> F64 { space_above + @size(@top - height) }
+
+// How far the sculpture reaches to each side of the page's centre.
+pub fn View.reach(self) -> F64 { @size(@right - @left) / 2.0 }
