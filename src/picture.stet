@@ -3,7 +3,8 @@ import markup
 import ./layout { Fall, Layout }
 import ./plan { Bucket, Spout }
 import ./study { Study }
-import ./track { number }
+import ./swings { Swing, empty_level }
+import ./track { Playback, number }
 import ./units { time_span }
 import ./view { View, page_width }
 
@@ -20,7 +21,9 @@ pub fn draw(study: Study) -> Text {
   height = number(view.y(0) + 70.0)
   spouts = plan.spouts.map(spout => draw_spout(spout, view))
   var buckets = List<Html>()
-  for index, bucket in plan.buckets { buckets.push(draw_bucket(bucket, index, view)) }
+  for index, swing in swings.record(study) {
+    buckets.push(draw_bucket(plan.buckets[index], metal(index), swing, view, study.playback()))
+  }
 
   page: Html = """
     <svg xmlns="http://www.w3.org/2000/svg" viewBox="0 0 {page_width} {height}">
@@ -41,11 +44,14 @@ pub fn draw(study: Study) -> Text {
 }
 
 fn caption(study: Study) -> Text {
-  if study.cycle is some(cycle) {
+  verdict = if study.cycle is some(cycle) {
     "Repeats every {time_span(cycle.period())}, from {time_span(cycle.start())} on."
   } else {
     "No cycle in the first {time_span(study.search_ms)}."
   }
+
+  if study.loop_start() is not none { return verdict }
+  "{verdict} This shows the first {time_span(study.end)}, and then starts again."
 }
 
 fn metal(bucket: Size) -> Str { metals[bucket % metals.size] }
@@ -89,16 +95,21 @@ fn draw_spout(spout: Spout, view: View) -> Html {
     """
 }
 
-fn draw_bucket(bucket: Bucket, index: Size, view: View) -> Html {
+fn draw_bucket(bucket: Bucket, color: Str, swing: Swing, view: View, playback: Playback) -> Html {
   scale = view.size(bucket.width) / 100.0
   """
     <g transform="translate({number(view.x(bucket.x))} {number(view.y(bucket.height))})">
     <g transform="scale({number(scale * F64(bucket.pours.sign), 6)} {number(scale, 6)})">
+    <g>{swing.tilt.animate(:angle, playback)}
     <path class="hollow" d="{bucket_outline}"/>
-    <path class="wall" stroke="{metal(index)}" d="{bucket_outline}"/>
-    <circle class="pivot" r="3" stroke="{metal(index)}"/>
+    <g clip-path="url(#inside)"><g>{swing.counter_tilt.animate(:angle, playback)}
+    <rect class="water" x="-60" width="120" height="60" transform="translate(0 {empty_level})">{swing.level.animate(:y, playback)}</rect>
+    </g></g>
+    <path class="wall" stroke="{color}" d="{bucket_outline}"/>
     </g>
-    <text class="name" y="{number(25.0 * scale + 17.0)}" fill="{metal(index)}">{bucket.name} · {bucket.capacity}</text>
+    <circle class="pivot" r="3" stroke="{color}"/>
+    </g>
+    <text class="name" y="{number(25.0 * scale + 17.0)}" fill="{color}">{bucket.name} · {bucket.capacity}</text>
     </g>
 
     """

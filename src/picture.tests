@@ -12,7 +12,8 @@ test "parts are drawn to scale, facing the way that they pour" {
 
 test "the caption says whether there's a cycle" {
   expect draw(Study(one_cup(), 60_000, 60_000)).contains("Repeats every 4 s, from 0.503 s on.<")
-  expect draw(Study(one_cup(), 1000, 1000)).contains("No cycle in the first 1 s.")
+  expect draw(Study(one_cup(), 1000, 1000))
+    .contains("No cycle in the first 1 s. This shows the first 1 s, and then starts again.")
 }
 
 test "a title or a name can't add markup" {

@@ -3,6 +3,7 @@ import ./cycle { Cycle }
 import ./layout { Layout }
 import ./plan { Plan }
 import ./run { Run }
+import ./track { Playback }
 
 // The log and the picture cover the times after 0, up to and including `end`.
 pub type Study {
@@ -32,5 +33,8 @@ pub fn Study.loop_start(self) -> Int? {
 
   if @cycle is some(repeat) and repeat.end() == @end { repeat.start() } else { none }
 }
+
+// Without a whole cycle to loop, the animation starts again from dry.
+pub fn Study.playback(self) -> Playback { Playback { loop_start: @loop_start() else 0, end: @end } }
 
 pub fn Study.start_run(self) -> Run { Run(@layout) }

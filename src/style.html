@@ -9,6 +9,7 @@ svg { font: 12px sans-serif; fill: #b5cbd3; background: #0b1720 }
 .pipe { fill: none; stroke: #b08d57; stroke-width: 7 }
 .fitting { fill: #d9b877 }
 .hollow { fill: #0c1f2a; fill-opacity: 0.75 }
+.water { fill: url(#depth) }
 .wall, .pivot { stroke-linecap: round; stroke-linejoin: round; vector-effect: non-scaling-stroke }
 .wall { fill: none; stroke-width: 4 }
 .pivot { fill: #0c1f2a; stroke-width: 2 }
@@ -16,3 +17,4 @@ svg { font: 12px sans-serif; fill: #b5cbd3; background: #0b1720 }
 <linearGradient id="dusk" x2="0" y2="1"><stop stop-color="#101f33"/><stop offset="1" stop-color="#1d4448"/></linearGradient>
 <linearGradient id="stone" x2="0" y2="1"><stop stop-color="#66757a"/><stop offset="1" stop-color="#354247"/></linearGradient>
 <linearGradient id="pool" x2="0" y2="1"><stop stop-color="#16506e"/><stop offset="1" stop-color="#2d8cb5"/></linearGradient>
+<linearGradient id="depth" x2="0" y2="1"><stop stop-color="#c4eeff"/><stop offset="0.06" stop-color="#5cc2f2"/><stop offset="0.8" stop-color="#1f74b0"/></linearGradient>

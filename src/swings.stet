@@ -1,0 +1,56 @@
+// How each bucket moves in the picture. Lengths are for a bucket that's 100 wide and pours to the
+// right, and are measured down from its pivot.
+import ./plan { Bucket }
+import ./study { Study }
+import ./track { Move, Track }
+
+// This many degrees takes the lip from (50, -25) to (50, 25), where the layout has it pour from.
+const full_tilt = 53.13
+
+pub const empty_level = 26.0
+const full_level = -19.0
+const spilling_level = 2.0
+
+// `counter_tilt` turns the water back, so that its surface stays level.
+pub data Swing { tilt: Track, counter_tilt: Track, level: Track }
+
+pub fn record(study: Study) -> List<Swing> {
+  buckets = study.layout.plan.buckets
+  var swings = buckets.map(_ => Swing {
+    tilt: Track(0.0),
+    counter_tilt: Track(0.0),
+    level: Track(empty_level),
+  })
+
+  var water = List.filled(buckets.size, 0), run = study.start_run()
+  run.watch_to(study.end, (at, event) => match event {
+    :landed(landing) => if landing.target is :bucket(index) {
+      water[index] += landing.drops
+      share = F64(water[index]) / F64(buckets[index].capacity)
+      swings[index].level.jump(at, empty_level + share * (full_level - empty_level))
+    }
+    :tipped(index) => {
+      water[index] = 0
+      swings[index].add_tip(at, buckets[index])
+    }
+    :missed(_, _) => {}
+  })
+
+  swings
+}
+
+// The bucket lingers at full tilt for the first third of its return, while it's seen to drain.
+fn Swing.add_tip(edit self, at: Int, bucket: Bucket) {
+  spills = at + bucket.tip_ms
+  drained = spills + bucket.return_ms / 3
+  back = spills + bucket.return_ms
+  @add_turn(Move { start: at, end: spills, from: 0.0, to: full_tilt, ease: :speeding })
+  @add_turn(Move { start: drained, end: back, from: full_tilt, to: 0.0, ease: :slowing })
+  @level.add(Move { start: at, end: spills, from: full_level, to: spilling_level, ease: :speeding })
+  @level.add(Move { start: spills, end: drained, from: spilling_level, to: empty_level })
+}
+
+fn Swing.add_turn(edit self, turn: Move) {
+  @tilt.add(turn)
+  @counter_tilt.add(Move { ..turn, from: 0.0 - turn.from, to: 0.0 - turn.to })
+}
