@@ -7,6 +7,7 @@ import ./swings { Swing, empty_level }
 import ./track { Playback, number }
 import ./units { time_span }
 import ./view { View, page_width }
+import ./water
 
 const style: Html = embed "style.html"
 
@@ -37,6 +38,7 @@ pub fn draw(study: Study) -> Text {
     {draw_supports(study.layout, view)}
     {spouts}
     {buckets}
+    {water.draw(study, view)}
     </svg>
 
     """

@@ -10,6 +10,8 @@ svg { font: 12px sans-serif; fill: #b5cbd3; background: #0b1720 }
 .fitting { fill: #d9b877 }
 .hollow { fill: #0c1f2a; fill-opacity: 0.75 }
 .water { fill: url(#depth) }
+.drops { fill: #8fd8ff }
+.ripples { fill: none; stroke: url(#fade); stroke-width: 4 }
 .wall, .pivot { stroke-linecap: round; stroke-linejoin: round; vector-effect: non-scaling-stroke }
 .wall { fill: none; stroke-width: 4 }
 .pivot { fill: #0c1f2a; stroke-width: 2 }
@@ -18,3 +20,4 @@ svg { font: 12px sans-serif; fill: #b5cbd3; background: #0b1720 }
 <linearGradient id="stone" x2="0" y2="1"><stop stop-color="#66757a"/><stop offset="1" stop-color="#354247"/></linearGradient>
 <linearGradient id="pool" x2="0" y2="1"><stop stop-color="#16506e"/><stop offset="1" stop-color="#2d8cb5"/></linearGradient>
 <linearGradient id="depth" x2="0" y2="1"><stop stop-color="#c4eeff"/><stop offset="0.06" stop-color="#5cc2f2"/><stop offset="0.8" stop-color="#1f74b0"/></linearGradient>
+<radialGradient id="fade" gradientUnits="userSpaceOnUse" cx="0" cy="0" r="43"><stop stop-color="#fff"/><stop offset="1" stop-color="#c4eeff" stop-opacity="0"/></radialGradient>

@@ -1,0 +1,140 @@
+// Draws the water that isn't in a bucket: drops that form, fall and ripple the basin.
+import markup
+import ./layout { Source, gravity }
+import ./nozzle { Nozzle }
+import ./plan { Spout }
+import ./run { Landing, Target }
+import ./study { Study }
+import ./track { Move, Playback, Track, add_to_lane, number }
+import ./view { View }
+
+// A spill is drawn as a train of drops. Lengths are in pixels.
+const most_drops_drawn = 40
+const drop_length = 12.0
+const drop_spacing = 9.0
+const ripple_radius = 46.0
+const ripple_ms = 1100
+
+// Water that takes the same way down and looks the same, so that it can share shapes.
+data Stream { source: Source, target: Target, drops: Int }
+
+// A stream's lanes say how far its first drop has fallen. A ripple's say how far it has spread.
+data Recording { streams: Map<Stream, List<Track>>, ripples: Map<Source, List<Track>> }
+
+pub fn draw(study: Study, view: View) -> List<Html> {
+  recording = record(study, view)
+  var shapes = List<Html>()
+  for source, lanes in recording.ripples { shapes.push(draw_ripples(source, lanes, study, view)) }
+  for stream, lanes in recording.streams {
+    shapes.push(draw_stream(stream, id: shapes.size, lanes, study, view))
+  }
+
+  shapes + study.layout.plan.spouts.map(spout => draw_forming_drop(spout, view, study.playback()))
+}
+
+// A fall is only known once it has landed, so this runs on until all that was in the air has.
+fn record(study: Study, view: View) -> Recording {
+  falls = study.layout.from_spouts + study.layout.from_lips
+  longest_ms = falls.map(fall => fall.basin_ms).max() else panic("a plan has a spout")
+  var recording = Recording { streams: Map(), ripples: Map() }, run = study.start_run()
+  run.watch_to(study.end + longest_ms, (at, event) => {
+    :landed(Landing { source, target, drops, fall_ms }) = event else return
+    stream = Stream { source, target, drops: min(drops, most_drops_drawn) }
+    way = stream.visible_height(study, view) + stream.train_length()
+    add_to_lane(
+      edit recording.streams.get_or_insert(stream, []),
+      free_fall(at - fall_ms, way, view),
+    )
+    if target is :basin {
+      ripple = Move { start: at, end: at + ripple_ms, from: 0.0, to: ripple_radius, ease: :slowing }
+      add_to_lane(edit recording.ripples.get_or_insert(source, []), ripple)
+    }
+  })
+
+  recording
+}
+
+// A fall from rest, for the fewest whole milliseconds that cover a distance in pixels.
+fn free_fall(start: Int, distance: F64, view: View) -> Move {
+  acceleration = view.size(gravity) / 1_000_000.0
+  ms = (2.0 * distance / acceleration).sqrt().ceil()
+  end = start + (ms.to_int() else panic("a fall takes minutes at most"))
+  Move { start, end, from: 0.0, to: acceleration * ms * ms / 2.0, ease: :speeding }
+}
+
+fn Stream.height(self, study: Study, view: View) -> F64 {
+  bottom = if @target is :bucket(index) { study.layout.plan.buckets[index].mouth() } else { 0 }
+  view.size(study.layout.fall(@source).from.height - bottom)
+}
+
+// Drops are seen to go on past a bucket's mouth, as far as its sloping side or nearly to its floor.
+fn Stream.visible_height(self, study: Study, view: View) -> F64 {
+  :bucket(index) = @target else return @height(study, view)
+  bucket = study.layout.plan.buckets[index]
+  from_lip = (bucket.lip().x - study.layout.fall(@source).from.x).abs()
+  @height(study, view) + view.size(min(from_lip, bucket.width * 2 / 5))
+}
+
+fn Stream.train_length(self) -> F64 { drop_length + drop_spacing * F64(@drops - 1) }
+
+// The clip hides the drops that are still above the lip, or have already landed. An inner <svg>
+// would be shorter, but Chromium gives that a clock of its own.
+fn draw_stream(stream: Stream, id: Int, lanes: [Track], study: Study, view: View) -> Html {
+  from = study.layout.fall(stream.source).from
+  train = train_outline(stream.drops)
+  var trains = List<Html>()
+  for lane in lanes {
+    trains.push("<path d='{train}'>{lane.animate(:y, study.playback())}</path>\n")
+  }
+
+  """
+    <clipPath id="stream{id}"><rect x="-12" width="24" height="{number(stream.visible_height(study, view))}"/></clipPath>
+    <g class="drops" transform="translate({number(view.x(from.x))} {number(view.y(from.height))})" clip-path="url(#stream{id})">
+    {trains}</g>
+
+    """
+}
+
+// Teardrops, one above another, with the lowest just touching 0. They weave a little from side to
+// side.
+fn train_outline(drops: Int) -> Text {
+  var outline = ""
+  for index in 0..drops {
+    x = 3.0 * (2.4 * F64(index)).sin()
+    y = 0.0 - drop_length - drop_spacing * F64(index)
+    outline += "M{number(x, 1)} {number(y)}q4 6.5 4 8a4 4 0 0 1 -8 0q0 -1.5 4 -8"
+  }
+
+  outline
+}
+
+fn draw_ripples(source: Source, lanes: [Track], study: Study, view: View) -> Html {
+  x = number(view.x(study.layout.fall(source).from.x))
+  var rings = List<Html>()
+  for lane in lanes {
+    rings.push("<circle>{lane.animate(:radius, study.playback())}</circle>\n")
+  }
+
+  """
+    <g class="ripples" transform="translate({x} {number(view.y(0))}) scale(1 0.22)">
+    {rings}</g>
+
+    """
+}
+
+fn draw_forming_drop(spout: Spout, view: View, playback: Playback) -> Html {
+  var size = Track(0.0), nozzle = Nozzle(spout.rate), time = 0
+  while time < playback.end {
+    ms = nozzle.ms_to_drip()
+    size.add(Move { start: time, end: time + ms, from: 0.0, to: 1.0 })
+    _ = nozzle.wait(ms)
+    time += ms
+  }
+
+  """
+    <g class="drops" transform="translate({number(view.x(spout.x))} {number(view.y(spout.height))})">
+    <path d="M-4 0v2a4 4 0 0 0 8 0v-2z">{size.animate(:scale, playback)}</path>
+    </g>
+
+    """
+}

@@ -1,0 +1,53 @@
+import ./model { Model }
+import ./player { value_at }
+import ./samples { Sketch, bucket, plan_of, spout }
+
+test "what a bucket catches and what it misses are drawn as separate streams" {
+  plan = plan_of([spout(0, 100)], [bucket(0, 50)])
+  recording = record(Study(plan, 60_000, 60_000), View(plan))
+  expect recording.streams.keys() == [
+    Stream { source: :spout(0), target: :bucket(0), drops: 1 },
+    Stream { source: :lip(0), target: :basin, drops: 3 },
+    Stream { source: :spout(0), target: :basin, drops: 1 },
+  ]
+  expect recording.ripples.keys() == [:lip(0), :spout(0)]
+}
+
+test "each of the model's drops is drawn where it is, in later loops too" (sketch: Sketch) {
+  study = Study(sketch.plan(), 1500, 1)
+  view = View(sketch.plan())
+
+  // Each lane's stream and animation.
+  var lanes = List<(Stream, Text)>()
+  for stream, tracks in record(study, view).streams {
+    for track in tracks {
+      lanes.push((stream, track.animate(:y, study.playback()).into_text()))
+    }
+  }
+
+  var model = Model(sketch.plan())
+  for time in 0..(if study.loop_start() is none { study.end } else { 3 * study.end }) by 211 {
+    while model.now < time { model.tick() }
+
+    // Each drop that's drawn in the air, as its line and the height of its train's head.
+    var drawn = List<(Int, F64)>()
+    for (stream, source) in lanes {
+      from = study.layout.fall(stream.source).from
+      fallen = value_at(source, time)
+      for _ in 0..stream.drops {
+        if fallen < stream.height(study, view) {
+          drawn.push((from.x, view.y(from.height) + fallen))
+        }
+      }
+    }
+
+    for drop in model.scene.drops {
+      y = view.y(drop.from_height - 981 * drop.age * drop.age / 200)
+      at = drawn.find_where(((x, drawn_y)) => x == drop.x and (drawn_y - y).abs() < 1.0)
+        else panic("{drop} isn't drawn at {time} ms")
+      _ = drawn.remove(at)
+    }
+
+    expect drawn == []
+  }
+}
