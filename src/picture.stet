@@ -1,7 +1,9 @@
 // Draws the sculpture as an SVG file.
 import markup
 import ./layout { Fall, Layout }
+import ./palette
 import ./plan { Bucket, Spout }
+import ./score
 import ./study { Study }
 import ./swings { Swing, empty_level }
 import ./track { Playback, number }
@@ -14,16 +16,17 @@ const style: Html = embed "style.html"
 // A bucket that pours to the right, 100 wide, around its pivot.
 const bucket_outline = "M-50 -25L-46 15Q-45 25 -35 25H-8Q0 25 6 19L50 -25"
 
-const metals: List<Text> = ["#e8955c", "#e9c46a", "#7fd1ae", "#e5838f", "#b9a7ea", "#c5d86d"]
-
 pub fn draw(study: Study) -> Text {
   plan = study.layout.plan
   view = View(plan)
-  height = number(view.y(0) + 70.0)
+  score_top = view.y(0) + 70.0
+  height = number(score_top + score.height(study))
   spouts = plan.spouts.map(spout => draw_spout(spout, view))
   var buckets = List<Html>()
   for index, swing in swings.record(study) {
-    buckets.push(draw_bucket(plan.buckets[index], metal(index), swing, view, study.playback()))
+    buckets.push(
+      draw_bucket(plan.buckets[index], palette.bucket_color(index), swing, view, study.playback())
+    )
   }
 
   page: Html = """
@@ -39,6 +42,7 @@ pub fn draw(study: Study) -> Text {
     {spouts}
     {buckets}
     {water.draw(study, view)}
+    {score.draw(study, score_top)}
     </svg>
 
     """
@@ -55,8 +59,6 @@ fn caption(study: Study) -> Text {
   if study.loop_start() is not none { return verdict }
   "{verdict} This shows the first {time_span(study.end)}, and then starts again."
 }
-
-fn metal(bucket: Size) -> Str { metals[bucket % metals.size] }
 
 // The posts that hold the buckets, and a dotted line under each spout and lip.
 fn draw_supports(layout: Layout, view: View) -> List<Html> {

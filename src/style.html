@@ -15,6 +15,13 @@ svg { font: 12px sans-serif; fill: #b5cbd3; background: #0b1720 }
 .wall, .pivot { stroke-linecap: round; stroke-linejoin: round; vector-effect: non-scaling-stroke }
 .wall { fill: none; stroke-width: 4 }
 .pivot { fill: #0c1f2a; stroke-width: 2 }
+.label { text-anchor: end; font-size: 11px }
+.tick { text-anchor: middle; font-size: 11px }
+.grid { stroke: #fff; stroke-opacity: 0.15 }
+.marks { stroke-width: 10 }
+.cycle { fill: #000; fill-opacity: 0.22 }
+.bracket { fill: none; stroke: #b5cbd3 }
+.playhead { stroke: #fff; stroke-width: 1.5 }
 </style>
 <linearGradient id="dusk" x2="0" y2="1"><stop stop-color="#101f33"/><stop offset="1" stop-color="#1d4448"/></linearGradient>
 <linearGradient id="stone" x2="0" y2="1"><stop stop-color="#66757a"/><stop offset="1" stop-color="#354247"/></linearGradient>
