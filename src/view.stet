@@ -10,10 +10,17 @@ const space_above = 130.0
 pub type View { left: Int, right: Int, top: Int, pixels_per_unit: F64 }
 
 pub fn View.new(plan: Plan) -> View {
-  xs = plan.spouts.map(spout => spout.x)
-    + plan.buckets.map(bucket => bucket.left())
-    + plan.buckets.map(bucket => bucket.right())
-  heights = plan.spouts.map(spout => spout.height) + plan.buckets.map(bucket => bucket.mouth())
+  var xs = List<Int>(), heights = List<Int>()
+  for spout in plan.spouts {
+    xs.push(spout.x)
+    heights.push(spout.height)
+  }
+
+  for bucket in plan.buckets {
+    xs.extend([bucket.left(), bucket.right()])
+    heights.push(bucket.mouth())
+  }
+
   (some(left), some(right), some(top)) =
     (xs.min(), xs.max(), heights.max()) else panic("a plan has a spout")
 

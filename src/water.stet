@@ -32,26 +32,29 @@ pub fn draw(study: Study, view: View) -> List<Html> {
   shapes + study.layout.plan.spouts.map(spout => draw_forming_drop(spout, view, study.playback()))
 }
 
-// A fall is only known once it has landed, so this runs on until all that was in the air has.
 fn record(study: Study, view: View) -> Recording {
-  falls = study.layout.from_spouts + study.layout.from_lips
-  longest_ms = falls.map(fall => fall.basin_ms).max() else panic("a plan has a spout")
   var recording = Recording { streams: Map(), ripples: Map() }, run = study.start_run()
-  run.watch_to(study.end + longest_ms, (at, event) => {
+  run.watch_to(study.end, (at, event) => {
     :landed(Landing { source, target, drops, fall_ms }) = event else return
-    stream = Stream { source, target, drops: min(drops, most_drops_drawn) }
-    way = stream.visible_height(study, view) + stream.train_length()
-    add_to_lane(
-      edit recording.streams.get_or_insert(stream, []),
-      free_fall(at - fall_ms, way, view),
-    )
+    recording.add_fall(Stream(source, target, drops), at - fall_ms, study, view)
     if target is :basin {
       ripple = Move { start: at, end: at + ripple_ms, from: 0.0, to: ripple_radius, ease: :slowing }
       add_to_lane(edit recording.ripples.get_or_insert(source, []), ripple)
     }
   })
 
+  // What's still in the air is never seen to land, so it may as well be bound for the basin.
+  for parcel in run.state.air {
+    stream = Stream(parcel.source, :basin, parcel.drops)
+    recording.add_fall(stream, study.end - parcel.age_ms, study, view)
+  }
+
   recording
+}
+
+fn Recording.add_fall(edit self, stream: Stream, start: Int, study: Study, view: View) {
+  distance = stream.visible_height(study, view) + stream.train_length()
+  add_to_lane(edit @streams.get_or_insert(stream, []), free_fall(start, distance, view))
 }
 
 // A fall from rest, for the fewest whole milliseconds that cover a distance in pixels.
@@ -60,6 +63,10 @@ fn free_fall(start: Int, distance: F64, view: View) -> Move {
   ms = (2.0 * distance / acceleration).sqrt().ceil()
   end = start + (ms.to_int() else panic("a fall takes minutes at most"))
   Move { start, end, from: 0.0, to: acceleration * ms * ms / 2.0, ease: :speeding }
+}
+
+fn Stream.new(source: Source, target: Target, drops: Int) -> Stream {
+  Stream { source, target, drops: min(drops, most_drops_drawn) }
 }
 
 fn Stream.height(self, study: Study, view: View) -> F64 {
