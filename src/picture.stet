@@ -101,6 +101,9 @@ fn draw_spout(spout: Spout, view: View) -> Html {
 
 fn draw_bucket(bucket: Bucket, color: Str, swing: Swing, view: View, playback: Playback) -> Html {
   scale = view.size(bucket.width) / 100.0
+
+  // A bucket that's small on the page has a thinner wall and a smaller name.
+  detail = min(scale / 0.6, 1.0)
   """
     <g transform="translate({number(view.x(bucket.x))} {number(view.y(bucket.height))})">
     <g transform="scale({number(scale * F64(bucket.pours.sign), 6)} {number(scale, 6)})">
@@ -109,11 +112,11 @@ fn draw_bucket(bucket: Bucket, color: Str, swing: Swing, view: View, playback: P
     <g clip-path="url(#inside)"><g>{swing.counter_tilt.animate(:angle, playback)}
     <rect class="water" x="-60" width="120" height="60" transform="translate(0 {empty_level})">{swing.level.animate(:y, playback)}</rect>
     </g></g>
-    <path class="wall" stroke="{color}" d="{bucket_outline}"/>
+    <path class="wall" stroke="{color}" stroke-width="{number(4.0 * detail)}" d="{bucket_outline}"/>
     </g>
-    <circle class="pivot" r="3" stroke="{color}"/>
+    <circle class="pivot" r="3" stroke="{color}" stroke-width="{number(2.0 * detail)}"/>
     </g>
-    <text class="name" y="{number(25.0 * scale + 17.0)}" fill="{color}">{bucket.name} · {bucket.capacity}</text>
+    <text class="name" y="{number(25.0 * scale + 17.0 * detail)}" font-size="{number(12.0 * detail)}" fill="{color}">{bucket.name} · {bucket.capacity}</text>
     </g>
 
     """

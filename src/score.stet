@@ -9,12 +9,15 @@ import ./units { time_span }
 // In pixels.
 const left = 96.0
 const width = 624.0
-const row_height = 15.0
+const tallest_row = 15.0
+const tallest_score = 300.0
 const thinnest_mark = 1.5
 
 pub fn height(study: Study) -> F64 { rows_height(study) + 56.0 }
 
-fn rows_height(study: Study) -> F64 { row_height * F64(study.layout.plan.buckets.size) }
+fn rows_height(study: Study) -> F64 {
+  min(tallest_row * F64(study.layout.plan.buckets.size), tallest_score)
+}
 
 // How far along the rows a time is.
 fn x(time: Int, study: Study) -> F64 { width * F64(time) / F64(study.end) }
@@ -35,7 +38,7 @@ pub fn draw(study: Study, top: F64) -> Html {
 fn draw_cycle(study: Study) -> Html {
   start = x(study.loop_start() else return "", study)
   """
-    <rect class="cycle" x="{number(start)}" width="{number(width - start)}" height="{rows_height(study)}"/>
+    <rect class="cycle" x="{number(start)}" width="{number(width - start)}" height="{number(rows_height(study))}"/>
     <path class="bracket" d="M{number(start)} -3v-5H{width}v5"/>
     <text class="label" x="{width}" y="-13">one cycle</text>
     """
@@ -75,11 +78,12 @@ fn draw_rows(study: Study) -> List<Html> {
 
   var rows = List<Html>()
   for index, bucket in buckets {
+    row_height = rows_height(study) / F64(buckets.size)
     color = palette.bucket_color(index)
     rows.push("""
-      <g transform="translate(0 {row_height * (F64(index) + 0.5)})">
-      <text class="label" x="-10" y="4" fill="{color}">{bucket.name}</text>
-      <path class="marks" stroke="{color}" d="{marks[index]}"/>
+      <g transform="translate(0 {number(row_height * (F64(index) + 0.5))})">
+      <text class="label" x="-10" dy="0.35em" font-size="{number(0.75 * row_height)}" fill="{color}">{bucket.name}</text>
+      <path stroke="{color}" stroke-width="{number(0.67 * row_height)}" d="{marks[index]}"/>
       </g>
 
       """)

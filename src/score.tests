@@ -14,3 +14,8 @@ test "a cycle is bracketed from its start" {
 }
 
 expect [1, 4503, 300_000, 86_400_000].map(end => axis_step(end)) == [100, 1000, 60_000, 14_400_000]
+
+test "many rows share the height of a few" {
+  buckets = List.filled_by(200, index => bucket(30 * index, 50))
+  expect height(Study(plan_of([spout(0, 100)], buckets), 1, 1)) == 356.0
+}

@@ -13,12 +13,11 @@ svg { font: 12px sans-serif; fill: #b5cbd3; background: #0b1720 }
 .drops { fill: #8fd8ff }
 .ripples { fill: none; stroke: url(#fade); stroke-width: 4 }
 .wall, .pivot { stroke-linecap: round; stroke-linejoin: round; vector-effect: non-scaling-stroke }
-.wall { fill: none; stroke-width: 4 }
-.pivot { fill: #0c1f2a; stroke-width: 2 }
-.label { text-anchor: end; font-size: 11px }
+.wall { fill: none }
+.pivot { fill: #0c1f2a }
+.label { text-anchor: end }
 .tick { text-anchor: middle; font-size: 11px }
 .grid { stroke: #fff; stroke-opacity: 0.15 }
-.marks { stroke-width: 10 }
 .cycle { fill: #000; fill-opacity: 0.22 }
 .bracket { fill: none; stroke: #b5cbd3 }
 .playhead { stroke: #fff; stroke-width: 1.5 }
