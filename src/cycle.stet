@@ -24,6 +24,9 @@ pub fn Cycle.drops(self) -> Int {
 // the first `search_ms`.
 pub fn find(layout: Frozen<Layout>, search_ms: Int) -> Cycle? {
   require search_ms >= 1
+  claim if result is some(cycle) {
+    identical(cycle.first.layout, layout) and identical(cycle.again.layout, layout)
+  }
 
   earliest(layout, try find_period(layout, search_ms))
 }

@@ -66,6 +66,12 @@ fn buckets_under(point: Point, buckets: [Bucket]) -> List<Size> {
 }
 
 fn fall_from(point: Point, buckets: [Bucket]) -> Fall {
+  claim result.from == point
+  claim result.stops.map(stop => stop.bucket) == buckets_under(point, buckets)
+
+  // Nothing is caught by a bucket after it would have reached the basin.
+  claim every stop in result.stops { 1 <= stop.fall_ms <= result.basin_ms }
+
   stops = buckets_under(point, buckets)
     .map(index => Stop { bucket: index, fall_ms: fall_ms(point.height - buckets[index].mouth()) })
 

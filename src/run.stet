@@ -32,6 +32,12 @@ pub type Run {
   claim @dripped == held(@state.vessels) + falling(@state.air) + @in_basin
   claim @in_basin >= 0 and @now >= 0
 
+  // Each bucket keeps the capacity that the plan gave it.
+  claim @state.vessels.size == @layout.plan.buckets.size
+  claim every index, vessel in @state.vessels {
+    vessel.capacity == @layout.plan.buckets[index].capacity
+  }
+
   // Only a full bucket is said to have tipped.
   claim every event in @events { is_borne_out(event, @state.vessels) }
 
