@@ -1,16 +1,44 @@
 #!/bin/sh
-# Runs the built program, $PROGRAM, on a small sculpture. It starts in an empty folder.
+# Runs the built program, $PROGRAM, on the examples and on large sculptures. It starts in an empty
+# folder.
 set -eu
 
-cat > cup.txt <<'PLAN'
-spout tap at 0 100 drips 1/s
-bucket cup at 0 50 holds 3 pours right
-PLAN
+examples=$(dirname "$0")/../examples
 
-"$PROGRAM" cup.txt > log
-grep -qF 'Cycle: from 0.503 s on, everything repeats every 4 s.' log
+"$PROGRAM" "$examples/cascade.txt" cascade.svg > log
+grep -qxF 'Cycle: from 2.184 s on, everything repeats every 2 min 40 s.' log
+grep -qF "begin='2184ms' dur='160000ms' repeatCount='indefinite'" cascade.svg
+
+"$PROGRAM" "$examples/drift.txt" drift.svg > log
+grep -qxF "No cycle: the whole state doesn't recur in the first 24 h." log
+grep -qF "begin='0ms' dur='300000ms' repeatCount='indefinite'" drift.svg
 
 code=0
 "$PROGRAM" missing.txt 2> err || code=$?
 [ "$code" = 2 ]
 grep -qF 'no such file or folder' err
+
+# A wall of 20 spouts and 200 buckets. In five minutes, spout c drips 500 + 35c times.
+awk 'BEGIN {
+  for (c = 0; c < 20; c++) {
+    printf "spout s%d at %d 330 drips %d.1/min\n", c, 30 * c, 100 + 7 * c
+    for (r = 0; r < 10; r++)
+      printf "bucket b%d_%d at %d %d holds %d pours %s\n", c, r, 30 * c + 10 * (r % 2),
+        300 - 30 * r, 3 + 4 * r + c % 5, (r % 2 ? "left" : "right")
+  }
+}' > wall.txt
+"$PROGRAM" wall.txt wall.svg --search 1h > log
+grep -q '^Drops so far: 16650 dripped' log
+[ "$(tail -n 1 wall.svg)" = '</svg>' ]
+
+# Every number at one of its limits.
+cat > limits.txt <<'PLAN'
+spout slow at -1000000 1000000 drips 0.001/24h
+spout high at 1000000 1000000 drips 3/s
+spout fast at 0 0.1 drips 1000/s
+bucket huge at 1000000 300000 width 1000000 holds 1000000000 pours left tip 24h return 24h
+bucket tiny at -1000000 0.1 width 0.1 holds 1 pours right tip 1ms return 1ms
+PLAN
+"$PROGRAM" limits.txt limits.svg --show 50s --search 10m > log
+grep -q '^Drops so far: 50150 dripped = 59 in buckets' log
+[ "$(tail -n 1 limits.svg)" = '</svg>' ]
