@@ -8,6 +8,8 @@
 - **Where does a missed drip go?** Here it falls on, to the next bucket under it or to the basin.
 - **What if a spill is more than the bucket below has room for?** Here that bucket takes what fills
   it and tips, and the rest misses it.
+- **Should a bucket's swing be checked for clearance?** Here only parts that touch at rest are
+  refused. A tipped bucket rises 0.3 of its width above its mouth, which the animation shows.
 
 ## Rules that must always hold
 1. Every drop that has dripped is in a bucket, in the air or in the basin. None is lost or made up.
@@ -16,3 +18,25 @@
 4. Water falls straight down, and meets just the buckets that are under it, highest first.
 5. A cycle is reported only when the entire state has really recurred.
 6. The log and the animation show what the water did, at the times that it did it.
+
+## Other rules
+- Time is counted in whole milliseconds. A drip or a landing is at the first millisecond at which
+  it's due. A spout carries the remainder over, so its rate never drifts.
+- Everything starts dry and upright, and a spout's first drop takes a full interval to form.
+- Gravity is 9.81 m/s², with no air resistance. Water that misses a bucket isn't slowed by it.
+- A spill leaves the lip all at once, and lands all at once. It's drawn as a train of up to 40 drops.
+- Water that falls exactly along the edge of a mouth misses it.
+- Within one millisecond, buckets swing first, so one that has just come back catches a drop. Water
+  lands in the order in which it began to fall. If that ties, spills come before drips, and then
+  it's the order in the plan.
+- A cycle's start is the earliest millisecond whose state recurs, and its period is the shortest. A
+  tip at the very start is counted at the cycle's end instead.
+- "No cycle" means that no state recurs within the search, which goes at least as far as `--show`. A
+  cycle that closes somewhat later may be found too, and is then reported.
+- A plan is refused if it has no spout, if two parts share a name, if a bucket touches another, a
+  nozzle or the basin, or if it has a control character outside a comment. A name is one word.
+- A number in a plan that's finer than a millimetre, a millisecond or three decimal places is
+  refused, and never rounded. `--show` and `--search` are rounded down to a millisecond.
+- To keep the arithmetic exact, lengths go up to 10 km, a plan's times to 24 h, capacities to a
+  billion drops, and rates to 1000 a second.
+- The picture is saved whole or not at all, and never over the plan.
