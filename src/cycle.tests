@@ -1,3 +1,4 @@
+import ./jumbles { checked_seeds, jumble }
 import ./model { Model, Scene }
 import ./plan { Plan }
 import ./samples { Sketch, bucket, plan_of, spout }
@@ -41,16 +42,28 @@ test "a steady rhythm isn't a cycle while a large bucket below is still filling"
 
 type Tenths = Int where 1 <= it <= 40
 
-test "the cycle is the model's first recurrence" (sketch: Sketch, tenths: Tenths) {
-  search_ms = 100 * tenths
-  answer = found(sketch.plan(), search_ms)
-
-  // It has to find a cycle that closes within the search, and may find one that closes later.
+// The search has to find a cycle that closes within it, and may find one that closes later.
+fn expect_first_recurrence(plan: Plan, search_ms: Int) {
+  answer = found(plan, search_ms)
   model_ms = if answer is some((start, period)) { start + period } else { search_ms }
-  expect answer == first_recurrence(sketch.plan(), model_ms)
+  expect answer == first_recurrence(plan, model_ms)
+}
+
+test "the cycle is the model's first recurrence" (sketch: Sketch, tenths: Tenths) {
+  expect_first_recurrence(sketch.plan(), 100 * tenths)
+}
+
+test "an irregular sculpture's cycle is the model's first recurrence" (seed: u32, tenths: Tenths) {
+  expect_first_recurrence(jumble(seed), 100 * tenths)
 }
 
 test "a search that's only just long enough finds the cycle" (sketch: Sketch) {
   (start, period) = found(sketch.plan(), 3_600_000) else panic("a sketch has a short cycle")
   expect found(sketch.plan(), start + period) == (start, period)
+}
+
+test "a search that's only just long enough finds an irregular sculpture's cycle" {
+  plan = jumble(u32(each(0..checked_seeds)))
+  (start, period) = found(plan, 3_600_000) else panic("these jumbles have short cycles")
+  expect found(plan, start + period) == (start, period)
 }

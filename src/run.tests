@@ -1,5 +1,7 @@
 import ./plan { Plan }
-import ./model { Model }
+import ./jumbles { checked_seeds, jumble }
+import ./model { Cup, Model, Tip }
+import ./reader
 import ./samples { Sketch, bucket, plan_of, spout }
 
 fn run_of(take plan: Plan) -> Run { Run(Frozen.of(Layout(plan))) }
@@ -53,18 +55,66 @@ test "of two drops that arrive together, the one that began to fall first is cau
   ]
 }
 
+test "a drop that passes two mouths in one millisecond is offered to the higher one first" {
+  plan = reader.read_plan("""
+    spout tap at 0 200 drips 1/s
+    bucket low at 0 0.5 width 0.2 holds 1 pours right tip 1h
+    bucket high at 0 0.7 width 0.2 holds 1 pours left tip 1h
+    """)
+  var run = run_of(plan)
+  expect tips_until(edit run, 3000) == [(1638, 1), (2638, 0)]
+}
+
+// The model numbers the spouts from 0 up, and the lips from -1 down.
+fn model_number(source: Source) -> Int {
+  match source {
+    :spout(index) => index
+    :lip(index) => -1 - index
+  }
+}
+
+fn Vessel.as_cup(self) -> Cup {
+  tipped_for: Int? = match @pose {
+    :upright => none
+    :tipping(left) => @tip_ms - left
+    :returning(left) => @tip_ms + @return_ms - left
+  }
+
+  Cup { water: @water, tipped_for }
+}
+
+fn expect_same_as_model(plan: Plan, until: Int) {
+  var run = run_of(plan), model = Model(plan)
+  var tips = List<Tip>(), missed = plan.buckets.map(_ => 0)
+  for end in 97..until by 97 {
+    run.watch_to(end, (at, event) => match event {
+      :tipped(bucket) => tips.push(Tip { at, bucket })
+      :missed(bucket, drops) => missed[bucket] += drops
+      :landed(_) => {}
+    })
+
+    while model.now < end { model.tick() }
+    expect run.state.vessels.map(vessel => vessel.as_cup()) == model.scene.cups
+    expect run.state.air.flat_map(parcel => {
+      List.filled(parcel.drops, (model_number(parcel.source), parcel.age_ms))
+    }) == model.scene.drops.map(drop => (drop.source, drop.age))
+
+    expect run.in_basin == model.in_basin and missed == model.missed
+  }
+
+  expect tips == model.tips
+}
+
 test "stepping by events matches a model that moves each drop in each millisecond" (
   sketch: Sketch,
 ) {
-  var run = run_of(sketch.plan()), model = Model(sketch.plan())
-  var tips = List<(Int, Size)>()
-  for end in 97..4000 by 97 {
-    tips.append(tips_until(edit run, end))
-    while model.now < end { model.tick() }
-    expect run.state.vessels.map(vessel => vessel.water) == model.scene.cups.map(cup => cup.water)
-    expect run.state.air.sum(parcel => parcel.drops) == model.scene.drops.size
-    expect run.in_basin == model.in_basin
-  }
+  expect_same_as_model(sketch.plan(), 4000)
+}
 
-  expect tips == model.tips.map(tip => (tip.at, Size(tip.bucket)))
+test "stepping matches the model in irregular sculptures" (seed: u32) {
+  expect_same_as_model(jumble(seed), 2500)
+}
+
+test "stepping matches the model in the sculptures that are known to have oddities" {
+  expect_same_as_model(jumble(u32(each(0..checked_seeds))), 1600)
 }
