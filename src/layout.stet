@@ -17,14 +17,64 @@ pub type Layout {
   pub readonly from_spouts: List<Fall>,
   pub readonly from_lips: List<Fall>,
 }
+  // Each spout has the fall from its own nozzle, and each bucket has the one from its own lip.
+  claim @from_spouts.size == @plan.spouts.size and @from_lips.size == @plan.buckets.size
+  claim every index, fall in @from_spouts {
+    fall.from == @plan.spouts[index].nozzle() and is_true_fall(fall, @plan.buckets)
+  }
+
+  claim every index, fall in @from_lips {
+    fall.from == @plan.buckets[index].lip() and is_true_fall(fall, @plan.buckets)
+  }
+
+// Whether this is the first whole millisecond at which water that started at rest has fallen so
+// many micrometres: s = g t² / 2, with g = 9.81 m/s².
+pub spec fn is_time_to_fall(ms: Int, distance: Int) -> Bool {
+  ms >= 1 and 981 * (ms - 1) * (ms - 1) < 200 * distance <= 981 * ms * ms
+}
+
+pub spec fn lies_under(bucket: Bucket, point: Point) -> Bool {
+  bucket.mouth() < point.height and bucket.left() < point.x < bucket.right()
+}
+
+// The fall stops at each bucket that's under it, once, highest first, and at no other. Each stop's
+// time is the time to fall to that mouth.
+pub spec fn is_true_fall(fall: Fall, buckets: [Bucket]) -> Bool {
+  is_time_to_fall(fall.basin_ms, fall.from.height)
+    and every stop in fall.stops {
+      stop.bucket < buckets.size
+        and lies_under(buckets[stop.bucket], fall.from)
+        and is_time_to_fall(stop.fall_ms, fall.from.height - buckets[stop.bucket].mouth())
+    }
+    and every index, bucket in buckets {
+      if lies_under(bucket, fall.from) {
+        any stop in fall.stops { stop.bucket == index }
+      }
+    }
+    and every later, stop in fall.stops {
+      every earlier in fall.stops[..later] {
+        earlier.bucket != stop.bucket
+          and buckets[earlier.bucket].mouth() >= buckets[stop.bucket].mouth()
+      }
+    }
+}
 
 pub fn Layout.new(take plan: Plan) -> Layout {
+  claim identical(result.plan, plan)
+
   from_spouts = plan.spouts.map(spout => fall_from(spout.nozzle(), plan.buckets))
   from_lips = plan.buckets.map(bucket => fall_from(bucket.lip(), plan.buckets))
   Layout { plan, from_spouts, from_lips }
 }
 
 pub fn Layout.fall(self, source: Source) -> read Fall {
+  claim result.from == match source {
+    :spout(index) => @plan.spouts[index].nozzle()
+    :lip(index) => @plan.buckets[index].lip()
+  }
+
+  claim is_true_fall(result, @plan.buckets)
+
   match source {
     :spout(index) => @from_spouts[index]
     :lip(index) => @from_lips[index]
@@ -36,6 +86,7 @@ fn fall_ms(distance: Int) -> Int {
   require distance >= 1
   claim result >= 1
   claim gravity * (result - 1) * (result - 1) < 2_000_000 * distance <= gravity * result * result
+  claim is_time_to_fall(result, distance)
 
   ((2_000_000 * distance).ceil_div(gravity) - 1).isqrt() + 1
 }
@@ -57,6 +108,10 @@ fn buckets_under(point: Point, buckets: [Bucket]) -> List<Size> {
     buckets[result[at - 1]].mouth() >= buckets[result[at]].mouth()
   }
 
+  claim every later in 0..result.size {
+    every earlier in 0..later { result[earlier] != result[later] }
+  }
+
   var under = List<Size>()
   for index, bucket in buckets {
     if is_under(bucket, point) { under.push(index) }
@@ -66,7 +121,7 @@ fn buckets_under(point: Point, buckets: [Bucket]) -> List<Size> {
 }
 
 fn fall_from(point: Point, buckets: [Bucket]) -> Fall {
-  claim result.from == point
+  claim result.from == point and is_true_fall(result, buckets)
   claim result.stops.map(stop => stop.bucket) == buckets_under(point, buckets)
 
   // Nothing is caught by a bucket after it would have reached the basin.

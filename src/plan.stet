@@ -43,12 +43,27 @@ pub data Bucket {
 
 pub data Plan { title: Text, spouts: List<Spout>, buckets: List<Bucket> }
 
-pub fn Spout.nozzle(self) -> Point { Point { x: @x, height: @height } }
+pub fn Spout.nozzle(self) -> Point {
+  claim result.x == @x and result.height == @height
+
+  Point { x: @x, height: @height }
+}
 
 pub fn Bucket.left(self) -> Int { @x - @width / 2 }
 pub fn Bucket.right(self) -> Int { @x + @width / 2 }
 pub fn Bucket.mouth(self) -> Int { @height + @width / 4 }
 pub fn Bucket.floor(self) -> Int { @height - @width / 4 }
+
+// Other claims use those four edges, so this ties them to the numbers in the plan. Every width that
+// can be written is a multiple of 4.
+pub proof fn edges_make_the_box(bucket: Bucket) {
+  require bucket.width % 4 == 0
+
+  claim bucket.right() - bucket.left() == bucket.width
+  claim 2 * (bucket.mouth() - bucket.floor()) == bucket.width
+  claim bucket.left() + bucket.right() == 2 * bucket.x
+  claim bucket.floor() + bucket.mouth() == 2 * bucket.height
+}
 
 // Where the water leaves the bucket when it spills.
 pub fn Bucket.lip(self) -> Point {
