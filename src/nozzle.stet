@@ -8,7 +8,19 @@ pub type Nozzle { pub readonly rate: Rate, pub readonly gathered: Int }
 
 pub Nozzle is Equal
 
-pub fn Nozzle.new(rate: Rate) -> Nozzle { Nozzle { rate, gathered: 0 } }
+// How many whole drops a rate has made by a time.
+pub spec fn drips_by(time: Int, rate: Rate) -> Int { time * rate.drops / rate.ms }
+
+// Whether the nozzle holds just what those drops have left over.
+pub spec fn is_on_time(nozzle: Nozzle, time: Int) -> Bool {
+  time * nozzle.rate.drops == drips_by(time, nozzle.rate) * nozzle.rate.ms + nozzle.gathered
+}
+
+pub fn Nozzle.new(rate: Rate) -> Nozzle {
+  claim result.rate == rate and is_on_time(result, 0)
+
+  Nozzle { rate, gathered: 0 }
+}
 
 pub fn Nozzle.ms_to_drip(self) -> Int {
   claim result >= 1
@@ -22,6 +34,13 @@ pub fn Nozzle.wait(edit self, ms: Int) -> Bool {
   require 1 <= ms <= @ms_to_drip()
   claim result == (ms == (old self).ms_to_drip())
   claim @gathered + (if result { @rate.ms } else { 0 }) == old @gathered + ms * @rate.drops
+  claim @rate == old @rate
+  claim every time: Int {
+    if time >= 0 and is_on_time(old self, time) {
+      is_on_time(self, time + ms)
+        and drips_by(time + ms, @rate) == drips_by(time, @rate) + if result { 1 } else { 0 }
+    }
+  }
 
   gathered = @gathered + ms * @rate.drops
   drips = gathered >= @rate.ms

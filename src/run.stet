@@ -3,8 +3,9 @@
 // Within one millisecond, buckets swing first, then spouts drip, and then water lands, in the order
 // in which it began to fall.
 import ./layout { Fall, Layout, Source }
-import ./nozzle { Nozzle }
-import ./vessel { Vessel }
+import ./nozzle { Nozzle, drips_by, is_on_time }
+import ./plan { Spout }
+import ./vessel { Vessel, is_made_to }
 
 // Drops that fall together: one from a spout, or a bucketful from a lip.
 pub data Parcel { source: Source, drops: Int, age_ms: Int = 0, stops_passed: Size = 0 }
@@ -32,17 +33,29 @@ pub type Run {
   claim @dripped == held(@state.vessels) + falling(@state.air) + @in_basin
   claim @in_basin >= 0 and @now >= 0
 
-  // Each bucket keeps the capacity that the plan gave it.
+  // Each spout has dripped just what its rate in the plan comes to by now.
+  claim @dripped == due_by(@now, @layout.plan.spouts)
+  claim keep_time(@state.nozzles, @layout.plan.spouts, @now)
+
+  // Each bucket keeps the capacity and the swing times that the plan gave it.
   claim @state.vessels.size == @layout.plan.buckets.size
-  claim every index, vessel in @state.vessels {
-    vessel.capacity == @layout.plan.buckets[index].capacity
-  }
+  claim every index, vessel in @state.vessels { is_made_to(vessel, @layout.plan.buckets[index]) }
 
   // Only a full bucket is said to have tipped.
   claim every event in @events { is_borne_out(event, @state.vessels) }
 
 spec fn held(vessels: [Vessel]) -> Int { vessels.sum(vessel => vessel.water) }
 spec fn falling(air: [Parcel]) -> Int { air.sum(parcel => parcel.drops) }
+
+spec fn due_by(time: Int, spouts: [Spout]) -> Int {
+  spouts.sum(spout => drips_by(time, spout.rate))
+}
+
+spec fn keep_time(nozzles: [Nozzle], spouts: [Spout], time: Int) -> Bool {
+  nozzles.size == spouts.size and every index, nozzle in nozzles {
+    nozzle.rate == spouts[index].rate and is_on_time(nozzle, time)
+  }
+}
 
 spec fn is_borne_out(event: Event, vessels: [Vessel]) -> Bool {
   if event is :tipped(index) {
@@ -128,9 +141,28 @@ fn swing(edit vessels: List<Vessel>, edit air: List<Parcel>, ms: Int) {
 // Returns how many drops fell.
 fn drip(edit nozzles: List<Nozzle>, edit air: List<Parcel>, ms: Int) -> Int {
   claim falling(air) == falling(old air) + result
+  claim every time: Int {
+    every spouts: List<Spout> {
+      if time >= 0 and keep_time(old nozzles, spouts, time) {
+        keep_time(nozzles, spouts, time + ms)
+          and result == due_by(time + ms, spouts) - due_by(time, spouts)
+      }
+    }
+  }
 
   var dripped = 0
   for index in 0..nozzles.size {
+    invariant nozzles.size == (old nozzles).size
+    invariant every later in index..nozzles.size { nozzles[later] == (old nozzles)[later] }
+    invariant every time: Int {
+      every spouts: List<Spout> {
+        if time >= 0 and keep_time(old nozzles, spouts, time) {
+          keep_time(nozzles[..index], spouts[..index], time + ms)
+            and dripped == due_by(time + ms, spouts[..index]) - due_by(time, spouts[..index])
+        }
+      }
+    }
+
     if nozzles[index].wait(ms) {
       air.push(Parcel { source: :spout(index), drops: 1 })
       dripped += 1

@@ -14,14 +14,29 @@ pub type Vessel {
   // A bucket is tipping if it's full, and never otherwise.
   claim match @pose {
     :upright => 0 <= @water < @capacity
-    :tipping(left) => @water == @capacity and left >= 1
-    :returning(left) => @water == 0 and left >= 1
+    :tipping(left) => @water == @capacity and 1 <= left <= @tip_ms
+    :returning(left) => @water == 0 and 1 <= left <= @return_ms
   }
 
 pub Vessel is Equal
 
+pub spec fn is_made_to(vessel: Vessel, bucket: Bucket) -> Bool {
+  vessel.capacity == bucket.capacity
+    and vessel.tip_ms == bucket.tip_ms
+    and vessel.return_ms == bucket.return_ms
+}
+
+// How long ago the bucket tipped, or the whole time of its swing if it's upright.
+pub spec fn swung_ms(vessel: Vessel) -> Int {
+  match vessel.pose {
+    :tipping(left) => vessel.tip_ms - left
+    :returning(left) => vessel.tip_ms + vessel.return_ms - left
+    :upright => vessel.tip_ms + vessel.return_ms
+  }
+}
+
 pub fn Vessel.new(bucket: Bucket) -> Vessel {
-  claim result.water == 0 and result.pose is :upright and result.capacity == bucket.capacity
+  claim result.water == 0 and result.pose is :upright and is_made_to(result, bucket)
 
   Vessel {
     capacity: bucket.capacity,
@@ -66,6 +81,9 @@ pub fn Vessel.wait(edit self, ms: Int) -> Int {
 
   // Time alone never tips a bucket.
   claim if old @pose is :upright { self == old self }
+
+  // A swing keeps pace with the clock.
+  claim if old @pose is not :upright { swung_ms(self) == swung_ms(old self) + ms }
 
   match @pose {
     :upright => {}
