@@ -5,7 +5,7 @@
 import ./layout { Fall, Layout, Source }
 import ./nozzle { Nozzle, drips_by, is_on_time }
 import ./plan { Spout }
-import ./vessel { Vessel, is_made_to }
+import ./vessel { Vessel, is_made_to, swung_ms }
 
 // Drops that fall together: one from a spout, or a bucketful from a lip.
 pub data Parcel { source: Source, drops: Int, age_ms: Int = 0, stops_passed: Size = 0 }
@@ -44,6 +44,9 @@ pub type Run {
   // Only a full bucket is said to have tipped.
   claim every event in @events { is_borne_out(event, @state.vessels) }
 
+  // A bucket that has only just tipped has one event that says so, and no other has any.
+  claim has_each_tip(@events, @state.vessels)
+
 spec fn held(vessels: [Vessel]) -> Int { vessels.sum(vessel => vessel.water) }
 spec fn falling(air: [Parcel]) -> Int { air.sum(parcel => parcel.drops) }
 
@@ -63,6 +66,36 @@ spec fn is_borne_out(event: Event, vessels: [Vessel]) -> Bool {
   } else {
     true
   }
+}
+
+pub spec fn tips_of(bucket: Int, events: [Event]) -> Int {
+  events.count(event => event is :tipped(index) and index == bucket)
+}
+
+spec fn has_each_tip(events: [Event], vessels: [Vessel]) -> Bool {
+  every index, vessel in vessels {
+    tips_of(index, events) == if swung_ms(vessel) == 0 { 1 } else { 0 }
+  }
+}
+
+// How many drops the events say that a bucket caught.
+pub spec fn caught_by(bucket: Int, events: [Event]) -> Int {
+  events.sum(event => match event {
+    :landed(landing) if landing.target is :bucket(index) and index == bucket => landing.drops
+    else => 0
+  })
+}
+
+pub spec fn caught_by_basin(events: [Event]) -> Int {
+  events.sum(event => match event {
+    :landed(landing) if landing.target is :basin => landing.drops
+    else => 0
+  })
+}
+
+// What a bucket pours out when this much time passes.
+spec fn spill_of(vessel: Vessel, ms: Int) -> Int {
+  if vessel.pose is :tipping(left) and left == ms { vessel.capacity } else { 0 }
 }
 
 pub fn Run.new(take layout: Frozen<Layout>) -> Run {
@@ -100,6 +133,24 @@ pub fn Run.next_time(self, deadline: Int) -> Int {
 pub fn Run.step(edit self, deadline: Int) {
   require @now < deadline
   claim old @now < @now <= deadline
+  claim identical(@layout, old @layout)
+
+  // The events tell of each tip once, and of every drop that a bucket or the basin gained.
+  claim @in_basin == old @in_basin + caught_by_basin(@events)
+  claim every index, was in old @state.vessels {
+    vessel = @state.vessels[index]
+    has_tipped = was.pose is not :tipping(_) and vessel.pose is :tipping(_)
+    tips_of(index, @events) == (if has_tipped { 1 } else { 0 })
+      and vessel.water == was.water - spill_of(was, @now - old @now) + caught_by(index, @events)
+  }
+
+  // A swing keeps pace with the clock, and the bucket catches nothing until it's over.
+  claim every index, was in old @state.vessels {
+    swung = swung_ms(was) + @now - old @now
+    if swung < was.tip_ms + was.return_ms {
+      swung_ms(@state.vessels[index]) == swung and caught_by(index, @events) == 0
+    }
+  }
 
   ms = @next_time(deadline) - @now
   if ms < 1 { panic("an event was left undone") }
@@ -129,8 +180,19 @@ pub fn Run.watch_to(edit self, time: Int, visit: fn(Int, Event)) {
   }
 }
 
+spec fn has_swung(was: Vessel, vessel: Vessel, ms: Int) -> Bool {
+  vessel.water == was.water - spill_of(was, ms)
+    and swung_ms(vessel) == min(swung_ms(was) + ms, was.tip_ms + was.return_ms)
+    and (was.pose is not :tipping(_) or vessel.pose is not :upright)
+    and vessel.capacity == was.capacity
+    and vessel.tip_ms == was.tip_ms
+    and vessel.return_ms == was.return_ms
+}
+
 fn swing(edit vessels: List<Vessel>, edit air: List<Parcel>, ms: Int) {
   claim held(vessels) + falling(air) == held(old vessels) + falling(old air)
+  claim vessels.size == (old vessels).size
+  claim every index, was in old vessels { has_swung(was, vessels[index], ms) }
 
   for index in 0..vessels.size {
     drops = vessels[index].wait(ms)
@@ -172,6 +234,18 @@ fn drip(edit nozzles: List<Nozzle>, edit air: List<Parcel>, ms: Int) -> Int {
   dripped
 }
 
+// Whether the events account for all that landing water has done to a bucket.
+spec fn has_caught(was: Vessel, vessel: Vessel, index: Int, events: [Event]) -> Bool {
+  has_tipped = was.pose is :upright and vessel.pose is not :upright
+  vessel.water == was.water + caught_by(index, events)
+    and tips_of(index, events) == (if has_tipped { 1 } else { 0 })
+    and (if has_tipped { swung_ms(vessel) == 0 })
+    and (if was.pose is not :upright { vessel == was })
+    and vessel.capacity == was.capacity
+    and vessel.tip_ms == was.tip_ms
+    and vessel.return_ms == was.return_ms
+}
+
 // Lands all the water that's due, and returns how many drops reached the basin.
 fn land(
   edit air: List<Parcel>,
@@ -183,9 +257,16 @@ fn land(
   claim result >= 0
   claim held(vessels) + falling(air) + result == held(old vessels) + falling(old air)
   claim every event in events { is_borne_out(event, vessels) }
+  claim result == caught_by_basin(events)
+  claim vessels.size == (old vessels).size
+  claim every index, was in old vessels { has_caught(was, vessels[index], index, events) }
 
   var to_basin = 0, at = 0
   while at < air.size {
+    invariant to_basin == caught_by_basin(events)
+    invariant vessels.size == (old vessels).size
+    invariant every index, was in old vessels { has_caught(was, vessels[index], index, events) }
+
     Parcel { source, drops, age_ms, stops_passed } = air[at]
     fall = layout.fall(source)
     if age_ms < air[at].due_ms(fall) {
