@@ -44,6 +44,7 @@ pub spec fn is_true_fall(fall: Fall, buckets: [Bucket]) -> Bool {
     and every stop in fall.stops {
       stop.bucket < buckets.size
         and lies_under(buckets[stop.bucket], fall.from)
+        and stop.fall_ms <= fall.basin_ms
         and is_time_to_fall(stop.fall_ms, fall.from.height - buckets[stop.bucket].mouth())
     }
     and every index, bucket in buckets {
@@ -54,6 +55,7 @@ pub spec fn is_true_fall(fall: Fall, buckets: [Bucket]) -> Bool {
     and every later, stop in fall.stops {
       every earlier in fall.stops[..later] {
         earlier.bucket != stop.bucket
+          and earlier.fall_ms <= stop.fall_ms
           and buckets[earlier.bucket].mouth() >= buckets[stop.bucket].mouth()
       }
     }
@@ -67,13 +69,21 @@ pub fn Layout.new(take plan: Plan) -> Layout {
   Layout { plan, from_spouts, from_lips }
 }
 
+// This is none if the plan has no such spout or bucket.
+pub spec fn fall_of(layout: Layout, source: Source) -> Fall? {
+  match source {
+    :spout(index) => layout.from_spouts.get(index)
+    :lip(index) => layout.from_lips.get(index)
+  }
+}
+
 pub fn Layout.fall(self, source: Source) -> read Fall {
   claim result.from == match source {
     :spout(index) => @plan.spouts[index].nozzle()
     :lip(index) => @plan.buckets[index].lip()
   }
 
-  claim is_true_fall(result, @plan.buckets)
+  claim fall_of(self, source) == result and is_true_fall(result, @plan.buckets)
 
   match source {
     :spout(index) => @from_spouts[index]

@@ -2,7 +2,7 @@
 //
 // Within one millisecond, buckets swing first, then spouts drip, and then water lands, in the order
 // in which it began to fall.
-import ./layout { Fall, Layout, Source }
+import ./layout { Fall, Layout, Source, fall_of }
 import ./nozzle { Nozzle, drips_by, is_on_time }
 import ./plan { Spout }
 import ./vessel { Vessel, is_made_to, swung_ms }
@@ -46,6 +46,12 @@ pub type Run {
 
   // A bucket that has only just tipped has one event that says so, and no other has any.
   claim has_each_tip(@events, @state.vessels)
+
+  // Water falls along the line under its source, and lands only where and when that line says.
+  claim every parcel in @state.air {
+    is_on_course(parcel, parcel.age_ms, @layout) and not is_due(parcel, @layout)
+  }
+  claim every event in @events { lands_on_course(event, @layout) }
 
 spec fn held(vessels: [Vessel]) -> Int { vessels.sum(vessel => vessel.water) }
 spec fn falling(air: [Parcel]) -> Int { air.sum(parcel => parcel.drops) }
@@ -98,6 +104,33 @@ spec fn spill_of(vessel: Vessel, ms: Int) -> Int {
   if vessel.pose is :tipping(left) and left == ms { vessel.capacity } else { 0 }
 }
 
+// At this age, the parcel has reached each stop that it has passed, and is beyond none of the rest.
+spec fn is_on_course(parcel: Parcel, age_ms: Int, layout: Layout) -> Bool {
+  fall = fall_of(layout, parcel.source) else return false
+  0 <= age_ms <= fall.basin_ms
+    and parcel.stops_passed <= fall.stops.size
+    and every at, stop in fall.stops {
+      if at < parcel.stops_passed { stop.fall_ms <= age_ms } else { age_ms <= stop.fall_ms }
+    }
+}
+
+spec fn is_due(parcel: Parcel, layout: Layout) -> Bool {
+  fall = fall_of(layout, parcel.source) else return false
+  parcel.age_ms >= fall.basin_ms
+    or any at, stop in fall.stops { at >= parcel.stops_passed and parcel.age_ms >= stop.fall_ms }
+}
+
+spec fn lands_on_course(event: Event, layout: Layout) -> Bool {
+  :landed(landing) = event else return true
+  fall = fall_of(layout, landing.source) else return false
+  landing.drops >= 1 and match landing.target {
+    :bucket(index) => any stop in fall.stops {
+      stop.bucket == index and stop.fall_ms == landing.fall_ms
+    }
+    :basin => landing.fall_ms == fall.basin_ms
+  }
+}
+
 pub fn Run.new(take layout: Frozen<Layout>) -> Run {
   claim result.now == 0 and result.dripped == 0
 
@@ -118,6 +151,11 @@ fn Parcel.due_ms(self, fall: Fall) -> Int {
 // The time of the next event, or `deadline` if that comes first.
 pub fn Run.next_time(self, deadline: Int) -> Int {
   claim result <= deadline
+  claim if @now < deadline {
+    @now < result and every parcel in @state.air {
+      is_on_course(parcel, parcel.age_ms + result - @now, @layout)
+    }
+  }
 
   var ms = deadline - @now
   for nozzle in @state.nozzles { ms = min(ms, nozzle.ms_to_drip()) }
@@ -191,6 +229,14 @@ spec fn has_swung(was: Vessel, vessel: Vessel, ms: Int) -> Bool {
 
 fn swing(edit vessels: List<Vessel>, edit air: List<Parcel>, ms: Int) {
   claim held(vessels) + falling(air) == held(old vessels) + falling(old air)
+  claim (old air).is_prefix_of(air)
+  claim every parcel in air[(old air).size..] {
+    parcel.age_ms == 0
+      and parcel.stops_passed == 0
+      and parcel.source is :lip(index)
+      and index < vessels.size
+  }
+
   claim vessels.size == (old vessels).size
   claim every index, was in old vessels { has_swung(was, vessels[index], ms) }
 
@@ -203,6 +249,14 @@ fn swing(edit vessels: List<Vessel>, edit air: List<Parcel>, ms: Int) {
 // Returns how many drops fell.
 fn drip(edit nozzles: List<Nozzle>, edit air: List<Parcel>, ms: Int) -> Int {
   claim falling(air) == falling(old air) + result
+  claim (old air).is_prefix_of(air)
+  claim every parcel in air[(old air).size..] {
+    parcel.age_ms == 0
+      and parcel.stops_passed == 0
+      and parcel.source is :spout(index)
+      and index < nozzles.size
+  }
+
   claim every time: Int {
     every spouts: List<Spout> {
       if time >= 0 and keep_time(old nozzles, spouts, time) {
@@ -254,6 +308,12 @@ fn land(
   layout: Layout,
 ) -> Int {
   require events.is_empty()
+  proved require every parcel in air { is_on_course(parcel, parcel.age_ms, layout) }
+  claim every parcel in air {
+    is_on_course(parcel, parcel.age_ms, layout) and not is_due(parcel, layout)
+  }
+
+  claim every event in events { lands_on_course(event, layout) }
   claim result >= 0
   claim held(vessels) + falling(air) + result == held(old vessels) + falling(old air)
   claim every event in events { is_borne_out(event, vessels) }
@@ -263,6 +323,9 @@ fn land(
 
   var to_basin = 0, at = 0
   while at < air.size {
+    invariant every parcel in air { is_on_course(parcel, parcel.age_ms, layout) }
+    invariant at <= air.size and every before in 0..at { not is_due(air[before], layout) }
+    invariant every event in events { lands_on_course(event, layout) }
     invariant to_basin == caught_by_basin(events)
     invariant vessels.size == (old vessels).size
     invariant every index, was in old vessels { has_caught(was, vessels[index], index, events) }
