@@ -2,7 +2,7 @@
 //
 // Within one millisecond, buckets swing first, then spouts drip, and then water lands, in the order
 // in which it began to fall.
-import ./layout { Fall, Layout, Source, fall_of }
+import ./layout { Fall, Layout, Source, Stop, fall_of }
 import ./nozzle { Nozzle, drips_by, is_on_time }
 import ./plan { Spout }
 import ./vessel { Vessel, is_made_to, swung_ms }
@@ -52,6 +52,9 @@ pub type Run {
     is_on_course(parcel, parcel.age_ms, @layout) and not is_due(parcel, @layout)
   }
   claim every event in @events { lands_on_course(event, @layout) }
+
+  // Water gets past a mouth only if that bucket is swinging.
+  claim passes_none_upright(@state.air, @events, @state.vessels, @layout)
 
 spec fn held(vessels: [Vessel]) -> Int { vessels.sum(vessel => vessel.water) }
 spec fn falling(air: [Parcel]) -> Int { air.sum(parcel => parcel.drops) }
@@ -131,6 +134,62 @@ spec fn lands_on_course(event: Event, layout: Layout) -> Bool {
   }
 }
 
+// Of these stops, each that water of this age has only just reached is a swinging bucket.
+spec fn are_swinging(stops: [Stop], age_ms: Int, vessels: [Vessel]) -> Bool {
+  every stop in stops {
+    if stop.fall_ms == age_ms {
+      vessels.get(stop.bucket) is some(vessel) and vessel.pose is not :upright
+    }
+  }
+}
+
+spec fn passes_none_upright(
+  air: [Parcel],
+  events: [Event],
+  vessels: [Vessel],
+  layout: Layout,
+) -> Bool {
+  every parcel in air {
+    fall_of(layout, parcel.source) is some(fall)
+      and are_swinging(fall.stops, parcel.age_ms, vessels)
+  } and landings_pass_none(events, vessels, layout)
+}
+
+spec fn landings_pass_none(events: [Event], vessels: [Vessel], layout: Layout) -> Bool {
+  every event in events {
+    if event is :landed(landing) and fall_of(layout, landing.source) is some(fall) {
+      match landing.target {
+        :basin => are_swinging(fall.stops, landing.fall_ms, vessels)
+        :bucket(index) => every at, stop in fall.stops {
+          if stop.bucket == index { are_swinging(fall.stops[..at], landing.fall_ms, vessels) }
+        }
+      }
+    }
+  }
+}
+
+spec fn has_passed_none(parcel: Parcel, vessels: [Vessel], layout: Layout) -> Bool {
+  fall_of(layout, parcel.source) is some(fall)
+    and parcel.stops_passed <= fall.stops.size
+    and are_swinging(fall.stops[..parcel.stops_passed], parcel.age_ms, vessels)
+}
+
+// How many drops that left a source so long ago are in the air, or have only just landed.
+spec fn falling_from(source: Source, age_ms: Int, air: [Parcel]) -> Int {
+  air.sum(parcel => if parcel.source == source and parcel.age_ms == age_ms {
+    parcel.drops
+  } else {
+    0
+  })
+}
+
+spec fn landed_from(source: Source, age_ms: Int, events: [Event]) -> Int {
+  events.sum(event => match event {
+    :landed(landing) if landing.source == source and landing.fall_ms == age_ms => landing.drops
+    else => 0
+  })
+}
+
 pub fn Run.new(take layout: Frozen<Layout>) -> Run {
   claim result.now == 0 and result.dripped == 0
 
@@ -182,6 +241,27 @@ pub fn Run.step(edit self, deadline: Int) {
       and vessel.water == was.water - spill_of(was, @now - old @now) + caught_by(index, @events)
   }
 
+  // What was in the air has aged with the clock, and is still there unless it's said to have
+  // landed.
+  claim every source: Source {
+    every age_ms: Int {
+      if age_ms != 0 {
+        falling_from(source, age_ms, @state.air) + landed_from(source, age_ms, @events)
+          == falling_from(source, age_ms - (@now - old @now), old @state.air)
+      }
+    }
+  }
+
+  // New water leaves the spout that dripped it, or the lip of the bucket that spilled it.
+  claim every index, spout in @layout.plan.spouts {
+    falling_from(:spout(index), 0, @state.air)
+      == drips_by(@now, spout.rate) - drips_by(old @now, spout.rate)
+  }
+
+  claim every index, was in old @state.vessels {
+    falling_from(:lip(index), 0, @state.air) == spill_of(was, @now - old @now)
+  }
+
   // A swing keeps pace with the clock, and the bucket catches nothing until it's over.
   claim every index, was in old @state.vessels {
     swung = swung_ms(was) + @now - old @now
@@ -194,10 +274,30 @@ pub fn Run.step(edit self, deadline: Int) {
   if ms < 1 { panic("an event was left undone") }
   @now += ms
   @events.clear()
-  for edit parcel in @state.air { parcel.age_ms += ms }
+  grow_older(edit @state.air, ms)
   swing(edit @state.vessels, edit @state.air, ms)
-  @dripped += drip(edit @state.nozzles, edit @state.air, ms)
+  @dripped += drip(
+    edit @state.nozzles,
+    edit @state.air,
+    ms,
+    proof_only(@layout.plan.spouts),
+    proof_only(@now),
+  )
+  prove every index, spout in @layout.plan.spouts {
+    falling_from(:spout(index), 0, @state.air)
+      == drips_by(@now, spout.rate) - drips_by(old @now, spout.rate)
+  }
+
+  prove every index, was in old @state.vessels {
+    falling_from(:lip(index), 0, @state.air) == spill_of(was, ms)
+  }
+
   @in_basin += land(edit @state.air, edit @state.vessels, edit @events, @layout)
+  prove every event in @events {
+    if event is :landed(landing) { landing.fall_ms >= 1 }
+  }
+
+  prove every source: Source { landed_from(source, 0, @events) == 0 }
 }
 
 pub fn Run.skip_to(edit self, time: Int) {
@@ -216,6 +316,20 @@ pub fn Run.watch_to(edit self, time: Int, visit: fn(Int, Event)) {
     @step(time)
     for event in @events { visit(@now, event) }
   }
+}
+
+fn grow_older(edit air: List<Parcel>, ms: Int) {
+  claim every source: Source {
+    every age_ms: Int {
+      falling_from(source, age_ms, air) == falling_from(source, age_ms - ms, old air)
+    }
+  }
+
+  claim if every parcel in old air { parcel.age_ms + ms > 0 } {
+    every source: Source { falling_from(source, 0, air) == 0 }
+  }
+
+  for edit parcel in air { parcel.age_ms += ms }
 }
 
 spec fn has_swung(was: Vessel, vessel: Vessel, ms: Int) -> Bool {
@@ -239,15 +353,63 @@ fn swing(edit vessels: List<Vessel>, edit air: List<Parcel>, ms: Int) {
 
   claim vessels.size == (old vessels).size
   claim every index, was in old vessels { has_swung(was, vessels[index], ms) }
+  claim every source: Source {
+    every age_ms: Int {
+      falling_from(source, age_ms, air) - falling_from(source, age_ms, old air)
+        == if age_ms == 0 and source is :lip(index) and index < vessels.size {
+          spill_of((old vessels)[index], ms)
+        } else {
+          0
+        }
+    }
+  }
 
   for index in 0..vessels.size {
+    invariant every source: Source {
+      every age_ms: Int {
+        falling_from(source, age_ms, air) - falling_from(source, age_ms, old air)
+          == if age_ms == 0 and source is :lip(done) and done < index {
+            spill_of((old vessels)[done], ms)
+          } else {
+            0
+          }
+      }
+    }
+
     drops = vessels[index].wait(ms)
     if drops > 0 { air.push(Parcel { source: :lip(index), drops }) }
   }
 }
 
+// How many drops the first `count` spouts add to the water that has this source and age.
+spec fn fresh_drips(
+  source: Source,
+  age_ms: Int,
+  count: Int,
+  spouts: [Spout],
+  now: Int,
+  ms: Int,
+) -> Int {
+  if age_ms == 0
+      and source is :spout(index)
+      and index < count
+      and spouts.get(index) is some(spout) {
+    drips_by(now, spout.rate) - drips_by(now - ms, spout.rate)
+  } else {
+    0
+  }
+}
+
 // Returns how many drops fell.
-fn drip(edit nozzles: List<Nozzle>, edit air: List<Parcel>, ms: Int) -> Int {
+fn drip(
+  edit nozzles: List<Nozzle>,
+  edit air: List<Parcel>,
+  ms: Int,
+  spouts: ProofOnly<List<Spout>>,
+  now: ProofOnly<Int>,
+) -> Int {
+  proved require 1 <= ms <= now and keep_time(nozzles, spouts, now - ms)
+  claim keep_time(nozzles, spouts, now) and result == due_by(now, spouts) - due_by(now - ms, spouts)
   claim falling(air) == falling(old air) + result
   claim (old air).is_prefix_of(air)
   claim every parcel in air[(old air).size..] {
@@ -257,12 +419,11 @@ fn drip(edit nozzles: List<Nozzle>, edit air: List<Parcel>, ms: Int) -> Int {
       and index < nozzles.size
   }
 
-  claim every time: Int {
-    every spouts: List<Spout> {
-      if time >= 0 and keep_time(old nozzles, spouts, time) {
-        keep_time(nozzles, spouts, time + ms)
-          and result == due_by(time + ms, spouts) - due_by(time, spouts)
-      }
+  claim every source: Source {
+    every age_ms: Int {
+      falling_from(source, age_ms, air)
+        == falling_from(source, age_ms, old air)
+          + fresh_drips(source, age_ms, spouts.size, spouts, now, ms)
     }
   }
 
@@ -270,12 +431,13 @@ fn drip(edit nozzles: List<Nozzle>, edit air: List<Parcel>, ms: Int) -> Int {
   for index in 0..nozzles.size {
     invariant nozzles.size == (old nozzles).size
     invariant every later in index..nozzles.size { nozzles[later] == (old nozzles)[later] }
-    invariant every time: Int {
-      every spouts: List<Spout> {
-        if time >= 0 and keep_time(old nozzles, spouts, time) {
-          keep_time(nozzles[..index], spouts[..index], time + ms)
-            and dripped == due_by(time + ms, spouts[..index]) - due_by(time, spouts[..index])
-        }
+    invariant keep_time(nozzles[..index], spouts[..index], now)
+    invariant dripped == due_by(now, spouts[..index]) - due_by(now - ms, spouts[..index])
+    invariant every source: Source {
+      every age_ms: Int {
+        falling_from(source, age_ms, air)
+          == falling_from(source, age_ms, old air)
+            + fresh_drips(source, age_ms, index, spouts, now, ms)
       }
     }
 
@@ -308,6 +470,15 @@ fn land(
   layout: Layout,
 ) -> Int {
   require events.is_empty()
+  proved require every parcel in air { has_passed_none(parcel, vessels, layout) }
+  claim passes_none_upright(air, events, vessels, layout)
+  claim every source: Source {
+    every age_ms: Int {
+      falling_from(source, age_ms, air) + landed_from(source, age_ms, events)
+        == falling_from(source, age_ms, old air)
+    }
+  }
+
   proved require every parcel in air { is_on_course(parcel, parcel.age_ms, layout) }
   claim every parcel in air {
     is_on_course(parcel, parcel.age_ms, layout) and not is_due(parcel, layout)
@@ -326,6 +497,15 @@ fn land(
     invariant every parcel in air { is_on_course(parcel, parcel.age_ms, layout) }
     invariant at <= air.size and every before in 0..at { not is_due(air[before], layout) }
     invariant every event in events { lands_on_course(event, layout) }
+    invariant every parcel in air { has_passed_none(parcel, vessels, layout) }
+    invariant landings_pass_none(events, vessels, layout)
+    invariant every from: Source {
+      every age: Int {
+        falling_from(from, age, air) + landed_from(from, age, events)
+          == falling_from(from, age, old air)
+      }
+    }
+
     invariant to_basin == caught_by_basin(events)
     invariant vessels.size == (old vessels).size
     invariant every index, was in old vessels { has_caught(was, vessels[index], index, events) }
