@@ -5,9 +5,7 @@ import ./run { Run }
 // The evidence for a cycle: the sculpture at two times, with the same state at both.
 pub type Cycle { pub readonly first: Run, pub readonly again: Run }
   claim @first.now < @again.now
-  claim @first.state.nozzles == @again.state.nozzles
-  claim @first.state.vessels == @again.state.vessels
-  claim @first.state.air == @again.state.air
+  claim identical(@first.layout, @again.layout) and identical(@first.state, @again.state)
 
 pub fn Cycle.start(self) -> Int { @first.now }
 pub fn Cycle.end(self) -> Int { @again.now }
@@ -18,6 +16,29 @@ pub fn Cycle.drops(self) -> Int {
   claim result == @again.in_basin - @first.in_basin
 
   @again.dripped - @first.dripped
+}
+
+// Nothing calls this. It proves that a State really is the entire state: from the two ends of a
+// cycle, the same things happen after the same times, however long they go on. It would fail if a
+// step came to depend on something that a Run kept outside its State.
+pub fn goes_on_repeating(cycle: Cycle, ms: Size) -> Bool {
+  claim result
+
+  var first = copy cycle.first, again = copy cycle.again
+  while first.now < cycle.start() + ms {
+    invariant identical(first.layout, again.layout) and identical(first.state, again.state)
+    invariant again.now - first.now == cycle.period()
+
+    first.step(cycle.start() + ms)
+    again.step(cycle.end() + ms)
+    if again.now - first.now != cycle.period()
+        or first.state != again.state
+        or first.events != again.events {
+      return false
+    }
+  }
+
+  true
 }
 
 // Finds the shortest period and its earliest start. If there's no answer, then no state recurs in

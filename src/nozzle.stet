@@ -16,6 +16,17 @@ pub spec fn is_on_time(nozzle: Nozzle, time: Int) -> Bool {
   time * nozzle.rate.drops == drips_by(time, nozzle.rate) * nozzle.rate.ms + nozzle.gathered
 }
 
+// How many whole drops the nozzle will make in this much more time.
+pub spec fn drips_in(ms: Int, nozzle: Nozzle) -> Int {
+  (nozzle.gathered + ms * nozzle.rate.drops) / nozzle.rate.ms
+}
+
+pub proof fn drips_add_up(nozzle: Nozzle, time: Int, ms: Int) {
+  require time >= 0, ms >= 0, is_on_time(nozzle, time)
+
+  claim drips_by(time, nozzle.rate) + drips_in(ms, nozzle) == drips_by(time + ms, nozzle.rate)
+}
+
 pub fn Nozzle.new(rate: Rate) -> Nozzle {
   claim result.rate == rate and is_on_time(result, 0)
 
@@ -34,7 +45,7 @@ pub fn Nozzle.wait(edit self, ms: Int) -> Bool {
   require 1 <= ms <= @ms_to_drip()
   claim result == (ms == (old self).ms_to_drip())
   claim @gathered + (if result { @rate.ms } else { 0 }) == old @gathered + ms * @rate.drops
-  claim @rate == old @rate
+  claim @rate == old @rate and drips_in(ms, old self) == if result { 1 } else { 0 }
   claim every time: Int {
     if time >= 0 and is_on_time(old self, time) {
       is_on_time(self, time + ms)

@@ -5,7 +5,7 @@
 part run_terms
 
 import ./layout { Fall, Layout, Source, Stop, fall_of }
-import ./nozzle { Nozzle, drips_by, is_on_time }
+import ./nozzle { Nozzle, drips_add_up, drips_by, drips_in, is_on_time }
 import ./plan { Spout }
 import ./vessel { Vessel, is_made_to, swung_ms }
 
@@ -59,7 +59,8 @@ pub type Run {
   claim passes_none_upright(@state.air, @events, @state.vessels, @layout)
 
 pub fn Run.new(take layout: Frozen<Layout>) -> Run {
-  claim result.now == 0 and result.dripped == 0
+  claim identical(result.layout, layout) and result.now == 0 and result.dripped == 0
+  claim every vessel in result.state.vessels { vessel.pose is :upright }
 
   state = State {
     nozzles: layout.plan.spouts.map(spout => Nozzle(spout.rate)),
@@ -84,14 +85,19 @@ pub fn Run.next_time(self, deadline: Int) -> Int {
     }
   }
 
-  var ms = deadline - @now
-  for nozzle in @state.nozzles { ms = min(ms, nozzle.ms_to_drip()) }
-  for vessel in @state.vessels { ms = min(ms, vessel.ms_to_next_pose() else ms) }
-  for parcel in @state.air {
-    ms = min(ms, parcel.due_ms(@layout.fall(parcel.source)) - parcel.age_ms)
+  @now + @state.quiet_ms(deadline - @now, @layout)
+}
+
+// How long until the next event, up to a limit.
+fn State.quiet_ms(self, limit: Int, layout: Layout) -> Int {
+  var ms = limit
+  for nozzle in @nozzles { ms = min(ms, nozzle.ms_to_drip()) }
+  for vessel in @vessels { ms = min(ms, vessel.ms_to_next_pose() else ms) }
+  for parcel in @air {
+    ms = min(ms, parcel.due_ms(layout.fall(parcel.source)) - parcel.age_ms)
   }
 
-  @now + ms
+  ms
 }
 
 // Goes on to the next event, or to `deadline` if that comes first.
@@ -149,16 +155,12 @@ pub fn Run.step(edit self, deadline: Int) {
   @events.clear()
   grow_older(edit @state.air, ms)
   swing(edit @state.vessels, edit @state.air, ms)
-  @dripped += drip(
-    edit @state.nozzles,
-    edit @state.air,
-    ms,
-    proof_only(@layout.plan.spouts),
-    proof_only(@now),
-  )
+  @dripped += drip(edit @state.nozzles, edit @state.air, ms)
   prove every index, spout in @layout.plan.spouts {
     falling_from(:spout(index), 0, @state.air)
       == drips_by(@now, spout.rate) - drips_by(old @now, spout.rate)
+  } by {
+    drips_add_up((old @state.nozzles)[index], old @now, ms)
   }
 
   prove every index, was in old @state.vessels {
@@ -240,15 +242,7 @@ fn swing(edit vessels: List<Vessel>, edit air: List<Parcel>, ms: Int) {
 }
 
 // Returns how many drops fell.
-fn drip(
-  edit nozzles: List<Nozzle>,
-  edit air: List<Parcel>,
-  ms: Int,
-  spouts: ProofOnly<List<Spout>>,
-  now: ProofOnly<Int>,
-) -> Int {
-  proved require 1 <= ms <= now and keep_time(nozzles, spouts, now - ms)
-  claim keep_time(nozzles, spouts, now) and result == due_by(now, spouts) - due_by(now - ms, spouts)
+fn drip(edit nozzles: List<Nozzle>, edit air: List<Parcel>, ms: Int) -> Int {
   claim falling(air) == falling(old air) + result
   claim (old air).is_prefix_of(air)
   claim every parcel in air[(old air).size..] {
@@ -262,7 +256,16 @@ fn drip(
     every age_ms: Int {
       falling_from(source, age_ms, air)
         == falling_from(source, age_ms, old air)
-          + fresh_drips(source, age_ms, spouts.size, spouts, now, ms)
+          + fresh_drips(source, age_ms, nozzles.size, old nozzles, ms)
+    }
+  }
+
+  claim every time: Int {
+    every spouts: List<Spout> {
+      if time >= 0 and keep_time(old nozzles, spouts, time) {
+        keep_time(nozzles, spouts, time + ms)
+          and result == due_by(time + ms, spouts) - due_by(time, spouts)
+      }
     }
   }
 
@@ -270,13 +273,20 @@ fn drip(
   for index in 0..nozzles.size {
     invariant nozzles.size == (old nozzles).size
     invariant every later in index..nozzles.size { nozzles[later] == (old nozzles)[later] }
-    invariant keep_time(nozzles[..index], spouts[..index], now)
-    invariant dripped == due_by(now, spouts[..index]) - due_by(now - ms, spouts[..index])
     invariant every source: Source {
       every age_ms: Int {
         falling_from(source, age_ms, air)
           == falling_from(source, age_ms, old air)
-            + fresh_drips(source, age_ms, index, spouts, now, ms)
+            + fresh_drips(source, age_ms, index, old nozzles, ms)
+      }
+    }
+
+    invariant every time: Int {
+      every spouts: List<Spout> {
+        if time >= 0 and keep_time(old nozzles, spouts, time) {
+          keep_time(nozzles[..index], spouts[..index], time + ms)
+            and dripped == due_by(time + ms, spouts[..index]) - due_by(time, spouts[..index])
+        }
       }
     }
 

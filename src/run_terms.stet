@@ -162,19 +162,12 @@ spec fn has_swung(was: Vessel, vessel: Vessel, ms: Int) -> Bool {
 }
 
 // How many drops the first `count` spouts add to the water that has this source and age.
-spec fn fresh_drips(
-  source: Source,
-  age_ms: Int,
-  count: Int,
-  spouts: [Spout],
-  now: Int,
-  ms: Int,
-) -> Int {
+spec fn fresh_drips(source: Source, age_ms: Int, count: Int, nozzles: [Nozzle], ms: Int) -> Int {
   if age_ms == 0
       and source is :spout(index)
       and index < count
-      and spouts.get(index) is some(spout) {
-    drips_by(now, spout.rate) - drips_by(now - ms, spout.rate)
+      and nozzles.get(index) is some(nozzle) {
+    drips_in(ms, nozzle)
   } else {
     0
   }

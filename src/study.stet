@@ -12,11 +12,17 @@ pub type Study {
   pub readonly cycle: Cycle?,
   pub readonly end: Int,
 }
+  // The cycle is this sculpture's.
+  claim if @cycle is some(repeat) { identical(repeat.first.layout, @layout) }
 
 // The study ends with the first cycle, or after `show_ms` if that's sooner. The search goes at
 // least as far as what's shown, so that a repeat that can be seen is never left unreported.
 pub fn Study.new(take plan: Plan, show_ms: Int, search_ms: Int) -> Study {
   require show_ms >= 1
+  claim identical(result.layout.plan, plan)
+  claim result.search_ms >= search_ms and result.search_ms >= show_ms
+  claim 1 <= result.end <= show_ms
+  claim result.end == show_ms or (result.cycle is some(repeat) and repeat.again.now == result.end)
 
   laid_out = Frozen.of(Layout(plan))
   searched_ms = max(search_ms, show_ms)
@@ -37,4 +43,8 @@ pub fn Study.loop_start(self) -> Int? {
 // Without a whole cycle to loop, the animation starts again from dry.
 pub fn Study.playback(self) -> Playback { Playback { loop_start: @loop_start() else 0, end: @end } }
 
-pub fn Study.start_run(self) -> Run { Run(@layout) }
+pub fn Study.start_run(self) -> Run {
+  claim identical(result.layout, @layout) and result.now == 0
+
+  Run(@layout)
+}
