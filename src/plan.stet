@@ -73,11 +73,29 @@ pub fn Bucket.lip(self) -> Point {
   Point { x: @x + @pours.sign * (@width / 2), height: @floor() }
 }
 
+// Whether a point is in the bucket's box, or on its edge.
+pub spec fn is_in_box(bucket: Bucket, x: Int, height: Int) -> Bool {
+  2 * (x - bucket.x).abs() <= bucket.width and 4 * (height - bucket.height).abs() <= bucket.width
+}
+
 pub fn Bucket.encloses(self, point: Point) -> Bool {
+  claim result == is_in_box(self, point.x, point.height)
+
   @left() <= point.x <= @right() and @floor() <= point.height <= @mouth()
 }
 
+pub spec fn share_a_point(one: Bucket, other: Bucket) -> Bool {
+  opaque
+  any point: Point {
+    is_in_box(one, point.x, point.height) and is_in_box(other, point.x, point.height)
+  }
+}
+
 pub fn Bucket.touches(self, other: Bucket) -> Bool {
+  claim result == share_a_point(self, other)
+
+  spec corner = Point { x: max(@left(), other.left()), height: max(@floor(), other.floor()) }
+  prove if @encloses(corner) and other.encloses(corner) { share_a_point(self, other) }
   @left() <= other.right()
     and other.left() <= @right()
     and @floor() <= other.mouth()

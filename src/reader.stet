@@ -1,6 +1,7 @@
 // Reads the file that describes a sculpture. README.md gives its format.
 import ./plan {
-  Bucket, Capacity, Delay, Direction, Length, Offset, Plan, Point, Spout, micrometres_per_cm,
+  Bucket, Capacity, Delay, Direction, Length, Offset, Plan, Point, Spout, is_in_box,
+  micrometres_per_cm, share_a_point,
 }
 import ./units
 
@@ -15,9 +16,22 @@ type BadLine { message: Text }
 
 fn refuse(take message: Text) -> never { fail BadLine { message } }
 
+spec fn are_apart(spouts: [Spout], buckets: [Bucket]) -> Bool {
+  every at, bucket in buckets {
+    every spout in spouts { not is_in_box(bucket, spout.x, spout.height) }
+      and every earlier in buckets[..at] { not share_a_point(bucket, earlier) }
+  }
+}
+
 pub fn read_plan(text: Str) -> Plan {
+  claim if succeeds {
+    result.spouts.size >= 1 and are_apart(result.spouts, result.buckets)
+  }
+
   var title: Text? = none, spouts = List<Spout>(), buckets = List<Bucket>(), names = Set<Text>()
   for index, line in text.trim_prefix("\u{feff}").lines() {
+    invariant are_apart(spouts, buckets)
+
     {
       words = words_of(line)
       if words is ["spout" | "bucket", name, ..] and not names.add(name) {
@@ -149,12 +163,18 @@ fn read_bucket(name: Str, words: [Str]) -> Bucket {
 }
 
 fn check_clear_of_spout(spout: Spout, buckets: [Bucket]) {
+  claim succeeds == every bucket in buckets { not is_in_box(bucket, spout.x, spout.height) }
+
   for bucket in buckets {
     if bucket.encloses(spout.nozzle()) { refuse("{spout.name} touches {bucket.name}") }
   }
 }
 
 fn check_clear_of_bucket(bucket: Bucket, spouts: [Spout], others: [Bucket]) {
+  claim succeeds
+    == (every spout in spouts { not is_in_box(bucket, spout.x, spout.height) }
+      and every other in others { not share_a_point(bucket, other) })
+
   for spout in spouts {
     if bucket.encloses(spout.nozzle()) { refuse("{bucket.name} touches {spout.name}") }
   }
