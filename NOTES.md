@@ -34,7 +34,8 @@
 - "No cycle" means that no state recurs within the search, which goes at least as far as `--show`. A
   cycle that closes somewhat later may be found too, and is then reported.
 - A plan is refused if it has no spout, if two parts share a name, if a bucket touches another, a
-  nozzle or the basin, or if it has a control character outside a comment. A name is one word.
+  nozzle or the basin, or if it has a control character other than a tab outside a comment. A line
+  ends with LF or CR LF. A name is one word.
 - A number in a plan that's finer than a millimetre, a millisecond or three decimal places is
   refused, and never rounded. `--show` and `--search` are rounded down to a millisecond.
 - To keep the arithmetic exact, lengths go up to 10 km, a plan's times to 24 h, capacities to a

@@ -65,12 +65,11 @@ pub fn read_plan(text: Str) -> Plan {
 
 fn words_of(line: Str) -> List<Str> {
   (content, _) = line.cut('#')
-  words = content.words().list()
-  if words.any(word => word.char_list().any(char => char.is_unsafe_to_print())) {
+  if content.char_list().any(char => char != '\t' and char.is_unsafe_to_print()) {
     refuse("there's a control character")
   }
 
-  words
+  content.words().list()
 }
 
 // The words that follow each keyword on a line.

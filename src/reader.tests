@@ -1,3 +1,5 @@
+import ./jumbles { jumble }
+import ./plan { Rate }
 import ./samples { bucket, spout }
 
 const tap = "spout tap at 0 100 drips 1/s\n"
@@ -28,6 +30,39 @@ test "a plan is read, with comments, defaults and settings in any order" {
     bucket(0, 50),
     Bucket { ..bucket(30, 20, 12, :left, 150, 2000), name: "cup2", width: 75_000 },
   ]
+}
+
+fn cm(length: Int) -> Text { (F64(length) / 10_000.0).to_fixed(1) }
+
+test "a sculpture that's written out is read back the same" (seed: u32) {
+  var plan = jumble(seed), text = "title {plan.title}\n"
+  for edit part in plan.spouts {
+    Spout { name, x, height, rate } = part
+    text += "spout {name} at {cm(x)} {cm(height)} drips {rate.drops}/{rate.ms}ms\n"
+    part.rate = Rate { drops: 1000 * part.rate.drops, ms: 1000 * part.rate.ms }
+  }
+
+  for part in plan.buckets {
+    text += "bucket {part.name} at {cm(part.x)} {cm(part.height)} holds {part.capacity}"
+    text += " pours {part.pours.name} width {cm(part.width)}"
+    text += " tip {part.tip_ms}ms return {part.return_ms}ms\n"
+  }
+
+  expect read_plan(text) == plan
+}
+
+test "a name is taken by a spout or a bucket alike" {
+  expect complaint("bucket tap at 0 50 holds 3 pours right") == "the name tap is already taken"
+  again = each("spout cup at 90 90 drips 1/s", "bucket cup at 90 50 holds 3 pours right")
+  expect read_plan("{tap}{cup}\n{again}") fails Mistake {
+    line: 3,
+    message: "the name cup is already taken",
+  }
+}
+
+test "a control character is refused even where it could pass for a space" {
+  expect complaint("title A{each("\r", "\u{c}", "\u{b}")}{cup}") == "there's a control character"
+  expect complaint("title\tA\t# \u{c}\u{1b}") == "accepted"
 }
 
 expect read_plan(cup) fails Mistake { line: none, message: "there's no spout" }
