@@ -1,6 +1,6 @@
 // A slow, plain model of a sculpture, which moves every drop by itself in every millisecond. It
 // shares only the plan's types with the real code.
-import ./plan { Plan }
+import ./plan { Bucket, Plan }
 
 pub data Drop { source: Int, x: Int, from_height: Int, age: Int }
 
@@ -32,7 +32,7 @@ pub fn Model.new(take plan: Plan) -> Model {
 }
 
 // Whether a drop has come down to a height after falling for so long: s = g t² / 2.
-fn Drop.has_reached(self, height: Int, age: Int) -> Bool {
+pub fn Drop.has_reached(self, height: Int, age: Int) -> Bool {
   981 * age * age >= 200 * (@from_height - height)
 }
 
@@ -53,6 +53,10 @@ pub fn Model.tick(edit self) {
   }
 }
 
+pub fn Model.run_to(edit self, time: Int) {
+  while @now < time { @tick() }
+}
+
 fn Model.swing_buckets(edit self) {
   for index, bucket in @plan.buckets {
     edit cup = @scene.cups[index]
@@ -60,35 +64,36 @@ fn Model.swing_buckets(edit self) {
     cup.tipped_for = if elapsed < bucket.tip_ms + bucket.return_ms { elapsed } else { none }
     if elapsed != bucket.tip_ms { continue }
 
-    x = if bucket.pours is :left {
-      bucket.x - bucket.width / 2
-    } else {
-      bucket.x + bucket.width / 2
-    }
-
+    (x, from_height) = lip_of(bucket)
     for _ in 0..replace(edit cup.water, 0) {
-      @scene.drops.push(Drop {
-        source: -1 - index,
-        x,
-        from_height: bucket.height - bucket.width / 4,
-        age: 0,
-      })
+      @scene.drops.push(Drop { source: -1 - index, x, from_height, age: 0 })
     }
   }
 }
 
-fn Model.has_landed(edit self, drop: Drop) -> Bool {
+// How far across and how high.
+pub fn lip_of(bucket: Bucket) -> (Int, Int) {
+  x = if bucket.pours is :left { bucket.x - bucket.width / 2 } else { bucket.x + bucket.width / 2 }
+  (x, bucket.height - bucket.width / 4)
+}
+
+// The buckets whose mouths the drop has come to in its last millisecond, highest first.
+pub fn Drop.mouths_crossed(self, plan: Plan) -> List<Int> {
   var crossed = List<(Int, Int)>()
-  for index, bucket in @plan.buckets {
+  for index, bucket in plan.buckets {
     mouth = bucket.height + bucket.width / 4
-    if 2 * (drop.x - bucket.x).abs() < bucket.width
-        and drop.has_reached(mouth, drop.age)
-        and not drop.has_reached(mouth, drop.age - 1) {
+    if 2 * (@x - bucket.x).abs() < bucket.width
+        and @has_reached(mouth, @age)
+        and not @has_reached(mouth, @age - 1) {
       crossed.push((-mouth, index))
     }
   }
 
-  for (_, index) in crossed.sorted() {
+  crossed.sorted().map(((_, index)) => index)
+}
+
+fn Model.has_landed(edit self, drop: Drop) -> Bool {
+  for index in drop.mouths_crossed(@plan) {
     edit cup = @scene.cups[index]
     if cup.tipped_for is not none {
       @missed[index] += 1

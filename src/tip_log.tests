@@ -1,4 +1,5 @@
-import ./model { Model }
+import ./jumbles { jumble }
+import ./model { Drop, Model, lip_of }
 import ./plan { Bucket }
 import ./samples { Sketch, bucket, plan_of, spout }
 
@@ -57,28 +58,85 @@ fn rows_under(log: Str, heading: Str) -> List<List<Text>> {
   section.lines()[2..].map(line => line.words().map(word => Text(word)))
 }
 
-test "the log has the model's tips and totals" (sketch: Sketch) {
-  var plan = sketch.plan()
-  for index in 0..plan.buckets.size { plan.buckets[index].name = "b{index}" }
-  study = Study(plan, 3000, 1)
-  log = write(study)
+fn in_seconds(ms: Int) -> Text { "{ms / 1000}.{(ms % 1000).zero_pad(3)}" }
 
+fn expect_model_tips(log: Str, study: Study, plan: Plan) {
   var model = Model(plan)
-  while model.now < study.end { model.tick() }
-  expect rows_under(log, "Tips in").map(row => row[..5].join(" ")) == model.tips.map(tip => {
-    Bucket { tip_ms, return_ms, capacity, .. } = plan.buckets[tip.bucket]
-    times = [tip.at, tip.at + tip_ms, tip.at + tip_ms + return_ms]
-    "{times.map(ms => "{ms / 1000}.{(ms % 1000).zero_pad(3)}").join(" ")} b{tip.bucket} {capacity}"
+  model.run_to(study.end)
+  expect rows_under(log, "Tips in").map(row => row.join(" ")) == model.tips.map(tip => {
+    Bucket { name, tip_ms, return_ms, capacity, .. } = plan.buckets[tip.bucket]
+    times = [tip.at, tip.at + tip_ms, tip.at + tip_ms + return_ms].map(ms => in_seconds(ms))
+    mark = if study.cycle is some(cycle) and tip.at > cycle.start() { " in the cycle" } else { "" }
+    "{times.join(" ")} {name} {capacity}{mark}"
   })
 
+  (held, in_air) = (model.scene.cups.sum(cup => cup.water), model.scene.drops.size)
+  places = "{held} in buckets + {in_air} in the air + {model.in_basin} in the basin"
+  expect log.contains("Drops so far: {held + in_air + model.in_basin} dripped = {places}.\n")
+}
+
+fn expect_model_totals(log: Str, study: Study, plan: Plan) {
   (from, to) = if study.cycle is some(cycle) { (cycle.start(), cycle.end()) } else { (0, 3000) }
-  model = Model(plan)
-  while model.now < from { model.tick() }
-  model.tips.clear()
-  model.missed.fill(0)
-  while model.now < to { model.tick() }
-  for index, row in rows_under(log, "Totals") {
-    tip_count = model.tips.count(tip => tip.bucket == index)
-    expect row.join(" ") == "b{index} {tip_count} {model.missed[index]}"
+  var model = Model(plan)
+  model.run_to(from)
+  model = Model { ..model, in_basin: 0, tips: [], missed: plan.buckets.map(_ => 0) }
+  model.run_to(to)
+
+  var rows = List<Text>()
+  for index, bucket in plan.buckets {
+    rows.push("{bucket.name} {model.tips.count(tip => tip.bucket == index)} {model.missed[index]}")
   }
+
+  expect rows_under(log, "Totals").map(row => row.join(" ")) == rows
+  expect log.contains("Each cycle takes {model.in_basin} drop") == (study.cycle is not none)
+}
+
+// What's under a point, found by letting one drop fall past everything.
+fn model_route(x: Int, height: Int, plan: Plan) -> Text {
+  var drop = Drop { source: 0, x, from_height: height, age: 0 }, route = ""
+  while not drop.has_reached(0, drop.age) {
+    drop.age += 1
+    for index in drop.mouths_crossed(plan) {
+      route += "{plan.buckets[index].name} ({in_seconds(drop.age)} s), then "
+    }
+  }
+
+  "{route}the basin ({in_seconds(drop.age)} s)"
+}
+
+fn expect_model_routes(log: Str, plan: Plan) {
+  rows = plan.spouts.map(spout => "spout {spout.name} {model_route(spout.x, spout.height, plan)}")
+    + plan.buckets.map(bucket => {
+      (x, height) = lip_of(bucket)
+      "lip of {bucket.name} {model_route(x, height, plan)}"
+    })
+
+  expect log.lines()[3..4 + rows.size].map(line => line.words().list().join(" ")) == rows + [""]
+}
+
+fn expect_model_log(plan: Plan) {
+  study = Study(plan, 3000, 1)
+  log = write(study)
+  expect_model_routes(log, plan)
+  expect_model_tips(log, study, plan)
+  expect_model_totals(log, study, plan)
+}
+
+test "the log has the model's routes, tips and totals" (sketch: Sketch) {
+  var plan = sketch.plan()
+  for index in 0..plan.buckets.size { plan.buckets[index].name = "b{index}" }
+  expect_model_log(plan)
+}
+
+test "an irregular sculpture's log is the model's" (seed: u32) { expect_model_log(jumble(seed)) }
+
+test "a sculpture with no buckets has no totals" {
+  expect write(Study(plan_of([spout(0, 100)], []), 60_000, 60_000))
+    .ends_with("repeats every 1 s.\nEach cycle takes 1 drop to the basin.\n")
+}
+
+test "a tip at the very start of a cycle is counted at its end instead" {
+  cycle = Study(jumble(497), 3000, 1).cycle else panic("this jumble has a short cycle")
+  expect cycle.first.events.any(event => event is :tipped(_))
+  expect_model_log(jumble(497))
 }
