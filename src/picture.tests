@@ -1,6 +1,10 @@
+import ./jumbles { jumble }
+import ./model { Cup, Model }
 import ./plan { Plan }
+import ./player { value_at }
 import ./reader
-import ./samples { bucket, plan_of, spout }
+import ./samples { Sketch, bucket, plan_of, spout }
+import ./viewer { DrawnBucket, Picture }
 
 fn one_cup() -> Plan { plan_of([spout(0, 100)], [bucket(0, 50, pours: :left)]) }
 
@@ -44,4 +48,139 @@ test "any plan that the types allow is drawn with finite numbers" (plan: Plan, f
 test "a moment of a very tall, fast sculpture doesn't wait for its drops to land" {
   plan = reader.read_plan("spout tap at 0 1000000 drips 1000/s")
   expect draw(Study(plan, 50, 50)).count("attributeName='transform' type='translate'") == 51
+}
+
+fn is_near(one: F64, other: F64, tolerance: F64) -> Bool { (one - other).abs() <= tolerance }
+
+// Positions are written to two decimal places.
+fn is_at(drawn: F64, exact: F64) -> Bool { is_near(drawn, exact, 0.006) }
+
+fn expect_in_place(drawn: DrawnBucket, bucket: Bucket, view: View) {
+  expect drawn.label == "{bucket.name} · {bucket.capacity}"
+  expect is_at(drawn.x, view.x(bucket.x)) and is_at(drawn.y, view.y(bucket.height))
+  expect is_at(100.0 * drawn.scale_y, view.size(bucket.width))
+  expect drawn.scale_x == if bucket.pours is :left { 0.0 - drawn.scale_y } else { drawn.scale_y }
+}
+
+// A bucket speeds up as it tips. It lingers for a third of its return, and then slows to a stop.
+fn expect_bucket(drawn: DrawnBucket, bucket: Bucket, cup: Cup, time: Int) {
+  (tilt, level) = (value_at(drawn.tilt, time), value_at(drawn.level, time))
+  expect is_near(tilt + value_at(drawn.counter_tilt, time), 0.0, 0.01)
+
+  (spills, back) = (bucket.tip_ms, bucket.tip_ms + bucket.return_ms)
+  drained = spills + bucket.return_ms / 3
+  (expected_tilt, expected_level) = match cup.tipped_for {
+    none => (0.0, 26.0 - 45.0 * F64(cup.water) / F64(bucket.capacity))
+    some(ms) if ms < spills => {
+      progress = (F64(ms) / F64(spills)).powi(2)
+      (53.13 * progress, 21.0 * progress - 19.0)
+    }
+    some(ms) if ms < drained => (53.13, 2.0 + 24.0 * F64(ms - spills) / F64(drained - spills))
+    some(ms) => (53.13 * (F64(back - ms) / F64(back - drained)).powi(2), 26.0)
+  }
+
+  // The player looks a microsecond late, which is 0.11 degrees in a return of one millisecond.
+  expect is_near(tilt, expected_tilt, 0.15) and is_near(level, expected_level, 0.05)
+}
+
+data Spot { x: F64, y: F64 }
+
+// The spots that can't each be given one of the others, in the same line and within a pixel.
+fn unmatched(spots: [Spot], others: [Spot]) -> List<Spot> {
+  var free = others.sorted_by(other => other.y), left_over = List<Spot>()
+  for spot in spots.sorted_by(spot => spot.y) {
+    match free.find_where(other => is_at(other.x, spot.x) and is_near(other.y, spot.y, 1.0)) {
+      some(at) => _ = free.remove(at)
+      none => left_over.push(spot)
+    }
+  }
+
+  left_over
+}
+
+// Each of the model's drops is drawn where it is. Any other that's in sight is entering a bucket.
+fn expect_drops(picture: Picture, model: Model, view: View) {
+  var drawn = List<Spot>(), in_the_open = List<Spot>()
+  for train in picture.trains {
+    fallen = value_at(train.fallen, model.now)
+    head = Spot { x: train.x, y: train.y + fallen }
+    is_in_bucket = model.plan.buckets.any(bucket => {
+      view.x(bucket.left()) < head.x < view.x(bucket.right())
+        and view.y(bucket.mouth()) - 1.0 < head.y < view.y(bucket.floor())
+    })
+
+    if fallen < train.visible + 1.0 { drawn.grow_by(train.drops, head) }
+    if fallen < train.visible - 1.0 and not is_in_bucket { in_the_open.grow_by(train.drops, head) }
+  }
+
+  real = model.scene.drops.map(drop => {
+    Spot { x: view.x(drop.x), y: view.y(drop.from_height - 981 * drop.age * drop.age / 200) }
+  })
+
+  expect unmatched(real, drawn).is_empty() and unmatched(in_the_open, real).is_empty()
+}
+
+// A drop grows steadily from one drip to the next.
+fn expect_forming(picture: Picture, plan: Plan, view: View, time: Int) {
+  expect picture.forming.size == plan.spouts.size
+  for index, spout in plan.spouts {
+    drawn = picture.forming[index]
+    expect is_at(drawn.x, view.x(spout.x)) and is_at(drawn.y, view.y(spout.height))
+
+    count = time * spout.rate.drops / spout.rate.ms
+    last = (count * spout.rate.ms).ceil_div(spout.rate.drops)
+    next = ((count + 1) * spout.rate.ms).ceil_div(spout.rate.drops)
+    expect is_near(value_at(drawn.size, time), F64(time - last) / F64(next - last), 0.01)
+  }
+}
+
+// The playhead is at the time that's being shown, which goes back with each loop.
+fn expect_playhead(picture: Picture, study: Study, time: Int) {
+  start = study.loop_start() else 0
+  shown = if time < start { time } else { start + (time - start) % (study.end - start) }
+  expect is_near(value_at(picture.playhead, time), 624.0 * F64(shown) / F64(study.end), 0.02)
+}
+
+fn expect_marks(picture: Picture, plan: Plan, end: Int) {
+  var model = Model(plan)
+  model.run_to(end)
+  expect picture.marks.size == plan.buckets.size
+  for index, bucket in plan.buckets {
+    expect picture.marks[index]
+      == model.tips
+        .filter(tip => tip.bucket == index)
+        .map(tip => {
+          ms = min(bucket.tip_ms + bucket.return_ms, end - tip.at)
+          "M{number(624.0 * F64(tip.at) / F64(end))} 0h{number(max(624.0 * F64(ms) / F64(end), 1.5))}"
+        })
+        .join("")
+  }
+}
+
+fn expect_picture_of_model(plan: Plan) {
+  (study, view) = (Study(plan, 2000, 1), View(plan))
+  picture = Picture(draw(study))
+  expect picture.buckets.size == plan.buckets.size
+  for index, drawn in picture.buckets { expect_in_place(drawn, plan.buckets[index], view) }
+  expect_marks(picture, plan, study.end)
+
+  var model = Model(plan)
+  for time in 0..(if study.loop_start() is none { study.end } else { 3 * study.end }) by 173 {
+    model.run_to(time)
+    for index, drawn in picture.buckets {
+      expect_bucket(drawn, plan.buckets[index], model.scene.cups[index], time)
+    }
+
+    expect_drops(picture, model, view)
+    expect_forming(picture, plan, view, time)
+    expect_playhead(picture, study, time)
+  }
+}
+
+test "the finished picture plays what the model does, in later loops too" (sketch: Sketch) {
+  expect_picture_of_model(sketch.plan())
+}
+
+test "an irregular sculpture's picture plays what the model does" (seed: u32) {
+  expect_picture_of_model(jumble(seed))
 }

@@ -1,0 +1,105 @@
+// Finds the moving parts in a finished picture, from its text alone. Each animation is kept as the
+// text that player.tests can play. Positions are in pixels.
+
+pub data DrawnBucket {
+  x: F64,
+  y: F64,
+  scale_x: F64,
+  scale_y: F64,
+  tilt: Text,
+  counter_tilt: Text,
+  level: Text,
+  label: Text,
+}
+
+// A train of drops, which is hidden once it has fallen further than `visible`.
+pub data Train { x: F64, y: F64, visible: F64, drops: Int, fallen: Text }
+
+// A ripple's radius, or the size of a drop that's forming.
+pub data Growth { x: F64, y: F64, size: Text }
+
+pub data Picture {
+  buckets: List<DrawnBucket> = [],
+  trains: List<Train> = [],
+  ripples: List<Growth> = [],
+  forming: List<Growth> = [],
+  marks: List<Text> = [],  // the path in each row of the score
+  playhead: Text = "",
+}
+
+fn between(text: Str, before: Str, after: Str) -> Str {
+  (_, some(rest)) = text.cut_text(before) else panic("no {before} in {text}")
+  rest.cut_text(after).0
+}
+
+fn number(word: Str) -> F64 { word.to_float() else panic("not a number: {word}") }
+
+fn pair(line: Str, transform: Str) -> (F64, F64) {
+  (first, some(second)) = between(line, "{transform}(", ")").cut(' ') else panic("no pair: {line}")
+  (number(first), number(second))
+}
+
+fn animation(line: Str) -> Text {
+  line.split('<').filter(part => part.starts_with("animate")).map(part => "<{part}").join("")
+}
+
+// The lines of a group, from the one after it opens.
+fn members(lines: [Str]) -> [Str] {
+  lines[..lines.find("</g>") else panic("a group isn't closed")]
+}
+
+fn read_bucket(lines: [Str]) -> DrawnBucket {
+  ((x, y), (scale_x, scale_y)) = (pair(lines[0], "translate"), pair(lines[1], "scale"))
+  DrawnBucket {
+    x,
+    y,
+    scale_x,
+    scale_y,
+    tilt: animation(lines[2]),
+    counter_tilt: animation(lines[4]),
+    level: animation(lines[5]),
+    label: between(lines[11], ">", "<"),
+  }
+}
+
+fn read_trains(svg: Str, lines: [Str]) -> List<Train> {
+  (x, y) = pair(lines[0], "translate")
+  clip = between(svg, "<clipPath id=\"{between(lines[0], "url(#", ")")}\">", "</clipPath>")
+  visible = number(between(clip, "height=\"", "\""))
+  members(lines[1..]).map(line => {
+    Train {
+      x,
+      y,
+      visible,
+      drops: between(line, "<path d=", ">").count("M"),
+      fallen: animation(line),
+    }
+  })
+}
+
+fn read_growths(lines: [Str]) -> List<Growth> {
+  (x, y) = pair(lines[0], "translate")
+  members(lines[1..]).map(line => Growth { x, y, size: animation(line) })
+}
+
+pub fn Picture.new(svg: Str) -> Picture {
+  var picture = Picture {}
+  lines = svg.lines()
+  for at, line in lines {
+    if line.starts_with("<path class=\"hollow\"") {
+      picture.buckets.push(read_bucket(lines[at - 3..]))
+    } else if line.starts_with("<g class=\"drops\"") and line.contains("clip-path") {
+      picture.trains.append(read_trains(svg, lines[at..]))
+    } else if line.starts_with("<g class=\"drops\"") {
+      picture.forming.append(read_growths(lines[at..]))
+    } else if line.starts_with("<g class=\"ripples\"") {
+      picture.ripples.append(read_growths(lines[at..]))
+    } else if line.starts_with("<path stroke=") {
+      picture.marks.push(between(line, " d=\"", "\""))
+    } else if line.starts_with("<path class=\"playhead\"") {
+      picture.playhead = animation(line)
+    }
+  }
+
+  picture
+}
