@@ -25,6 +25,8 @@
 - Everything starts dry and upright, and a spout's first drop takes a full interval to form.
 - Gravity is 9.81 m/s², with no air resistance. Water that misses a bucket isn't slowed by it.
 - A spill leaves the lip all at once, and lands all at once. It's drawn as a train of up to 40 drops.
+- Water that reaches the basin makes a ripple, which spreads for 1.1 s, and carries on as a cycle
+  loops.
 - Water that falls exactly along the edge of a mouth misses it.
 - Within one millisecond, buckets swing first, so one that has just come back catches a drop. Water
   lands in the order in which it began to fall. If that ties, spills come before drips, and then

@@ -11,12 +11,16 @@ pub data Scene { spout_phases: List<Int>, cups: List<Cup>, drops: List<Drop> }
 
 pub data Tip { at: Int, bucket: Int }
 
+// Water from one source reaching the basin.
+pub data Splash { at: Int, source: Int, x: Int }
+
 pub data Model {
   plan: Plan,
   now: Int = 0,
   scene: Scene,
   in_basin: Int = 0,
   tips: List<Tip> = [],
+  splashes: List<Splash> = [],
   missed: List<Int>,
 }
 
@@ -109,6 +113,9 @@ fn Model.has_landed(edit self, drop: Drop) -> Bool {
     return true
   }
 
-  if drop.has_reached(0, drop.age) { @in_basin += 1 }
-  drop.has_reached(0, drop.age)
+  if not drop.has_reached(0, drop.age) { return false }
+  @in_basin += 1
+  splash = Splash { at: @now, source: drop.source, x: drop.x }
+  if @splashes.last() != splash { @splashes.push(splash) }
+  true
 }

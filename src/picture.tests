@@ -120,6 +120,20 @@ fn expect_drops(picture: Picture, model: Model, view: View) {
   expect unmatched(real, drawn).is_empty() and unmatched(in_the_open, real).is_empty()
 }
 
+// Each splash makes one ring, which slows as it spreads for 1.1 s, and has faded by 46 pixels. A
+// spot's y is a ring's radius here.
+fn expect_ripples(picture: Picture, model: Model, view: View) {
+  expect picture.ripples.all(ring => is_at(ring.y, view.y(0)))
+  drawn = picture.ripples.map(ring => Spot { x: ring.x, y: value_at(ring.size, model.now) })
+  real = model.splashes.filter(splash => model.now - splash.at < 1100).map(splash => {
+    time_left = 1.0 - F64(model.now - splash.at) / 1100.0
+    Spot { x: view.x(splash.x), y: 46.0 * (1.0 - time_left * time_left) }
+  })
+
+  expect unmatched(real.filter(ring => ring.y < 45.0), drawn).is_empty()
+  expect unmatched(drawn.filter(ring => ring.y < 45.0), real).is_empty()
+}
+
 // A drop grows steadily from one drip to the next.
 fn expect_forming(picture: Picture, plan: Plan, view: View, time: Int) {
   expect picture.forming.size == plan.spouts.size
@@ -172,6 +186,7 @@ fn expect_picture_of_model(plan: Plan) {
     }
 
     expect_drops(picture, model, view)
+    expect_ripples(picture, model, view)
     expect_forming(picture, plan, view, time)
     expect_playhead(picture, study, time)
   }
@@ -183,4 +198,8 @@ test "the finished picture plays what the model does, in later loops too" (sketc
 
 test "an irregular sculpture's picture plays what the model does" (seed: u32) {
   expect_picture_of_model(jumble(seed))
+}
+
+test "a drop that lands as the cycle ends still ripples the basin" {
+  expect_picture_of_model(plan_of([spout(0, 100)], []))
 }

@@ -32,9 +32,17 @@ pub fn draw(study: Study, view: View) -> List<Html> {
   shapes + study.layout.plan.spouts.map(spout => draw_forming_drop(spout, view, study.playback()))
 }
 
+// Water is still seen after it lands, as a ripple or the end of a spill. So its loop starts later
+// than the cycle, once all that's seen comes from within the cycle. Otherwise each loop would cut
+// off what landed near its end.
+fn falls_playback(study: Study) -> Playback {
+  start = study.loop_start() else return study.playback()
+  Playback { loop_start: start + ripple_ms, end: study.end + ripple_ms }
+}
+
 fn record(study: Study, view: View) -> Recording {
   var recording = Recording { streams: Map(), ripples: Map() }, run = study.start_run()
-  run.watch_to(study.end, (at, event) => {
+  run.watch_to(falls_playback(study).end, (at, event) => {
     :landed(Landing { source, target, drops, fall_ms }) = event else return
     recording.add_fall(Stream(source, target, drops), at - fall_ms, study, view)
     if target is :basin {
@@ -46,7 +54,7 @@ fn record(study: Study, view: View) -> Recording {
   // What's still in the air is never seen to land, so it may as well be bound for the basin.
   for parcel in run.state.air {
     stream = Stream(parcel.source, :basin, parcel.drops)
-    recording.add_fall(stream, study.end - parcel.age_ms, study, view)
+    recording.add_fall(stream, run.now - parcel.age_ms, study, view)
   }
 
   recording
@@ -91,7 +99,7 @@ fn draw_stream(stream: Stream, id: Int, lanes: [Track], study: Study, view: View
   train = train_outline(stream.drops)
   var trains = List<Html>()
   for lane in lanes {
-    trains.push("<path d='{train}'>{lane.animate(:y, study.playback())}</path>\n")
+    trains.push("<path d='{train}'>{lane.animate(:y, falls_playback(study))}</path>\n")
   }
 
   """
@@ -119,7 +127,7 @@ fn draw_ripples(source: Source, lanes: [Track], study: Study, view: View) -> Htm
   x = number(view.x(study.layout.fall(source).from.x))
   var rings = List<Html>()
   for lane in lanes {
-    rings.push("<circle>{lane.animate(:radius, study.playback())}</circle>\n")
+    rings.push("<circle>{lane.animate(:radius, falls_playback(study))}</circle>\n")
   }
 
   """

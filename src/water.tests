@@ -21,7 +21,7 @@ test "each of the model's drops is drawn where it is, in later loops too" (sketc
   var lanes = List<(Stream, Text)>()
   for stream, tracks in record(study, view).streams {
     for track in tracks {
-      lanes.push((stream, track.animate(:y, study.playback()).into_text()))
+      lanes.push((stream, track.animate(:y, falls_playback(study)).into_text()))
     }
   }
 
