@@ -1,4 +1,5 @@
 import ./model { Model }
+import ./plan { Plan }
 import ./player { value_at }
 import ./samples { Sketch, bucket, plan_of, spout }
 
@@ -13,9 +14,9 @@ test "what a bucket catches and what it misses are drawn as separate streams" {
   expect recording.ripples.keys() == [:lip(0), :spout(0)]
 }
 
-test "each of the model's drops is drawn where it is, in later loops too" (sketch: Sketch) {
-  study = Study(sketch.plan(), 1500, 1)
-  view = View(sketch.plan())
+fn expect_model_drops(plan: Plan) {
+  study = Study(plan, 1500, 1)
+  view = View(plan)
 
   // Each lane's stream and animation.
   var lanes = List<(Stream, Text)>()
@@ -25,7 +26,7 @@ test "each of the model's drops is drawn where it is, in later loops too" (sketc
     }
   }
 
-  var model = Model(sketch.plan())
+  var model = Model(plan)
   for time in 0..(if study.loop_start() is none { study.end } else { 3 * study.end }) by 211 {
     while model.now < time { model.tick() }
 
@@ -43,11 +44,30 @@ test "each of the model's drops is drawn where it is, in later loops too" (sketc
 
     for drop in model.scene.drops {
       y = view.y(drop.from_height - 981 * drop.age * drop.age / 200)
-      at = drawn.find_where(((x, drawn_y)) => x == drop.x and (drawn_y - y).abs() < 1.0)
+      nearest = drawn.find_min_by(((x, drawn_y)) => (x != drop.x, (drawn_y - y).abs()))
         else panic("{drop} isn't drawn at {time} ms")
-      _ = drawn.remove(at)
+      (x, drawn_y) = drawn.remove(nearest)
+      expect x == drop.x and (drawn_y - y).abs() < 1.0
     }
 
     expect drawn == []
   }
+}
+
+test "each of the model's drops is drawn where it is, in later loops too" (sketch: Sketch) {
+  expect_model_drops(sketch.plan())
+}
+
+test "two drops that are a pixel apart are both drawn" {
+  expect_model_drops(
+    plan_of(
+      [spout(0, 36, 3, 100), spout(0, 48, 1, 100)],
+      [
+        bucket(0, 30, 2, :left, 25, 100),
+        bucket(8, 6, 1, :left, 25, 50),
+        bucket(8, 42, 1, :left, 50, 50),
+        bucket(8, 18, 2, :left, 50, 100),
+      ],
+    )
+  )
 }
