@@ -28,6 +28,14 @@ test "--show and --search set how far it goes" with scenarios {
   })
 }
 
+test "--show and --search are rounded down to a millisecond" with scenarios {
+  with_tool(() => {
+    log = run_command("cup.txt --show 1.9ms --search 2.9ms").stdout
+    expect log.contains("Nothing tips in the first 0.001 s.")
+    expect log.contains("doesn't recur in the first 0.002 s.")
+  })
+}
+
 test "each failure has its message and exit code" with scenarios {
   with_tool(() => {
     expect run_command("-", input: "\nspout tap at 0 100")

@@ -19,6 +19,22 @@ test "the caption says whether there's a cycle" {
   expect draw(Study(one_cup(), 60_000, 60_000)).contains("Repeats every 4 s, from 0.503 s on.<")
   expect draw(Study(one_cup(), 1000, 1000))
     .contains("No cycle in the first 1 s. This shows the first 1 s, and then starts again.")
+  expect draw(Study(one_cup(), 1000, 60_000))
+    .contains("from 0.503 s on. This shows the first 1 s, and then starts again.<")
+}
+
+test "a guide runs from each spout and lip to the first thing under it" {
+  svg = draw(Study(one_cup(), 1000, 1000))
+  expect svg.contains("d='M380 130V400'") and svg.contains("d='M320 460V730'")
+}
+
+test "a spill is a train of up to 40 drops, which falls until the last has landed" {
+  (capacity, drawn) = each((39, 39), (40, 40), (41, 40))
+  plan = plan_of([spout(0, 100, ms: 10)], [bucket(0, 50, capacity)])
+  [spill] = Picture(draw(Study(plan, 1800, 1))).trains.filter(train => train.drops > 1)
+    else panic("one spill is in the air")
+  expect spill.drops == drawn
+  expect value_at(spill.fallen, 1799) - spill.visible >= 12.0 + 9.0 * F64(drawn - 1)
 }
 
 test "a title or a name can't add markup" {

@@ -13,6 +13,15 @@ test "a cycle is bracketed from its start" {
   expect score.contains("<path class=\"bracket\" d=\"M69.7 -3v-5H624v5\"/>")
 }
 
+test "each row has its bucket's name, and each tick has its time" {
+  var plan = plan_of([spout(0, 100), spout(90, 100, ms: 1001)], [bucket(0, 50), bucket(40, 50)])
+  plan.buckets[1].name = "dry"
+  score = draw(Study(plan, 10_400, 1), 0.0).into_text()
+  expect score.contains(">cup</text>\n<path stroke=\"#e8955c\" stroke-width=\"10.05\" d=\"M198.18 ")
+  expect score.contains(">dry</text>\n<path stroke=\"#e9c46a\" stroke-width=\"10.05\" d=\"\"")
+  expect score.contains("x=\"120\" y=\"48\">2 s<") and score.contains("x=\"600\" y=\"48\">10 s<")
+}
+
 expect [1, 4503, 300_000, 86_400_000].map(end => axis_step(end)) == [100, 1000, 60_000, 14_400_000]
 
 test "many rows share the height of a few" {
