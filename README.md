@@ -45,22 +45,39 @@ Water falls straight down under gravity. A bucket pours from the edge of its wid
 floor. From when it tips until it's back, water misses it and falls on. NOTES.md has the finer rules.
 
 ## What's proved
-- Every drop that has dripped is in a bucket, in the air or in the basin, after every step.
-- A bucket is tipping only while it holds exactly the capacity in its plan, and an upright one always
-  holds less. A swinging bucket catches nothing.
-- A reported cycle comes with two runs of this sculpture, stopped at its start and its end, in which
-  every spout, every bucket and all the water in the air are the same. As much water reaches the
-  basin in a cycle as drips from the spouts.
-- The buckets that are found under a point are just those whose mouths are below it and span it,
-  highest first.
+These hold for every plan, at every step of a run.
+- **No water is lost or made up.** Every drop that has dripped is in a bucket, in the air or in the
+  basin, and each spout has dripped just what its rate comes to by then.
+- **A bucket tips at its capacity, and only then.** An upright one always holds less. It spills all
+  of it after its `tip` time, is upright again after its `return` time, and catches nothing between.
+- **Water falls straight down.** Each spout and lip has the fall from its own position. That lists
+  just the buckets under it, once each and highest first, with the time to fall to each mouth and to
+  the basin. Water lands only at those places and times, and gets past only a bucket that's swinging
+  or that has just been filled.
+- **The events tell what happened.** Each tip gives exactly one event, in its own millisecond, and
+  the landings add up to what each bucket and the basin gained.
+- **A reported cycle is real.** It comes with two runs of this plan, stopped at its start and its
+  end, whose entire state is the same. From there they go on to have the same events after the same
+  times. As much water reaches the basin in a cycle as drips from the spouts.
+- **A plan that's accepted** has a spout, and no bucket that touches another bucket or a nozzle.
 
-These are about runs that finish. That the program never panics isn't proved.
+The proofs start from the plan's numbers, once they've been read. They stop at a run's events and
+the cycle, so they don't cover the log or the picture. They're about runs that finish: that the
+program never panics, or that the search ends, isn't proved.
+
+The limits on lengths, times, rates and capacities, and that a bucket is above the basin, are
+checked as the plan is read. The files that it may read and write are checked as it runs.
 
 ## What's only tested
-A separate model moves every drop in every millisecond. On generated sculptures, it's compared with:
-- when each bucket tips, where the water goes, and the log's tips and totals
+A separate model moves every drop in every millisecond. It's compared with the program on generated
+sculptures, both in even rows and irregular, with up to four spouts and eight buckets of different
+widths, for their first few seconds or their first cycle. That covers:
+- which water is caught when several lots arrive in one millisecond, and the counts of missed drops
 - the cycle: that it's the earliest and shortest, and that none within the search is overlooked
-- the animation's tilts, water levels and falling drops, played back from its keyframes through
-  several loops
+- that every event reaches the log and the picture
+- the log's routes, tips, totals and counts of drops
+- the finished picture, played back from its text through several loops: each bucket's place, tilt
+  and water, the forming and falling drops, the ripples, and the score's marks and playhead
 
-Reading the plan, the rest of the picture and saving it are tested by examples.
+Generated plans are also written out and read back. The plan's other mistakes, the options, the rest
+of the picture and saving it are tested by examples. No test plays the picture in a real browser.
