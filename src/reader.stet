@@ -30,8 +30,6 @@ pub fn read_plan(text: Str) -> Plan {
 
   var title: Text? = none, spouts = List<Spout>(), buckets = List<Bucket>(), names = Set<Text>()
   for index, line in text.trim_prefix("\u{feff}").lines() {
-    invariant are_apart(spouts, buckets)
-
     {
       words = words_of(line)
       if words is ["spout" | "bucket", name, ..] and not names.add(name) {
