@@ -79,6 +79,11 @@ fn Parcel.due_ms(self, fall: Fall) -> Int {
 // The time of the next event, or `deadline` if that comes first.
 pub fn Run.next_time(self, deadline: Int) -> Int {
   claim result <= deadline
+  claim every nozzle in @state.nozzles { result - @now <= nozzle.ms_to_drip() }
+  claim every vessel in @state.vessels {
+    if vessel.pose is :tipping(left) | :returning(left) { result - @now <= left }
+  }
+
   claim if @now < deadline {
     @now < result and every parcel in @state.air {
       is_on_course(parcel, parcel.age_ms + result - @now, @layout)
@@ -131,6 +136,11 @@ pub fn Run.step(edit self, deadline: Int) {
     }
   }
 
+  // No drip is put off until a later millisecond.
+  claim every spout in @layout.plan.spouts {
+    drips_by(@now - 1, spout.rate) == drips_by(old @now, spout.rate)
+  }
+
   // New water leaves the spout that dripped it, or the lip of the bucket that spilled it.
   claim every index, spout in @layout.plan.spouts {
     falling_from(:spout(index), 0, @state.air)
@@ -141,16 +151,27 @@ pub fn Run.step(edit self, deadline: Int) {
     falling_from(:lip(index), 0, @state.air) == spill_of(was, @now - old @now)
   }
 
-  // A swing keeps pace with the clock, and the bucket catches nothing until it's over.
+  // A swing keeps pace with the clock, and the bucket catches nothing until it's over. Then it's
+  // upright, unless it's filled at once.
   claim every index, was in old @state.vessels {
     swung = swung_ms(was) + @now - old @now
     if swung < was.tip_ms + was.return_ms {
       swung_ms(@state.vessels[index]) == swung and caught_by(index, @events) == 0
+    } else {
+      (was.pose is :upright or swung == was.tip_ms + was.return_ms)
+        and (@state.vessels[index].pose is :upright or swung_ms(@state.vessels[index]) == 0)
     }
   }
 
   ms = @next_time(deadline) - @now
   if ms < 1 { panic("an event was left undone") }
+  prove every index, spout in @layout.plan.spouts {
+    drips_by(@now + ms - 1, spout.rate) == drips_by(@now, spout.rate)
+  } by {
+    drips_add_up(@state.nozzles[index], @now, ms - 1)
+    prove drips_in(ms - 1, @state.nozzles[index]) == 0
+  }
+
   @now += ms
   @events.clear()
   grow_older(edit @state.air, ms)
