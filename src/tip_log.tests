@@ -88,7 +88,8 @@ fn expect_model_totals(log: Str, study: Study, plan: Plan) {
   }
 
   expect rows_under(log, "Totals").map(row => row.join(" ")) == rows
-  expect log.contains("Each cycle takes {model.in_basin} drop") == (study.cycle is not none)
+  expect log.contains("Each cycle takes {model.in_basin.with_commas()} drop")
+    == (study.cycle is not none)
 }
 
 // What's under a point, found by letting one drop fall past everything.
@@ -129,6 +130,11 @@ test "the log has the model's routes, tips and totals" (sketch: Sketch) {
 }
 
 test "an irregular sculpture's log is the model's" (seed: u32) { expect_model_log(jumble(seed)) }
+
+test "a cycle's drops are written with commas" {
+  expect write(Study(jumble(928535041), 3000, 1)).contains("Each cycle takes 1,320 drops")
+  expect_model_log(jumble(928535041))
+}
 
 test "a sculpture with no buckets has no totals" {
   expect write(Study(plan_of([spout(0, 100)], []), 60_000, 60_000))
