@@ -63,6 +63,14 @@ test "the picture is saved, but never over the plan" with scenarios {
   })
 }
 
+test "the picture isn't saved over a plan that came by standard input" with scenarios {
+  with_tool(() => {
+    expect run_command("- cup.txt", input: one_cup)
+      == CommandResult { exit_code: 3, stderr: "buckets: the picture would overwrite the plan\n" }
+    expect read_file("cup.txt") == one_cup
+  })
+}
+
 test "whatever fails, the picture is saved whole or not at all" with scenarios {
   with_tool(() => check_all_or_nothing("cup.txt cup.svg"))
 }
