@@ -42,4 +42,5 @@
   refused, and never rounded. `--show` and `--search` are rounded down to a millisecond.
 - To keep the arithmetic exact, lengths go up to 10 km, a plan's times to 24 h, capacities to a
   billion drops, and rates to 1000 a second.
-- The picture is saved whole or not at all, and never over the plan.
+- The picture is saved whole or not at all, and never over the plan or an exact copy of it, even if
+  the plan came by standard input.

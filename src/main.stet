@@ -37,9 +37,16 @@ fn read_text(path: Path?) -> Text {
   bytes.into_text() else fail Failure { problem: :bad_plan, message: "the plan isn't UTF-8 text" }
 }
 
-fn save_picture(study: Study, path: Path, plan_path: Path?) {
+// A plan that came down a pipe has no path, so its file is known by what it holds.
+fn is_the_plan(path: Path, plan_path: Path?, plan_text: Str) -> Bool {
+  if plan_path is some(input) and io.is_same_file(input, path) { return true }
+  stat = io.stat(path) else return false
+  stat.kind is :file and stat.size == plan_text.size and io.read(path) == plan_text.bytes
+}
+
+fn save_picture(study: Study, path: Path, plan_path: Path?, plan_text: Str) {
   {
-    if plan_path is some(input) and io.is_same_file(input, path) {
+    if is_the_plan(path, plan_path, plan_text) {
       fail Failure { problem: :cannot_write, message: "the picture would overwrite the plan" }
     }
 
@@ -50,13 +57,14 @@ fn save_picture(study: Study, path: Path, plan_path: Path?) {
 }
 
 fn run(options: Options) {
-  plan = reader.read_plan(read_text(options.plan.path())) catch reader.Mistake(mistake) {
+  text = read_text(options.plan.path())
+  plan = reader.read_plan(text) catch reader.Mistake(mistake) {
     place = if mistake.line is some(line) { "line {line}: " } else { "" }
     fail Failure { problem: :bad_plan, message: "{place}{mistake.message}" }
   }
 
   study = Study(plan, options.show.ms(), options.search.ms())
-  if options.svg is some(file) { save_picture(study, file.path(), options.plan.path()) }
+  if options.svg is some(file) { save_picture(study, file.path(), options.plan.path(), text) }
   io.with_stdout(add => add(tip_log.write(study))) catch e {
     fail Failure { problem: :cannot_write, message: "the log is incomplete: {e}" }
   }
