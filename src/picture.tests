@@ -219,3 +219,22 @@ test "an irregular sculpture's picture plays what the model does" (seed: u32) {
 test "a drop that lands as the cycle ends still ripples the basin" {
   expect_picture_of_model(plan_of([spout(0, 100)], []))
 }
+
+// How many drops can be told apart in the trains that have left a point and fallen so far.
+fn drops_seen(picture: Picture, from: Spot, fallen: F64, time: Int) -> Int {
+  trains = picture.trains.filter(train => {
+    is_at(train.x, from.x)
+      and is_at(train.y, from.y)
+      and fallen < train.visible + 1.0
+      and is_near(value_at(train.fallen, time), fallen, 1.0)
+  })
+
+  Set.of(trains.flat_map(train => train.tops.map(top => top.bits()))).size
+}
+
+test "a spill that a bucket will catch half of is drawn whole" {
+  // The spill leaves the lip at 1.943 s, and has fallen 118 pixels 0.2 s later.
+  plan = plan_of([spout(0, 100, ms: 100)], [bucket(0, 85, 14), bucket(15, 25, 7)])
+  picture = Picture(draw(Study(plan, 60_000, 1)))
+  expect drops_seen(picture, Spot { x: 395.0, y: 250.0 }, 117.7, 2143) == 14
+}

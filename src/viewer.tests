@@ -12,8 +12,9 @@ pub data DrawnBucket {
   label: Text,
 }
 
-// A train of drops, which is hidden once it has fallen further than `visible`.
-pub data Train { x: F64, y: F64, visible: F64, drops: Int, fallen: Text }
+// A train of drops, which is hidden once it has fallen further than `visible`. `tops` has the top
+// of each drop, measured down from how far the train has fallen.
+pub data Train { x: F64, y: F64, visible: F64, drops: Int, tops: List<F64>, fallen: Text }
 
 // A ripple's radius, or the size of a drop that's forming.
 pub data Growth { x: F64, y: F64, size: Text }
@@ -67,13 +68,9 @@ fn read_trains(svg: Str, lines: [Str]) -> List<Train> {
   clip = between(svg, "<clipPath id=\"{between(lines[0], "url(#", ")")}\">", "</clipPath>")
   visible = number(between(clip, "height=\"", "\""))
   members(lines[1..]).map(line => {
-    Train {
-      x,
-      y,
-      visible,
-      drops: between(line, "<path d=", ">").count("M"),
-      fallen: animation(line),
-    }
+    outlines = between(line, "<path d=", ">").split('M').list()
+    tops = outlines[1..].map(outline => number(between(outline, " ", "q")))
+    Train { x, y, visible, drops: tops.size, tops, fallen: animation(line) }
   })
 }
 
