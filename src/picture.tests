@@ -1,5 +1,5 @@
 import ./jumbles { jumble }
-import ./model { Cup, Model }
+import ./model { Cup, Drop, Model }
 import ./plan { Plan }
 import ./player { value_at }
 import ./reader
@@ -136,6 +136,32 @@ fn expect_drops(picture: Picture, model: Model, view: View) {
   expect unmatched(real, drawn).is_empty() and unmatched(in_the_open, real).is_empty()
 }
 
+// How many drops can be told apart in the trains that have left a point and fallen so far.
+fn drops_seen(picture: Picture, from: Spot, fallen: F64, time: Int) -> Int {
+  trains = picture.trains.filter(train => {
+    is_at(train.x, from.x)
+      and is_at(train.y, from.y)
+      and fallen < train.visible + 1.0
+      and is_near(value_at(train.fallen, time), fallen, 1.0)
+  })
+
+  Set.of(trains.flat_map(train => train.tops.map(top => top.bits()))).size
+}
+
+// No drop of a spill hides another, so all that are in the air can be counted, up to 40.
+fn expect_spills_whole(picture: Picture, model: Model, view: View) {
+  var spills = Map<Drop, Int>()
+  for drop in model.scene.drops {
+    if drop.source < 0 { spills.increment(drop) }
+  }
+
+  for drop, count in spills {
+    from = Spot { x: view.x(drop.x), y: view.y(drop.from_height) }
+    fallen = view.size(981 * drop.age * drop.age / 200)
+    expect min(count, 40) <= drops_seen(picture, from, fallen, model.now) <= 40
+  }
+}
+
 // Each splash makes one ring, which slows as it spreads for 1.1 s, and has faded by 46 pixels. A
 // spot's y is a ring's radius here.
 fn expect_ripples(picture: Picture, model: Model, view: View) {
@@ -202,6 +228,7 @@ fn expect_picture_of_model(plan: Plan) {
     }
 
     expect_drops(picture, model, view)
+    expect_spills_whole(picture, model, view)
     expect_ripples(picture, model, view)
     expect_forming(picture, plan, view, time)
     expect_playhead(picture, study, time)
@@ -220,21 +247,22 @@ test "a drop that lands as the cycle ends still ripples the basin" {
   expect_picture_of_model(plan_of([spout(0, 100)], []))
 }
 
-// How many drops can be told apart in the trains that have left a point and fallen so far.
-fn drops_seen(picture: Picture, from: Spot, fallen: F64, time: Int) -> Int {
-  trains = picture.trains.filter(train => {
-    is_at(train.x, from.x)
-      and is_at(train.y, from.y)
-      and fallen < train.visible + 1.0
-      and is_near(value_at(train.fallen, time), fallen, 1.0)
-  })
-
-  Set.of(trains.flat_map(train => train.tops.map(top => top.bits()))).size
-}
-
 test "a spill that a bucket will catch half of is drawn whole" {
   // The spill leaves the lip at 1.943 s, and has fallen 118 pixels 0.2 s later.
   plan = plan_of([spout(0, 100, ms: 100)], [bucket(0, 85, 14), bucket(15, 25, 7)])
   picture = Picture(draw(Study(plan, 60_000, 1)))
   expect drops_seen(picture, Spot { x: 395.0, y: 250.0 }, 117.7, 2143) == 14
+}
+
+type Dozens = Int where 1 <= it <= 100
+
+test "a spill of any size is drawn whole, however two buckets share it" (holds: [Dozens; 3]) {
+  buckets = [bucket(0, 85, holds[0]), bucket(15, 55, holds[1]), bucket(12, 25, holds[2])]
+  plan = plan_of([spout(0, 100, ms: 10)], buckets)
+  picture = Picture(draw(Study(plan, 2000, 1)))
+  var model = Model(plan)
+  for time in 0..2000 by 50 {
+    model.run_to(time)
+    expect_spills_whole(picture, model, View(plan))
+  }
 }
