@@ -19,7 +19,8 @@ pub data State { nozzles: List<Nozzle>, vessels: List<Vessel>, air: List<Parcel>
 
 pub type Target = bucket(Size) | basin
 
-pub data Landing { source: Source, target: Target, drops: Int, fall_ms: Int }
+// `left_over` is how many more drops arrived with these, and fell on for lack of room.
+pub data Landing { source: Source, target: Target, drops: Int, fall_ms: Int, left_over: Int = 0 }
 
 pub type Event = landed(Landing) | missed(bucket: Size, drops: Int) | tipped(bucket: Size)
 
@@ -407,6 +408,7 @@ fn meet_bucket(
       target: :bucket(bucket),
       drops: caught,
       fall_ms: parcel.age_ms,
+      left_over: parcel.drops - caught,
     }))
 
     if vessels[bucket].pose is :tipping(_) { events.push(:tipped(bucket)) }

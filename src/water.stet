@@ -15,10 +15,11 @@ const drop_spacing = 9.0
 const ripple_radius = 46.0
 const ripple_ms = 1100
 
-// Water that takes the same way down and looks the same, so that it can share shapes.
-data Stream { source: Source, target: Target, drops: Int }
+// Water that takes the same way down and looks the same, so that it can share shapes. A bucket with
+// too little room takes its share from the back of a train, behind the drops that are `ahead`.
+data Stream { source: Source, target: Target, drops: Int, ahead: Int = 0 }
 
-// A stream's lanes say how far its first drop has fallen. A ripple's say how far it has spread.
+// A stream's lanes say how far its train's head has fallen. A ripple's say how far it has spread.
 data Recording { streams: Map<Stream, List<Track>>, ripples: Map<Source, List<Track>> }
 
 pub fn draw(study: Study, view: View) -> List<Html> {
@@ -43,8 +44,8 @@ fn falls_playback(study: Study) -> Playback {
 fn record(study: Study, view: View) -> Recording {
   var recording = Recording { streams: Map(), ripples: Map() }, run = study.start_run()
   run.watch_to(falls_playback(study).end, (at, event) => {
-    :landed(Landing { source, target, drops, fall_ms }) = event else return
-    recording.add_fall(Stream(source, target, drops), at - fall_ms, study, view)
+    :landed(Landing { source, target, drops, fall_ms, left_over }) = event else return
+    recording.add_fall(Stream(source, target, drops, ahead: left_over), at - fall_ms, study, view)
     if target is :basin {
       ripple = Move { start: at, end: at + ripple_ms, from: 0.0, to: ripple_radius, ease: :slowing }
       add_to_lane(edit recording.ripples.get_or_insert(source, []), ripple)
@@ -61,6 +62,7 @@ fn record(study: Study, view: View) -> Recording {
 }
 
 fn Recording.add_fall(edit self, stream: Stream, start: Int, study: Study, view: View) {
+  if stream.drops == 0 { return }
   distance = stream.visible_height(study, view) + stream.train_length()
   add_to_lane(edit @streams.get_or_insert(stream, []), free_fall(start, distance, view))
 }
@@ -73,8 +75,9 @@ fn free_fall(start: Int, distance: F64, view: View) -> Move {
   Move { start, end, from: 0.0, to: acceleration * ms * ms / 2.0, ease: :speeding }
 }
 
-fn Stream.new(source: Source, target: Target, drops: Int) -> Stream {
-  Stream { source, target, drops: min(drops, most_drops_drawn) }
+// This keeps just the drops that are near enough to the head of their train to be drawn.
+fn Stream.new(source: Source, target: Target, drops: Int, ahead: Int = 0) -> Stream {
+  Stream { source, target, drops: min(drops, max(most_drops_drawn - ahead, 0)), ahead }
 }
 
 fn Stream.height(self, study: Study, view: View) -> F64 {
@@ -90,13 +93,13 @@ fn Stream.visible_height(self, study: Study, view: View) -> F64 {
   @height(study, view) + view.size(min(from_lip, bucket.width * 2 / 5))
 }
 
-fn Stream.train_length(self) -> F64 { drop_length + drop_spacing * F64(@drops - 1) }
+fn Stream.train_length(self) -> F64 { drop_length + drop_spacing * F64(@ahead + @drops - 1) }
 
 // The clip hides the drops that are still above the lip, or have already landed. An inner <svg>
 // would be shorter, but Chromium gives that a clock of its own.
 fn draw_stream(stream: Stream, id: Int, lanes: [Track], study: Study, view: View) -> Html {
   from = study.layout.fall(stream.source).from
-  train = train_outline(stream.drops)
+  train = stream.outline()
   var trains = List<Html>()
   for lane in lanes {
     trains.push("<path d='{train}'>{lane.animate(:y, falls_playback(study))}</path>\n")
@@ -110,11 +113,11 @@ fn draw_stream(stream: Stream, id: Int, lanes: [Track], study: Study, view: View
     """
 }
 
-// Teardrops, one above another, with the lowest just touching 0. They weave a little from side to
-// side.
-fn train_outline(drops: Int) -> Text {
+// Teardrops, one above another, in a train whose head just touches 0. They weave a little from side
+// to side.
+fn Stream.outline(self) -> Text {
   var outline = ""
-  for index in 0..drops {
+  for index in @ahead..@ahead + @drops {
     x = 3.0 * (2.4 * F64(index)).sin()
     y = 0.0 - drop_length - drop_spacing * F64(index)
     outline += "M{number(x, 1)} {number(y)}q4 6.5 4 8a4 4 0 0 1 -8 0q0 -1.5 4 -8"
