@@ -266,3 +266,21 @@ test "a spill of any size is drawn whole, however two buckets share it" (holds: 
     expect_spills_whole(picture, model, View(plan))
   }
 }
+
+// The top of each drop that's at least partly in sight, by a margin in pixels.
+fn drops_in_sight(picture: Picture, time: Int, margin: F64) -> List<Spot> {
+  picture.trains.flat_map(train => {
+    fallen = value_at(train.fallen, time)
+    train.tops
+      .filter(top => margin - 12.0 < fallen + top < train.visible - margin)
+      .map(top => Spot { x: train.x, y: train.y + fallen + top })
+  })
+}
+
+test "a long spill in a wide sculpture is still pouring after the loop restarts" {
+  // The spill lands as the cycle ends, and at this scale its last drop takes 1.2 s longer.
+  plan = plan_of([spout(0, 100, ms: 100)], [bucket(0, 80, 40, :right, 1, 1), bucket(2000, 80)])
+  study = Study(plan, 60_000, 1)
+  lip_x = View(plan).x(plan.buckets[0].lip().x)
+  expect drops_in_sight(Picture(draw(study)), study.end + 1150, 0.0).any(at => is_at(at.x, lip_x))
+}
