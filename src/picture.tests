@@ -1,6 +1,6 @@
 import ./jumbles { jumble }
 import ./model { Cup, Drop, Model }
-import ./plan { Plan }
+import ./plan { Plan, Rate }
 import ./player { value_at }
 import ./reader
 import ./samples { Sketch, bucket, plan_of, spout }
@@ -283,4 +283,29 @@ test "a long spill in a wide sculpture is still pouring after the loop restarts"
   study = Study(plan, 60_000, 1)
   lip_x = View(plan).x(plan.buckets[0].lip().x)
   expect drops_in_sight(Picture(draw(study)), study.end + 1150, 0.0).any(at => is_at(at.x, lip_x))
+}
+
+// The same sculpture with a spout that's too slow to drip has no cycle, so it's played straight on.
+fn expect_seamless_loop(plan: Plan) {
+  study = Study(plan, 4000, 1)
+  if study.loop_start() is none { return }
+  idle = Spout { ..plan.spouts[0], rate: Rate { drops: 1, ms: 86_400_000 } }
+  unlooped = Study(Plan { ..plan, spouts: plan.spouts + [idle] }, study.end + 9000, 1)
+  (looping, straight) = (Picture(draw(study)), Picture(draw(unlooped)))
+  for time in study.end..unlooped.end by 601 {
+    for (one, other) in [(looping, straight), (straight, looping)] {
+      expect unmatched(drops_in_sight(one, time, 1.0), drops_in_sight(other, time, -1.0)) == []
+    }
+  }
+}
+
+type Doublings = Int where 0 <= it <= 13
+
+test "at any scale, the loop shows the drops that playing straight on would" (
+  sketch: Sketch,
+  doublings: Doublings,
+) {
+  var plan = sketch.plan()
+  plan.buckets.push(bucket(100 << doublings, 50))
+  expect_seamless_loop(plan)
 }
