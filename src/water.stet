@@ -3,7 +3,7 @@ import markup
 import ./layout { Source, gravity }
 import ./nozzle { Nozzle }
 import ./plan { Spout }
-import ./run { Landing, Target }
+import ./run { Event, Landing, Target }
 import ./study { Study }
 import ./track { Move, Playback, Track, add_to_lane, number }
 import ./view { View }
@@ -20,51 +20,66 @@ const ripple_ms = 1100
 data Stream { source: Source, target: Target, drops: Int, ahead: Int = 0 }
 
 // A stream's lanes say how far its train's head has fallen. A ripple's say how far it has spread.
-data Recording { streams: Map<Stream, List<Track>>, ripples: Map<Source, List<Track>> }
+data Recording {
+  playback: Playback,
+  streams: Map<Stream, List<Track>> = Map(),
+  ripples: Map<Source, List<Track>> = Map(),
+  lingers_ms: Int = ripple_ms,  // the longest that any water is seen after it lands
+}
 
 pub fn draw(study: Study, view: View) -> List<Html> {
   recording = record(study, view)
   var shapes = List<Html>()
-  for source, lanes in recording.ripples { shapes.push(draw_ripples(source, lanes, study, view)) }
+  for source, lanes in recording.ripples {
+    shapes.push(draw_ripples(source, lanes, recording.playback, study, view))
+  }
+
   for stream, lanes in recording.streams {
-    shapes.push(draw_stream(stream, id: shapes.size, lanes, study, view))
+    shapes.push(draw_stream(stream, id: shapes.size, lanes, recording.playback, study, view))
   }
 
   shapes + study.layout.plan.spouts.map(spout => draw_forming_drop(spout, view, study.playback()))
 }
 
-// Water is still seen after it lands, as a ripple or the end of a spill. So its loop starts later
-// than the cycle, once all that's seen comes from within the cycle. Otherwise each loop would cut
-// off what landed near its end.
-fn falls_playback(study: Study) -> Playback {
-  start = study.loop_start() else return study.playback()
-  Playback { loop_start: start + ripple_ms, end: study.end + ripple_ms }
-}
-
 fn record(study: Study, view: View) -> Recording {
-  var recording = Recording { streams: Map(), ripples: Map() }, run = study.start_run()
-  run.watch_to(falls_playback(study).end, (at, event) => {
-    :landed(Landing { source, target, drops, fall_ms, left_over }) = event else return
-    recording.add_fall(Stream(source, target, drops, ahead: left_over), at - fall_ms, study, view)
-    if target is :basin {
-      ripple = Move { start: at, end: at + ripple_ms, from: 0.0, to: ripple_radius, ease: :slowing }
-      add_to_lane(edit recording.ripples.get_or_insert(source, []), ripple)
-    }
-  })
+  var recording = Recording { playback: study.playback() }, run = study.start_run()
+  run.watch_to(study.end, (at, event) => recording.add_event(at, event, study, view))
+
+  // Water is still seen after it lands, as a ripple or the end of a spill. So its loop starts later
+  // than the cycle, once all that's seen comes from within the cycle. Otherwise each loop would cut
+  // off what landed near its end.
+  if study.loop_start() is some(start) {
+    later = recording.lingers_ms
+    recording.playback = Playback { loop_start: start + later, end: study.end + later }
+    run.watch_to(study.end + later, (at, event) => recording.add_event(at, event, study, view))
+  }
 
   // What's still in the air is never seen to land, so it may as well be bound for the basin.
   for parcel in run.state.air {
     stream = Stream(parcel.source, :basin, parcel.drops)
-    recording.add_fall(stream, run.now - parcel.age_ms, study, view)
+    _ = recording.add_fall(stream, run.now - parcel.age_ms, study, view)
   }
 
   recording
 }
 
-fn Recording.add_fall(edit self, stream: Stream, start: Int, study: Study, view: View) {
+fn Recording.add_event(edit self, at: Int, event: Event, study: Study, view: View) {
+  :landed(Landing { source, target, drops, fall_ms, left_over }) = event else return
+  stream = Stream(source, target, drops, ahead: left_over)
   if stream.drops == 0 { return }
-  distance = stream.visible_height(study, view) + stream.train_length()
-  add_to_lane(edit @streams.get_or_insert(stream, []), free_fall(start, distance, view))
+  gone_at = @add_fall(stream, at - fall_ms, study, view)
+  @lingers_ms = max(@lingers_ms, gone_at - at)
+  if target is :basin {
+    ripple = Move { start: at, end: at + ripple_ms, from: 0.0, to: ripple_radius, ease: :slowing }
+    add_to_lane(edit @ripples.get_or_insert(source, []), ripple)
+  }
+}
+
+// Returns when the last drop goes out of sight.
+fn Recording.add_fall(edit self, stream: Stream, start: Int, study: Study, view: View) -> Int {
+  fall = free_fall(start, stream.visible_height(study, view) + stream.train_length(), view)
+  add_to_lane(edit @streams.get_or_insert(stream, []), fall)
+  fall.end
 }
 
 // A fall from rest, for the fewest whole milliseconds that cover a distance in pixels.
@@ -97,12 +112,19 @@ fn Stream.train_length(self) -> F64 { drop_length + drop_spacing * F64(@ahead + 
 
 // The clip hides the drops that are still above the lip, or have already landed. An inner <svg>
 // would be shorter, but Chromium gives that a clock of its own.
-fn draw_stream(stream: Stream, id: Int, lanes: [Track], study: Study, view: View) -> Html {
+fn draw_stream(
+  stream: Stream,
+  id: Int,
+  lanes: [Track],
+  playback: Playback,
+  study: Study,
+  view: View,
+) -> Html {
   from = study.layout.fall(stream.source).from
   train = stream.outline()
   var trains = List<Html>()
   for lane in lanes {
-    trains.push("<path d='{train}'>{lane.animate(:y, falls_playback(study))}</path>\n")
+    trains.push("<path d='{train}'>{lane.animate(:y, playback)}</path>\n")
   }
 
   """
@@ -126,11 +148,17 @@ fn Stream.outline(self) -> Text {
   outline
 }
 
-fn draw_ripples(source: Source, lanes: [Track], study: Study, view: View) -> Html {
+fn draw_ripples(
+  source: Source,
+  lanes: [Track],
+  playback: Playback,
+  study: Study,
+  view: View,
+) -> Html {
   x = number(view.x(study.layout.fall(source).from.x))
   var rings = List<Html>()
   for lane in lanes {
-    rings.push("<circle>{lane.animate(:radius, falls_playback(study))}</circle>\n")
+    rings.push("<circle>{lane.animate(:radius, playback)}</circle>\n")
   }
 
   """

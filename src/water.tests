@@ -20,9 +20,10 @@ fn expect_model_drops(plan: Plan) {
 
   // Each lane's stream and animation.
   var lanes = List<(Stream, Text)>()
-  for stream, tracks in record(study, view).streams {
+  recording = record(study, view)
+  for stream, tracks in recording.streams {
     for track in tracks {
-      lanes.push((stream, track.animate(:y, falls_playback(study)).into_text()))
+      lanes.push((stream, track.animate(:y, recording.playback).into_text()))
     }
   }
 
