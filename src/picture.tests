@@ -309,3 +309,18 @@ test "at any scale, the loop shows the drops that playing straight on would" (
   plan.buckets.push(bucket(100 << doublings, 50))
   expect_seamless_loop(plan)
 }
+
+// Where a point on a bucket's outline is on the page, when the bucket is tilted by so many degrees.
+fn DrawnBucket.place(self, point: Spot, tilt: F64) -> Spot {
+  (sin, cos) = (tilt.to_radians().sin(), tilt.to_radians().cos())
+  Spot {
+    x: @x + @scale_x * (point.x * cos - point.y * sin),
+    y: @y + @scale_y * (point.x * sin + point.y * cos),
+  }
+}
+
+test "a large bucket that has tipped is still on the page" {
+  plan = reader.read_plan("spout tap at 0 21 drips 1/s\nbucket cup at 0 15 holds 3 pours right")
+  [drawn] = Picture(draw(Study(plan, 60_000, 1))).buckets else panic("there's one bucket")
+  expect drawn.place(Spot { x: -50.0, y: -25.0 }, value_at(drawn.tilt, 3500)).y >= 0.0
+}
