@@ -1,6 +1,6 @@
 import ./jumbles { jumble }
 import ./model { Cup, Drop, Model }
-import ./plan { Plan, Rate }
+import ./plan { Direction, Plan, Rate }
 import ./player { value_at }
 import ./reader
 import ./samples { Sketch, bucket, plan_of, spout }
@@ -323,4 +323,32 @@ test "a large bucket that has tipped is still on the page" {
   plan = reader.read_plan("spout tap at 0 21 drips 1/s\nbucket cup at 0 15 holds 3 pours right")
   [drawn] = Picture(draw(Study(plan, 60_000, 1))).buckets else panic("there's one bucket")
   expect drawn.place(Spot { x: -50.0, y: -25.0 }, value_at(drawn.tilt, 3500)).y >= 0.0
+}
+
+// These four points enclose a bucket's outline.
+const corners = [(-50.0, -25.0), (50.0, -25.0), (-46.0, 25.0), (0.0, 25.0)]
+
+// The caption is above 75 pixels.
+fn expect_swings_in_sight(plan: Plan) {
+  study = Study(plan, 1000, 1)
+  for drawn in Picture(draw(study)).buckets {
+    for time in 0..study.end by 47 {
+      tilt = value_at(drawn.tilt, time)
+      for (x, y) in corners {
+        corner = drawn.place(Spot { x, y }, tilt)
+        expect 0.0 < corner.x < page_width and 75.0 < corner.y < View(plan).y(0) + 1.0
+      }
+    }
+  }
+}
+
+test "all through its swing, a bucket is on the page and below the caption" (
+  headroom: Dozens,
+  legroom: Dozens,
+  pours: Direction,
+  seed: u32,
+) {
+  cup = bucket(0, 5 + legroom, 1, pours)
+  expect_swings_in_sight(plan_of([spout(0, 10 + legroom + headroom, ms: 50)], [cup]))
+  expect_swings_in_sight(jumble(seed))
 }
