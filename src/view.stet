@@ -18,7 +18,7 @@ pub fn View.new(plan: Plan) -> View {
 
   for bucket in plan.buckets {
     xs.extend([bucket.left(), bucket.right()])
-    heights.push(bucket.mouth())
+    heights.push(bucket.mouth() + bucket.width * 3 / 10)  // Its back rises this high as it tips.
   }
 
   (some(left), some(right), some(top)) =
