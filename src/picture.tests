@@ -352,3 +352,16 @@ test "all through its swing, a bucket is on the page and below the caption" (
   expect_swings_in_sight(plan_of([spout(0, 10 + legroom + headroom, ms: 50)], [cup]))
   expect_swings_in_sight(jumble(seed))
 }
+
+// How far below the pivot a drop that's caught goes out of sight, in hundredths of the bucket's
+// width. The bucket is a metre wide, and the drop falls so many cm to the right of its pivot.
+fn vanishes_at(across: Int, pours: Direction) -> F64 {
+  wide = Bucket { ..bucket(0, 50, pours: pours), width: 1_000_000 }
+  picture = Picture(draw(Study(plan_of([spout(across, 120)], [wide]), 1500, 1)))
+  ([train], [drawn]) = (picture.trains, picture.buckets) else panic("one drop has been caught")
+  (train.y + train.visible - drawn.y) / drawn.scale_y
+}
+
+test "a drop just inside a bucket's back wall stops at that wall" {
+  expect is_near(vanishes_at(-49, :right), -15.0, 0.01)
+}
