@@ -365,3 +365,12 @@ fn vanishes_at(across: Int, pours: Direction) -> F64 {
 test "a drop just inside a bucket's back wall stops at that wall" {
   expect is_near(vanishes_at(-49, :right), -15.0, 0.01)
 }
+
+// The straight walls of `bucket_outline` run from (-50, -25) to (-46, 15), and from (50, -25) to
+// (6, 19).
+test "a drop that's caught is seen down to a wall, or nearly to the floor" {
+  (across, pours) = (each(-49..=49), each(Direction.all))
+  (x, y) = (F64(across * pours.sign), vanishes_at(across, pours))
+  gaps = [x - (-50.0 + 4.0 * (y + 25.0) / 40.0), 50.0 - 44.0 * (y + 25.0) / 44.0 - x, 15.0 - y]
+  expect gaps.all(gap => gap > -0.01) and gaps.any(gap => gap < 0.01)
+}
