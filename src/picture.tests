@@ -371,6 +371,6 @@ test "a drop just inside a bucket's back wall stops at that wall" {
 test "a drop that's caught is seen down to a wall, or nearly to the floor" {
   (across, pours) = (each(-49..=49), each(Direction.all))
   (x, y) = (F64(across * pours.sign), vanishes_at(across, pours))
-  gaps = [x - (-50.0 + 4.0 * (y + 25.0) / 40.0), 50.0 - 44.0 * (y + 25.0) / 44.0 - x, 15.0 - y]
+  gaps = [x - (-50.0 + 4.0 * (y + 25.0) / 40.0), 50.0 - (y + 25.0) - x, 15.0 - y]
   expect gaps.all(gap => gap > -0.01) and gaps.any(gap => gap < 0.01)
 }

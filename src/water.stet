@@ -100,12 +100,14 @@ fn Stream.height(self, study: Study, view: View) -> F64 {
   view.size(study.layout.fall(@source).from.height - bottom)
 }
 
-// Drops are seen to go on past a bucket's mouth, as far as its sloping side or nearly to its floor.
+// Drops are seen to go on past a bucket's mouth, as far as a wall or nearly to its floor. The wall
+// under the lip falls 1 for each 1 across, and the back wall falls 10.
 fn Stream.visible_height(self, study: Study, view: View) -> F64 {
   :bucket(index) = @target else return @height(study, view)
   bucket = study.layout.plan.buckets[index]
   from_lip = (bucket.lip().x - study.layout.fall(@source).from.x).abs()
-  @height(study, view) + view.size(min(from_lip, bucket.width * 2 / 5))
+  to_wall = min(from_lip, 10 * (bucket.width - from_lip))
+  @height(study, view) + view.size(min(to_wall, bucket.width * 2 / 5))
 }
 
 fn Stream.train_length(self) -> F64 { drop_length + drop_spacing * F64(@ahead + @drops - 1) }
