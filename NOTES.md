@@ -10,6 +10,12 @@
   it and tips, and the rest misses it.
 - **Should a bucket's swing be checked for clearance?** Here only parts that touch at rest are
   refused. A tipped bucket rises 0.3 of its width above its mouth, which the animation shows.
+- **Should the picture replace a different plan?** Here it replaces any file but the plan that was
+  read, so `main examples/*.txt` loses the second example. It could refuse any file that isn't an
+  SVG.
+- **What should the picture do with long names?** Here the page's edge cuts off a title of over
+  about 65 letters, a bucket's name of over about 14 in the score, and the rightmost spout's of over
+  about 11. The log has them whole. They could be shrunk to fit, or refused.
 
 ## Rules that must always hold
 1. Every drop that has dripped is in a bucket, in the air or in the basin. None is lost or made up.
@@ -25,6 +31,7 @@
 - Everything starts dry and upright, and a spout's first drop takes a full interval to form.
 - Gravity is 9.81 m/s², with no air resistance. Water that misses a bucket isn't slowed by it.
 - A spill leaves the lip all at once, and lands all at once. It's drawn as a train of up to 40 drops.
+  A bucket with room for only some takes them from the back of the train.
 - Water that reaches the basin makes a ripple, which spreads for 1.1 s, and carries on as a cycle
   loops.
 - Water that falls exactly along the edge of a mouth misses it.

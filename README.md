@@ -19,7 +19,7 @@ The first repeats every 2 min 40 s. The second has two spouts that drift in and 
 
 If a whole cycle is shown, the animation loops it. Otherwise it starts again from dry, and says so.
 The exit code is 1 for a mistake in the plan, 2 for a wrong option or a plan that can't be read, and
-3 if output can't be written.
+3 if output can't be written. If the log's reader goes away, as `| head` does, it's 141.
 
 A day's search takes a fraction of a second for the examples. With no cycle, it takes about a minute
 for 20 spouts and 200 buckets, and longer with hundreds of drips a second, so lower `--search` there.
@@ -79,5 +79,8 @@ widths, for their first few seconds or their first cycle. That covers:
 - the finished picture, played back from its text through several loops: each bucket's place, tilt
   and water, the forming and falling drops, the ripples, and the score's marks and playhead
 
+Other generated tests check that a spill is drawn whole however it's split, that the loop shows the
+same drops as playing straight on would, at any scale, and that a swinging bucket stays on the page.
 Generated plans are also written out and read back. The plan's other mistakes, the options, the rest
-of the picture and saving it are tested by examples. No test plays the picture in a real browser.
+of the picture, saving it and keeping it off the plan are tested by examples. No test plays the
+picture in a real browser.
