@@ -35,6 +35,15 @@ test "moves share a lane unless they overlap" {
   expect lanes.map(lane => lane.moves.map(move => move.start)) == [[0, 400], [200, 600]]
 }
 
+test "finding a lane doesn't take longer when there are many" {
+  var lanes = List<Track>()
+  for start in 0..600_000 {
+    add_to_lane(edit lanes, Move { ..fall, start, end: start + 300_000 })
+  }
+
+  expect lanes.size == 300_000
+}
+
 data Step { gap: u8, length: u8, ease: Ease }
 
 test "any cut has keys in order from end to end, and curves that SVG allows" (
