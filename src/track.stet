@@ -29,12 +29,13 @@ pub fn Track.jump(edit self, time: Int, value: F64) {
   @add(Move { start: time, end: time, from: value, to: value })
 }
 
-// For things that overlap in time, such as falling drops. Adds the move to the first lane that's
-// free, so that a few shapes can play them all. A new lane waits at the move's end, out of sight.
-pub fn add_to_lane(edit lanes: List<Track>, move: Move) {
-  free = lanes.find_where(lane => lane.is_free_at(move.start)) else lanes.size
-  if free == lanes.size { lanes.push(Track(move.to)) }
-  lanes[free].add(move)
+// For things that overlap in time, such as falling drops. The lanes take turns, so that a few
+// shapes can play all the moves. A new lane waits at the move's end, out of sight.
+pub fn add_to_lane(edit lanes: Deque<Track>, move: Move) {
+  is_free = lanes.first() is some(next) and next.is_free_at(move.start)
+  var lane = if is_free { lanes.remove(0) } else { Track(move.to) }
+  lane.add(move)
+  lanes.push_back(lane)
 }
 
 // `slope` describes the way from the key before to this one.

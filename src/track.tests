@@ -27,7 +27,7 @@ test "a fall that's cut by the start of the loop carries on along the same curve
 }
 
 test "moves share a lane unless they overlap" {
-  var lanes = List<Track>()
+  var lanes = Deque<Track>()
   for start in [0, 200, 400, 600] {
     add_to_lane(edit lanes, Move { ..fall, start, end: start + 400 })
   }
@@ -36,7 +36,7 @@ test "moves share a lane unless they overlap" {
 }
 
 test "finding a lane doesn't take longer when there are many" {
-  var lanes = List<Track>()
+  var lanes = Deque<Track>()
   for start in 0..600_000 {
     add_to_lane(edit lanes, Move { ..fall, start, end: start + 300_000 })
   }

@@ -22,8 +22,8 @@ data Stream { source: Source, target: Target, drops: Int, ahead: Int = 0 }
 // A stream's lanes say how far its train's head has fallen. A ripple's say how far it has spread.
 data Recording {
   playback: Playback,
-  streams: Map<Stream, List<Track>> = Map(),
-  ripples: Map<Source, List<Track>> = Map(),
+  streams: Map<Stream, Deque<Track>> = Map(),
+  ripples: Map<Source, Deque<Track>> = Map(),
   lingers_ms: Int = ripple_ms,  // the longest that any water is seen after it lands
 }
 
@@ -71,14 +71,14 @@ fn Recording.add_event(edit self, at: Int, event: Event, study: Study, view: Vie
   @lingers_ms = max(@lingers_ms, gone_at - at)
   if target is :basin {
     ripple = Move { start: at, end: at + ripple_ms, from: 0.0, to: ripple_radius, ease: :slowing }
-    add_to_lane(edit @ripples.get_or_insert(source, []), ripple)
+    add_to_lane(edit @ripples.get_or_insert(source, Deque()), ripple)
   }
 }
 
 // Returns when the last drop goes out of sight.
 fn Recording.add_fall(edit self, stream: Stream, start: Int, study: Study, view: View) -> Int {
   fall = free_fall(start, stream.visible_height(study, view) + stream.train_length(), view)
-  add_to_lane(edit @streams.get_or_insert(stream, []), fall)
+  add_to_lane(edit @streams.get_or_insert(stream, Deque()), fall)
   fall.end
 }
 
@@ -117,7 +117,7 @@ fn Stream.train_length(self) -> F64 { drop_length + drop_spacing * F64(@ahead + 
 fn draw_stream(
   stream: Stream,
   id: Int,
-  lanes: [Track],
+  lanes: Deque<Track>,
   playback: Playback,
   study: Study,
   view: View,
@@ -152,7 +152,7 @@ fn Stream.outline(self) -> Text {
 
 fn draw_ripples(
   source: Source,
-  lanes: [Track],
+  lanes: Deque<Track>,
   playback: Playback,
   study: Study,
   view: View,
