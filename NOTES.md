@@ -1,15 +1,6 @@
 # Notes
 
 ## Open questions about the spec
-- **Is the basin part of "the entire state"?** Its count only grows, so nothing would ever recur if
-  it were. Here the state is every spout's forming drop, every bucket's water and swing, and every
-  drop in the air. The basin's count and the clock are left out, since neither affects what happens
-  next.
-- **Where does a missed drip go?** Here it falls on, to the next bucket under it or to the basin.
-- **What if a spill is more than the bucket below has room for?** Here that bucket takes what fills
-  it and tips, and the rest misses it.
-- **Should a bucket's swing be checked for clearance?** Here only parts that touch at rest are
-  refused. A tipped bucket rises 0.3 of its width above its mouth, which the animation shows.
 - **Should the picture replace a different plan?** Here it replaces any file but the plan that was
   read, so `main examples/*.txt` loses the second example. It could refuse any file that isn't an
   SVG.
@@ -29,6 +20,8 @@
 - Time is counted in whole milliseconds. A drip or a landing is at the first millisecond at which
   it's due. A spout carries the remainder over, so its rate never drifts.
 - Everything starts dry and upright, and a spout's first drop takes a full interval to form.
+- A missed drip falls on, to the next bucket under it or to the basin. A bucket with too little room
+  for a spill takes what fills it and tips, and the rest falls on.
 - Gravity is 9.81 m/s², with no air resistance. Water that misses a bucket isn't slowed by it.
 - A spill leaves the lip all at once, and lands all at once. It's drawn as a train of up to 40 drops.
   A bucket with room for only some takes them from the back of the train.
@@ -38,6 +31,8 @@
 - Within one millisecond, buckets swing first, so one that has just come back catches a drop. Water
   lands in the order in which it began to fall. If that ties, spills come before drips, and then
   it's the order in the plan.
+- "The entire state" is every spout's forming drop, every bucket's water and swing, and every drop
+  in the air. The basin's count and the clock aren't part of it.
 - A cycle's start is the earliest millisecond whose state recurs, and its period is the shortest. A
   tip at the very start is counted at the cycle's end instead.
 - "No cycle" means that no state recurs within the search, which goes at least as far as `--show`. A
@@ -45,6 +40,8 @@
 - A plan is refused if it has no spout, if two parts share a name, if a bucket touches another, a
   nozzle or the basin, or if it has a control character other than a tab outside a comment. A line
   ends with LF or CR LF. A name is one word.
+- Only parts that touch at rest are refused, so a swing isn't checked for clearance. A tipped bucket
+  rises 0.3 of its width above its mouth, which the animation shows.
 - A number in a plan that's finer than a millimetre, a millisecond or three decimal places is
   refused, and never rounded. `--show` and `--search` are rounded down to a millisecond.
 - To keep the arithmetic exact, lengths go up to 10 km, a plan's times to 24 h, capacities to a
