@@ -71,6 +71,24 @@ test "the picture isn't saved over a plan that came by standard input" with scen
   })
 }
 
+fn refusal(name: Str) -> CommandResult {
+  CommandResult {
+    exit_code: 3,
+    stderr: "buckets: \"{name}\": it isn't a picture, so it wasn't replaced\n",
+  }
+}
+
+const second_draft =
+  "title Second draft\nspout tap at 0 100 drips 2/s\nbucket cup at 0 60 holds 4 pours left\n"
+
+test "the picture isn't saved over another plan" with scenarios {
+  with_tool(() => {
+    write_file("b.txt", second_draft)
+    expect run_command("cup.txt b.txt") == refusal("b.txt")
+    expect read_file("b.txt") == second_draft
+  })
+}
+
 test "whatever fails, the picture is saved whole or not at all" with scenarios {
   with_tool(() => check_all_or_nothing("cup.txt cup.svg"))
 }
