@@ -1,6 +1,8 @@
 // These tests run the real main on a simulated machine.
+import file_details
 import server/scenarios {
-  CommandResult, check_all_or_nothing, read_file, run_command, start_command, write_file,
+  CommandResult, check_all_or_nothing, main_host, read_file, read_file_bytes, run_command,
+  start_command, write_file,
 }
 
 const one_cup = "spout tap at 0 100 drips 1/s\nbucket cup at 0 50 holds 3 pours right\n"
@@ -86,6 +88,53 @@ test "the picture isn't saved over another plan" with scenarios {
     write_file("b.txt", second_draft)
     expect run_command("cup.txt b.txt") == refusal("b.txt")
     expect read_file("b.txt") == second_draft
+  })
+}
+
+const openings: List<Text> = [
+  "",
+  "<svg",
+  "<sv",
+  "<SVG",
+  " <svg",
+  "\u{feff}<svg",
+  "<?xml version=\"1.0\"?>\n<svg",
+  one_cup,
+]
+
+test "only an empty file or a picture is replaced, whatever its name" (rest: List<u8>)
+    with scenarios {
+  (opening, name) = (each(openings), each("b.txt", "draft.svg"))
+  before = concat([opening, rest])
+  with_tool(() => {
+    write_file(name, before)
+    result = run_command("cup.txt {name}")
+    if before.is_empty() or before.starts_with("<svg") {
+      expect result == run_command("cup.txt new.svg") and result.exit_code == 0
+      expect read_file(name) == read_file("new.svg")
+    } else {
+      expect result == refusal(name) and read_file_bytes(name) == before
+    }
+  })
+}
+
+test "a file that can't be read is left alone, though it could be written" with scenarios {
+  before = each("", "<svg/>", second_draft)
+  with_tool(() => {
+    write_file("locked", before)
+    main_host().edit_disk(disk => {
+      with Fs, Disk, FileInfo, FileControl = edit disk { file_details.chmod("locked", 0x80) }
+    })
+
+    expect run_command("cup.txt locked") == refusal("locked")
+    expect read_file("locked") == before
+  })
+}
+
+test "a mistake in the plan is reported before a file is refused" with scenarios {
+  with_tool(() => {
+    expect run_command("- cup.txt", input: "spout tap at 0 100\n")
+      == CommandResult { exit_code: 1, stderr: "buckets: line 1: `drips` is missing\n" }
   })
 }
 
