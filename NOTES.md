@@ -1,9 +1,9 @@
 # Notes
 
 ## Open questions about the spec
-- **Should the picture replace a different plan?** Here it replaces any file but the plan that was
-  read, so `main examples/*.txt` loses the second example. It could refuse any file that isn't an
-  SVG.
+- **Is `/dev/stdout` still a device when the shell points it at a file?** Here it is, and so is
+  `/dev/stderr`. So `main a.txt /dev/stdout >> notes.txt` adds the picture to the notes, as it adds
+  the log, and rule 7 leaves that out. It's refused only if the file is the plan or an exact copy.
 - **What should the picture do with long names?** Here the page's edge cuts off a title of over
   about 65 letters, a bucket's name of over about 14 in the score, and the rightmost spout's of over
   about 11. The log has them whole. They could be shrunk to fit, or refused.
@@ -15,6 +15,7 @@
 4. Water falls straight down, and meets just the buckets that are under it, highest first.
 5. A cycle is reported only when the entire state has really recurred.
 6. The log and the animation show what the water did, at the times that it did it.
+7. Saving a picture never changes a file that holds something other than a picture.
 
 ## Other rules
 - Time is counted in whole milliseconds. A drip or a landing is at the first millisecond at which
@@ -46,5 +47,5 @@
   refused, and never rounded. `--show` and `--search` are rounded down to a millisecond.
 - To keep the arithmetic exact, lengths go up to 10 km, a plan's times to 24 h, capacities to a
   billion drops, and rates to 1000 a second.
-- The picture is saved whole or not at all, and never over the plan or an exact copy of it, even if
-  the plan came by standard input.
+- The picture is saved whole or not at all. A file that can't be read is refused even if it's empty.
+- A mistake in the plan is reported before a file is refused. A refusal prints no log.

@@ -21,6 +21,10 @@ If a whole cycle is shown, the animation loops it. Otherwise it starts again fro
 The exit code is 1 for a mistake in the plan, 2 for a wrong option or a plan that can't be read, and
 3 if output can't be written. If the log's reader goes away, as `| head` does, it's 141.
 
+The picture replaces a file only if that's empty or begins with `<svg`, as these pictures do. The
+name makes no difference, and a link is judged by the file that it leads to. Any other file is left
+as it was, and the exit code is 3. A pipe or a device, such as `/dev/stdout`, is just written to.
+
 A day's search takes a fraction of a second for the examples. With no cycle, it takes about a minute
 for 20 spouts and 200 buckets, and longer with hundreds of drips a second, so lower `--search` there.
 
@@ -65,6 +69,10 @@ The proofs start from the plan's numbers, once they've been read. They stop at a
 the cycle, so they don't cover the log or the picture. They're about runs that finish: that the
 program never panics, or that the search ends, isn't proved.
 
+It's also proved that the program changes files only by saving the picture, and only after its check
+of that path has passed. Which files pass the check is only tested. A file that another program
+writes between the check and the save would be replaced.
+
 The limits on lengths, times, rates and capacities, and that a bucket is above the basin, are
 checked as the plan is read. The files that it may read and write are checked as it runs.
 
@@ -81,6 +89,6 @@ widths, for their first few seconds or their first cycle. That covers:
 
 Other generated tests check that a spill is drawn whole however it's split, that the loop shows the
 same drops as playing straight on would, at any scale, and that a swinging bucket stays on the page.
-Generated plans are also written out and read back. The plan's other mistakes, the options, the rest
-of the picture, saving it and keeping it off the plan are tested by examples. No test plays the
-picture in a real browser.
+Generated plans are also written out and read back, and the picture is aimed at files with generated
+contents. The plan's other mistakes, the options, the rest of the picture, and saving it through
+links, pipes and devices are tested by examples. No test plays the picture in a real browser.

@@ -37,20 +37,41 @@ fn read_text(path: Path?) -> Text {
   bytes.into_text() else fail Failure { problem: :bad_plan, message: "the plan isn't UTF-8 text" }
 }
 
-// A plan that came down a pipe has no path, so its file is known by what it holds.
-fn is_the_plan(path: Path, plan_path: Path?, plan_text: Str) -> Bool {
-  if plan_path is some(input) and io.is_same_file(input, path) { return true }
-  stat = io.stat(path) else return false
-  stat.kind is :file and stat.size == plan_text.size and io.read(path) == plan_text.bytes
+// These are written in order, like a pipe, even if the shell has pointed them at a file.
+const standard_streams: List<Text> = [
+  "/dev/stdout", "/dev/stderr", "/dev/fd/1", "/dev/fd/2", "/proc/self/fd/1", "/proc/self/fd/2",
+]
+
+// A file that can't be read might hold anything.
+fn is_empty_or_a_picture(path: Path) -> Bool {
+  var start = [u8(0); 4]
+  size = io.open(path).read_at(0, edit start) catch _ { return false }
+  size == 0 or start[..size] == "<svg".bytes
 }
 
-fn save_picture(study: Study, path: Path, plan_path: Path?, plan_text: Str) {
+fn may_save_to(path: Path, plan_text: Str) -> Bool {
+  stat = io.stat(path) else return true
+  if stat.kind is not :file { return true }
+  if not standard_streams.has(path.display()) { return is_empty_or_a_picture(path) }
+
+  // A stream replaces nothing, but adding to the plan would spoil it.
+  stat.size != plan_text.size or io.read(path) != plan_text.bytes
+}
+
+// Nothing else changes a file.
+claim never uses files except [files.read, save_picture]
+
+fn save_picture(svg: Str, path: Path, plan_text: Str) {
+  claim before io.save_or_print(out, _) { out == path and may_save_to(path, _) returned true }
+  claim never uses files except [files.read, io.save_or_print]
+
   {
-    if is_the_plan(path, plan_path, plan_text) {
-      fail Failure { problem: :cannot_write, message: "the picture would overwrite the plan" }
+    if not may_save_to(path, plan_text) {
+      message = "\"{path.display()}\": it isn't a picture, so it wasn't replaced"
+      fail Failure { problem: :cannot_write, message }
     }
 
-    io.save_or_print(path, add => add(picture.draw(study)))
+    io.save_or_print(path, add => add(svg))
   } catch io.Error(e) {
     fail Failure { problem: :cannot_write, message: "{e}" }
   }
@@ -64,7 +85,7 @@ fn run(options: Options) {
   }
 
   study = Study(plan, options.show.ms(), options.search.ms())
-  if options.svg is some(file) { save_picture(study, file.path(), options.plan.path(), text) }
+  if options.svg is some(file) { save_picture(picture.draw(study), file.path(), text) }
   io.with_stdout(add => add(tip_log.write(study))) catch e {
     fail Failure { problem: :cannot_write, message: "the log is incomplete: {e}" }
   }

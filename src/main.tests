@@ -58,8 +58,7 @@ test "the picture is saved, but never over the plan" with scenarios {
     expect read_file("cup.svg") is some(svg)
       and svg.starts_with("<svg")
       and svg.ends_with("</svg>\n")
-    expect run_command("cup.txt ./cup.txt")
-      == CommandResult { exit_code: 3, stderr: "buckets: the picture would overwrite the plan\n" }
+    expect run_command("cup.txt ./cup.txt") == refusal("./cup.txt")
     expect read_file("cup.txt") == one_cup
     expect run_command("cup.txt missing/cup.svg").exit_code == 3
   })
@@ -67,8 +66,7 @@ test "the picture is saved, but never over the plan" with scenarios {
 
 test "the picture isn't saved over a plan that came by standard input" with scenarios {
   with_tool(() => {
-    expect run_command("- cup.txt", input: one_cup)
-      == CommandResult { exit_code: 3, stderr: "buckets: the picture would overwrite the plan\n" }
+    expect run_command("- cup.txt", input: one_cup) == refusal("cup.txt")
     expect read_file("cup.txt") == one_cup
   })
 }
