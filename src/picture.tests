@@ -2,6 +2,7 @@ import ./jumbles { jumble }
 import ./model { Cup, Drop, Model }
 import ./plan { Direction, Plan, Rate }
 import ./player { value_at }
+import ./proofreader { cut_off, writings }
 import ./reader
 import ./samples { Sketch, bucket, plan_of, spout }
 import ./viewer { DrawnBucket, Picture }
@@ -373,4 +374,19 @@ test "a drop that's caught is seen down to a wall, or nearly to the floor" {
   (x, y) = (F64(across * pours.sign), vanishes_at(across, pours))
   gaps = [x - (-50.0 + 4.0 * (y + 25.0) / 40.0), 50.0 - (y + 25.0) - x, 15.0 - y]
   expect gaps.all(gap => gap > -0.01) and gaps.any(gap => gap < 0.01)
+}
+
+const courtyard = """
+  title Courtyard shishi-odoshi for the walled garden, third draft with the copper trough
+  spout north_wall_bamboo_pipe at 0 100 drips 2/s
+  spout south_wall_lion_head at 150 100 drips 1/s
+  bucket upper_left_bamboo_cup at 0 70 holds 3 pours right width 12
+  bucket lower_left_bamboo_cup at 8 40 holds 6 pours right width 12
+  bucket great_copper_trough_by_the_gate at 150 60 holds 4 pours left width 20
+  """
+
+test "the courtyard's long title and names are on the page" {
+  svg = draw(Study(reader.read_plan(courtyard), 300_000, 1))
+  expect cut_off(svg) == []
+  expect writings(svg).count(writing => writing.text.contains("_left_bamboo_cup")) == 4
 }

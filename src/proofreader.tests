@@ -1,0 +1,113 @@
+// Finds where each piece of text in a finished picture begins and ends. Positions are in pixels.
+
+// `class` is empty for a spout's name, and `y` is the baseline.
+pub data Writing { text: Text, class: Text, size: F64, left: F64, right: F64, y: F64 }
+
+// The width of each character from space to ~, in hundredths of the font's size. It's the most that
+// Chromium measures in DejaVu Sans, DejaVu Serif, Liberation Sans and Liberation Serif.
+const ascii_widths = [
+  32, 41, 46, 84, 64, 96, 90, 28, 40, 40, 50, 84, 32, 37, 32, 34, 64, 64, 64, 64, 64, 64, 64, 64,
+  64, 64, 34, 34, 84, 84, 84, 56, 102, 73, 74, 77, 81, 73, 70, 80, 88, 40, 50, 75, 67, 103, 88, 82,
+  68, 82, 76, 69, 67, 85, 73, 103, 73, 73, 70, 40, 34, 40, 84, 56, 50, 62, 65, 57, 65, 62, 38, 65,
+  65, 32, 32, 61, 32, 98, 65, 62, 65, 65, 48, 53, 41, 65, 60, 86, 60, 60, 53, 64, 34, 64, 84,
+]
+
+fn char_width(char: Char) -> Int {
+  match char {
+    '\u{301}' => 0
+    '·' => 32
+    'é' => 62
+    '水' => 100
+    'Ю' => 120
+    '😀' => 125
+    else => ascii_widths[Int(char) - 32]
+  }
+}
+
+fn value_in(tag: Str, before: Str, after: Str) -> Str? {
+  (try tag.cut_text(before).1).cut_text(after).0
+}
+
+fn attribute(tag: Str, name: Str) -> Text? { value_in(tag, " {name}=\"", "\"") }
+
+fn number(word: Str) -> F64 { word.to_float() else panic("not a number: {word}") }
+
+// What style.html says of each class.
+table class_size(class: Str) -> Str? {
+  "title"   => "26"
+  "caption" => "13"
+  "tick"    => "11"
+  else      => none
+}
+
+table class_anchor(class: Str) -> Str {
+  "name" or "tick" => "middle"
+  "label"          => "end"
+  else             => "start"
+}
+
+// An element's own style outranks its class, which outranks its attributes.
+fn read_writing(tag: Str, content: Str, origin: (F64, F64)) -> Writing {
+  text = content
+    .replace("&lt;", "<")
+    .replace("&gt;", ">")
+    .replace("&quot;", "\"")
+    .replace("&#39;", "'")
+    .replace("&amp;", "&")
+  class = attribute(tag, "class") else ""
+  size = number(
+    value_in(tag, "font-size:", "px")
+      else class_size(class)
+      else attribute(tag, "font-size")
+      else "12"
+  )
+  width = size * F64(text.char_list().sum(char => char_width(char))) / 100.0
+  x = origin.0 + number(attribute(tag, "x") else "0")
+  left = match value_in(tag, "text-anchor:", "\"") else class_anchor(class) {
+    "start" => x
+    "middle" => x - width / 2.0
+    "end" => x - width
+    else => panic("an unknown anchor in {tag}")
+  }
+
+  Writing {
+    text,
+    class,
+    size,
+    left,
+    right: left + width,
+    y: origin.1 + number(attribute(tag, "y") else "0"),
+  }
+}
+
+// No text is inside a group that's scaled or turned, so only translations are followed.
+pub fn writings(svg: Str) -> List<Writing> {
+  var found = List<Writing>(), origins: List<(F64, F64)> = [(0.0, 0.0)]
+  for element in svg.split('<') {
+    (tag, some(content)) = element.cut('>') else continue
+    origin = origins[origins.size - 1]
+    match tag.cut(' ').0 {
+      "g" => {
+        (x, some(y)) =
+          (value_in(tag, "translate(", ")") else "0 0").cut(' ') else panic("no pair: {tag}")
+        origins.push((origin.0 + number(x), origin.1 + number(y)))
+      }
+      "/g" => _ = origins.pop()
+      "text" => found.push(read_writing(tag, content, origin))
+      else => {}
+    }
+  }
+
+  found
+}
+
+// The text that isn't wholly on the page, or has no size.
+pub fn cut_off(svg: Str) -> List<Text> {
+  [width, height] =
+    value_in(svg, "viewBox=\"0 0 ", "\"")?.words().map(word => number(word)) else panic("no page")
+  writings(svg)
+    .filter(it => {
+      not (0.0 <= it.left < it.right <= width and it.size <= it.y <= height - it.size)
+    })
+    .map(it => it.text)
+}
