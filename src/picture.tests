@@ -1,8 +1,10 @@
+import random { Rng }
+import unicode
 import ./jumbles { jumble }
 import ./model { Cup, Drop, Model }
 import ./plan { Direction, Plan, Rate }
 import ./player { value_at }
-import ./proofreader { cut_off, writings }
+import ./proofreader { Writing, cut_off, writings }
 import ./reader
 import ./samples { Sketch, bucket, plan_of, spout }
 import ./viewer { DrawnBucket, Picture }
@@ -192,13 +194,13 @@ fn expect_forming(picture: Picture, plan: Plan, view: View, time: Int) {
 }
 
 // The playhead is at the time that's being shown, which goes back with each loop.
-fn expect_playhead(picture: Picture, study: Study, time: Int) {
+fn expect_playhead(picture: Picture, study: Study, time: Int, width: F64 = 624.0) {
   start = study.loop_start() else 0
   shown = if time < start { time } else { start + (time - start) % (study.end - start) }
-  expect is_near(value_at(picture.playhead, time), 624.0 * F64(shown) / F64(study.end), 0.02)
+  expect is_near(value_at(picture.playhead, time), width * F64(shown) / F64(study.end), 0.02)
 }
 
-fn expect_marks(picture: Picture, plan: Plan, end: Int) {
+fn expect_marks(picture: Picture, plan: Plan, end: Int, width: F64 = 624.0) {
   var model = Model(plan)
   model.run_to(end)
   expect picture.marks.size == plan.buckets.size
@@ -208,7 +210,7 @@ fn expect_marks(picture: Picture, plan: Plan, end: Int) {
         .filter(tip => tip.bucket == index)
         .map(tip => {
           ms = min(bucket.tip_ms + bucket.return_ms, end - tip.at)
-          "M{number(624.0 * F64(tip.at) / F64(end))} 0h{number(max(624.0 * F64(ms) / F64(end), 1.5))}"
+          "M{number(width * F64(tip.at) / F64(end))} 0h{number(max(width * F64(ms) / F64(end), 1.5))}"
         })
         .join("")
   }
@@ -389,4 +391,96 @@ test "the courtyard's long title and names are on the page" {
   svg = draw(Study(reader.read_plan(courtyard), 300_000, 1))
   expect cut_off(svg) == []
   expect writings(svg).count(writing => writing.text.contains("_left_bamboo_cup")) == 4
+}
+
+// Any letters that the proofreader has measured, or just one of them over and over.
+fn some_name(edit rng: Rng, most_letters: Int) -> Text {
+  var letters: List<Text> = ["é", "e\u{301}", "水", "Ю", "😀"]
+  for code in u8('!')..=u8('~') { letters.push("{Char(code)}") }
+  if rng.chance(0.5) { letters = [letters[rng.below(letters.size)]] }
+
+  var name = ""
+  for _ in 0..[most_letters, rng.between(1, most_letters)][rng.below(2)] {
+    name += letters[rng.below(letters.size)]
+  }
+
+  name
+}
+
+// A spout at one side brings parts to the page's edges. A row of buckets crowds the score.
+fn spread_jumble(edit rng: Rng, seed: u32) -> Plan {
+  var plan = jumble(seed)
+  plan.spouts.push(spout(rng.between(-400, 400), 50))
+  for index in 0..[0, 1, 25][rng.below(3)] {
+    plan.buckets.push(bucket(-100 - 30 * index, 20, [1, 1_000_000_000][rng.below(2)]))
+  }
+
+  plan
+}
+
+fn with_long_names(edit rng: Rng, take plan: Plan) -> Plan {
+  var named = plan
+  most_letters = [12, 30, 30, 80, 1000][rng.below(5)]
+  named.title = some_name(edit rng, 3 * most_letters)
+  for edit part in named.spouts { part.name = some_name(edit rng, most_letters) }
+  for edit part in named.buckets { part.name = some_name(edit rng, most_letters) }
+  named
+}
+
+// The spouts' names, the buckets' names, and then the names in the score.
+fn names_in(svg: Str) -> List<Writing> {
+  writings(svg)
+    .filter(writing => writing.class is "" | "name" | "label" and writing.text != "one cycle")
+}
+
+test "any title and names are whole and on the page, at full size up to 30 letters" (seed: u32) {
+  var rng = random.new(seed)
+  short = spread_jumble(edit rng, seed)
+  plan = with_long_names(edit rng, short)
+  svg = draw(Study(plan, 300, 1))
+  expect cut_off(svg) == [] and writings(svg)[0].text == plan.title
+
+  (drawn, drawn_short) = (names_in(svg), names_in(draw(Study(short, 300, 1))))
+  expect drawn.map(writing => writing.text)
+    == plan.spouts.map(part => part.name)
+      + plan.buckets.map(part => "{part.name} · {part.capacity}")
+      + plan.buckets.map(part => part.name)
+  for index, writing in drawn {
+    letters = unicode.grapheme_count(writing.text.cut(' ').0)
+    expect writing.size <= drawn_short[index].size
+    expect writing.size == drawn_short[index].size or letters > 30
+  }
+}
+
+test "the score's names are clear of its marks, which keep to the axis and the playhead" (
+  seed: u32,
+) {
+  var rng = random.new(seed)
+  short = spread_jumble(edit rng, seed)
+  study = Study(with_long_names(edit rng, short), rng.between(1, 1500), 1)
+  svg = draw(study)
+
+  // The axis begins at the first tick, and ends at 720 pixels.
+  ticks = writings(svg).filter(writing => writing.class == "tick")
+  left = ((ticks[0].left + ticks[0].right) / 2.0).round()
+  expect names_in(svg).all(name => name.class != "label" or name.right < left)
+  expect_marks(Picture(svg), short, study.end, 720.0 - left)
+  expect_playhead(Picture(svg), study, rng.below(study.end), 720.0 - left)
+  for tick in ticks {
+    seconds = tick.text.trim_suffix(" s").to_float() else panic("it's under a minute")
+    along = (720.0 - left) * 1000.0 * seconds / F64(study.end)
+    expect is_at((tick.left + tick.right) / 2.0, left + along)
+  }
+}
+
+test "however long the times, the caption is on the page and the ticks are apart" {
+  // These two spouts never repeat in a time that can be shown.
+  slow = [spout(0, 100, ms: 86_399_999_999), spout(50, 100, ms: 86_399_999_998)]
+  name = each("cup", "great_copper_trough_by_the_gate", "水".repeat(30))
+  plan = plan_of(slow, [Bucket { ..bucket(100, 50), name }])
+  svg = draw(Study(plan, each(105_000, 12_599_999, 86_399_999, 3_600_000 * 630_000_000), 1))
+  expect cut_off(svg) == []
+  ticks = writings(svg).filter(writing => writing.class == "tick")
+  expect ticks.size >= 2
+  for index in 1..ticks.size { expect ticks[index - 1].right < ticks[index].left }
 }

@@ -13,6 +13,9 @@ grep -qF "begin='2184ms' dur='160000ms' repeatCount='indefinite'" cascade.svg
 grep -qxF "No cycle: the whole state doesn't recur in the first 24 h." log
 grep -qF "begin='0ms' dur='300000ms' repeatCount='indefinite'" drift.svg
 
+# Their text fits, so none of it is moved or shrunk.
+[ "$(cat cascade.svg drift.svg | cksum)" = '2513913387 568366' ]
+
 code=0
 "$PROGRAM" missing.txt 2> err || code=$?
 [ "$code" = 2 ]
