@@ -4,9 +4,6 @@
 - **Is `/dev/stdout` still a device when the shell points it at a file?** Here it is, and so is
   `/dev/stderr`. So `main a.txt /dev/stdout >> notes.txt` adds the picture to the notes, as it adds
   the log, and rule 7 leaves that out. It's refused only if the file is the plan or an exact copy.
-- **What should the picture do with long names?** Here the page's edge cuts off a title of over
-  about 65 letters, a bucket's name of over about 14 in the score, and the rightmost spout's of over
-  about 11. The log has them whole. They could be shrunk to fit, or refused.
 
 ## Rules that must always hold
 1. Every drop that has dripped is in a bucket, in the air or in the basin. None is lost or made up.
@@ -16,6 +13,7 @@
 5. A cycle is reported only when the entire state has really recurred.
 6. The log and the animation show what the water did, at the times that it did it.
 7. Saving a picture never changes a file that holds something other than a picture.
+8. The picture's title and names are whole and on the page.
 
 ## Other rules
 - Time is counted in whole milliseconds. A drip or a landing is at the first millisecond at which
@@ -49,3 +47,11 @@
   billion drops, and rates to 1000 a second.
 - The picture is saved whole or not at all. A file that can't be read is refused even if it's empty.
 - A mistake in the plan is reported before a file is refused. A refusal prints no log.
+- The page's width and the sculpture's scale don't depend on the text. A bucket's name slides inward
+  from the page's edge. A spout's name goes above its pipe if there's no room to the right. Names in
+  the sculpture aren't moved apart, so close neighbours' can overlap.
+- The rhythm chart begins after its widest name, and has fewer ticks when it's narrower.
+- A name is shrunk only if it's wider than the page, or in the chart if it's wider than 30 of the
+  widest letters at the chart's largest size. A caption that's too long is shrunk, as a title is.
+- Any name is smaller on a bucket that's small on the page, and in a chart of over 20 rows. There's
+  no least size, so in a vast sculpture a name may be too small to see.

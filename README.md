@@ -48,6 +48,23 @@ for 20 spouts and 200 buckets, and longer with hundreds of drips a second, so lo
 Water falls straight down under gravity. A bucket pours from the edge of its width, level with its
 floor. From when it tips until it's back, water misses it and falls on. NOTES.md has the finer rules.
 
+## Long titles and names
+All the picture's text is whole and on the page. Room is made for a name of up to 30 letters at the
+size that a short one would have. A longer name, or a long title or caption, may be drawn smaller.
+
+Your browser picks the font, so text is measured by a rule that errs on the wide side:
+
+| Character | Width, as a multiple of the font's size |
+|-|-|
+| a space, and `. , f i j l t` | 0.42 |
+| `m w M W @ %` | 1.1 |
+| the rest of `a` to `z`, digits, and `_ - ·` | 0.65 |
+| the rest of ASCII | 0.9 |
+| anything else, but for a combining accent, which takes no room | 1.3 |
+
+That's the limit: text that's drawn wider, as in a monospaced font or with a rare sign such as `‱`,
+can still run off the page. Text that's drawn narrower may be moved or shrunk sooner than it needs.
+
 ## What's proved
 These hold for every plan, at every step of a run.
 - **No water is lost or made up.** Every drop that has dripped is in a bucket, in the air or in the
@@ -89,6 +106,8 @@ widths, for their first few seconds or their first cycle. That covers:
 
 Other generated tests check that a spill is drawn whole however it's split, that the loop shows the
 same drops as playing straight on would, at any scale, and that a swinging bucket stays on the page.
-Generated plans are also written out and read back, and the picture is aimed at files with generated
-contents. The plan's other mistakes, the options, the rest of the picture, and saving it through
-links, pipes and devices are tested by examples. No test plays the picture in a real browser.
+Generated titles and names are measured by the letter widths of the DejaVu and Liberation fonts, to
+check that they're on the page, at the right size and clear of the score's marks. Generated plans
+are also written out and read back, and the picture is aimed at files with generated contents. The
+plan's other mistakes, the options, the rest of the picture, and saving it through links, pipes and
+devices are tested by examples. No test plays the picture in a real browser.

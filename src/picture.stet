@@ -1,6 +1,7 @@
 // Draws the sculpture as an SVG file.
 import markup
 import ./layout { Fall, Layout }
+import ./lettering { line_room, shift_onto_page, size_to_fit }
 import ./palette
 import ./plan { Bucket, Spout }
 import ./score
@@ -12,6 +13,11 @@ import ./view { View, page_width }
 import ./water
 
 const style: Html = embed "style.html"
+
+// The font sizes that it gives, in pixels.
+const title_size = 26.0
+const caption_size = 13.0
+const name_size = 12.0
 
 // A bucket that pours to the right, 100 wide, around its pivot.
 const bucket_outline = "M-50 -25L-46 15Q-45 25 -35 25H-8Q0 25 6 19L50 -25"
@@ -35,8 +41,8 @@ pub fn draw(study: Study) -> Text {
     {style}
     <clipPath id="inside"><path d="{bucket_outline}"/></clipPath>
     <rect width="{page_width}" height="{height}" fill="url(#dusk)"/>
-    <text class="title" x="32" y="44">{plan.title}</text>
-    <text class="caption" x="32" y="67">{caption(study)}</text>
+    {draw_heading(plan.title, "title", title_size, y: 44)}
+    {draw_heading(caption(study), "caption", caption_size, y: 67)}
     {draw_basin(view)}
     {draw_supports(study.layout, view)}
     {spouts}
@@ -47,6 +53,18 @@ pub fn draw(study: Study) -> Text {
 
     """
   page.xml()
+}
+
+// Its class sets its font, which only a style can overrule.
+fn draw_heading(text: Str, class: Literal, size: F64, y: Int) -> Html {
+  (width, room) = (lettering.width(text, size), page_width - lettering.margin - 32.0)
+  if width <= room {
+    return "<text class=\"{class}\" x=\"32\" y=\"{y}\">{text}</text>"
+  }
+
+  """
+    <text class="{class}" x="32" y="{y}" style="font-size:{size * room / width}px">{text}</text>
+    """
 }
 
 fn caption(study: Study) -> Text {
@@ -93,9 +111,21 @@ fn draw_spout(spout: Spout, view: View) -> Html {
     <g transform="translate({number(view.x(spout.x))} {number(view.y(spout.height))})">
     <path class="pipe" d="M0 -6v-10q0 -12 -12 -12h-16"/>
     <path class="fitting" d="M-6 -8h12v8h-12zM-32 -36h5v16h-5z"/>
-    <text x="12" y="-14">{spout.name}</text>
+    {draw_spout_name(spout.name, view.x(spout.x))}
     </g>
 
+    """
+}
+
+// It's to the right of the pipe if there's room, and otherwise above it.
+fn draw_spout_name(name: Str, x: F64) -> Html {
+  if x + 12.0 + lettering.width(name, name_size) <= page_width - lettering.margin {
+    return "<text x=\"12\" y=\"-14\">{name}</text>"
+  }
+
+  (shift, size) = (shift_onto_page(name, name_size, x), size_to_fit(name, name_size, line_room))
+  """
+    <text class="name" x="{shift}" y="-42" font-size="{size}">{name}</text>
     """
 }
 
@@ -104,6 +134,8 @@ fn draw_bucket(bucket: Bucket, color: Str, swing: Swing, view: View, playback: P
 
   // A bucket that's small on the page has a thinner wall and a smaller name.
   detail = min(scale / 0.6, 1.0)
+  label = "{bucket.name} · {bucket.capacity}"
+  shift = shift_onto_page(label, name_size * detail, view.x(bucket.x))
   """
     <g transform="translate({number(view.x(bucket.x))} {number(view.y(bucket.height))})">
     <g transform="scale({number(scale * F64(bucket.pours.sign), 6)} {number(scale, 6)})">
@@ -116,7 +148,7 @@ fn draw_bucket(bucket: Bucket, color: Str, swing: Swing, view: View, playback: P
     </g>
     <circle class="pivot" r="3" stroke="{color}" stroke-width="{number(2.0 * detail)}"/>
     </g>
-    <text class="name" y="{number(25.0 * scale + 17.0 * detail)}" font-size="{number(12.0 * detail)}" fill="{color}">{bucket.name} · {bucket.capacity}</text>
+    <text class="name" x="{shift}" y="{number(25.0 * scale + 17.0 * detail)}" font-size="{size_to_fit(label, name_size * detail, line_room)}" fill="{color}">{label}</text>
     </g>
 
     """

@@ -484,3 +484,9 @@ test "however long the times, the caption is on the page and the ticks are apart
   expect ticks.size >= 2
   for index in 1..ticks.size { expect ticks[index - 1].right < ticks[index].left }
 }
+
+test "a tiny bucket's endless name is on the page, though its size is rounded up" {
+  // A short name's size would be 0.126 pixels, which is written as 0.13.
+  tiny = Bucket { ..bucket(0, 50), name: "n".repeat(each(8000, 9000, 100_000)), width: 1050 }
+  expect cut_off(draw(Study(plan_of([spout(0, 100)], [tiny]), 1, 1))) == []
+}

@@ -1,17 +1,26 @@
 // Draws the rhythm under the sculpture: a row for each bucket, with a mark for each swing, and a
 // line that moves along them as the animation plays.
 import markup
+import ./lettering { margin, size_to_fit, widest_letter }
 import ./palette
 import ./study { Study }
 import ./track { Move, Track, number }
 import ./units { time_span }
 
 // In pixels.
-const left = 96.0
-const width = 624.0
+const least_left = 96.0
+const right = 720.0
+const name_gap = 10.0
+const least_tick_gap = 80.0
 const tallest_row = 15.0
 const tallest_score = 300.0
 const thinnest_mark = 1.5
+
+// A name's font size is this share of its row's height.
+const name_share = 0.75
+
+// The rows give way to a name of 30 letters, however wide. One that needs more is drawn smaller.
+const most_name_room = 30.0 * widest_letter * name_share * tallest_row
 
 pub fn height(study: Study) -> F64 { rows_height(study) + 56.0 }
 
@@ -19,24 +28,39 @@ fn rows_height(study: Study) -> F64 {
   min(tallest_row * F64(study.layout.plan.buckets.size), tallest_score)
 }
 
+fn row_height(study: Study) -> F64 { rows_height(study) / F64(study.layout.plan.buckets.size) }
+
+// Where the rows begin, which is after the widest name.
+fn rows_left(study: Study) -> F64 {
+  var left = least_left
+  for bucket in study.layout.plan.buckets {
+    name_width = min(lettering.width(bucket.name, name_share * row_height(study)), most_name_room)
+    left = max(left, (margin + name_width + name_gap).ceil())
+  }
+
+  left
+}
+
 // How far along the rows a time is.
-fn x(time: Int, study: Study) -> F64 { width * F64(time) / F64(study.end) }
+fn x(time: Int, study: Study, width: F64) -> F64 { width * F64(time) / F64(study.end) }
 
 pub fn draw(study: Study, top: F64) -> Html {
+  left = rows_left(study)
+  width = right - left
   var playhead = Track(0.0)
   playhead.add(Move { start: 0, end: study.end, from: 0.0, to: width })
   """
     <g transform="translate({left} {number(top + 16.0)})">
-    {draw_cycle(study)}
-    {draw_axis(study)}
-    {draw_rows(study)}
+    {draw_cycle(study, width)}
+    {draw_axis(study, width)}
+    {draw_rows(study, width)}
     <path class="playhead" d="M0 -4V{rows_height(study) + 4.0}">{playhead.animate(:x, study.playback())}</path>
     </g>
     """
 }
 
-fn draw_cycle(study: Study) -> Html {
-  start = x(study.loop_start() else return "", study)
+fn draw_cycle(study: Study, width: F64) -> Html {
+  start = x(study.loop_start() else return "", study, width)
   """
     <rect class="cycle" x="{number(start)}" width="{number(width - start)}" height="{number(rows_height(study))}"/>
     <path class="bracket" d="M{number(start)} -3v-5H{width}v5"/>
@@ -44,22 +68,23 @@ fn draw_cycle(study: Study) -> Html {
     """
 }
 
-// The shortest round time that needs no more than seven gaps along the axis.
-fn axis_step(end: Int) -> Int {
+// The shortest round time that leaves room between the ticks, which makes seven gaps at most.
+fn axis_step(end: Int, width: F64) -> Int {
+  gaps = (width / least_tick_gap).floor().to_int() else panic("the rows are on the page")
   steps = [100, 200, 500, 1000, 2000, 5000, 10_000, 15_000, 30_000]
   for ms in steps + [1, 2, 5, 10, 15, 30].map(minutes => minutes * 60_000) {
-    if end <= 7 * ms { return ms }
+    if end <= gaps * ms { return ms }
   }
 
-  end.ceil_div(7).round_up(3_600_000)
+  end.ceil_div(gaps).round_up(3_600_000)
 }
 
-fn draw_axis(study: Study) -> List<Html> {
+fn draw_axis(study: Study, width: F64) -> List<Html> {
   var ticks = List<Html>()
-  for time in 0..=study.end by axis_step(study.end) {
+  for time in 0..=study.end by axis_step(study.end, width) {
     ticks.push("""
-      <path class="grid" d="M{number(x(time, study))} 0v{rows_height(study) + 4.0}"/>
-      <text class="tick" x="{number(x(time, study))}" y="{rows_height(study) + 18.0}">{time_span(time)}</text>
+      <path class="grid" d="M{number(x(time, study, width))} 0v{rows_height(study) + 4.0}"/>
+      <text class="tick" x="{number(x(time, study, width))}" y="{rows_height(study) + 18.0}">{time_span(time)}</text>
 
       """)
   }
@@ -67,23 +92,23 @@ fn draw_axis(study: Study) -> List<Html> {
   ticks
 }
 
-fn draw_rows(study: Study) -> List<Html> {
+fn draw_rows(study: Study, width: F64) -> List<Html> {
   buckets = study.layout.plan.buckets
   var marks = List.filled(buckets.size, Text()), run = study.start_run()
   run.watch_to(study.end, (at, event) => {
     :tipped(index) = event else return
     back = min(at + buckets[index].tip_ms + buckets[index].return_ms, study.end)
-    marks[index] += "M{number(x(at, study))} 0h{number(max(x(back - at, study), thinnest_mark))}"
+    marks[index] += "M{number(x(at, study, width))} 0h{number(max(x(back - at, study, width), thinnest_mark))}"
   })
 
   var rows = List<Html>()
   for index, bucket in buckets {
-    row_height = rows_height(study) / F64(buckets.size)
+    size = size_to_fit(bucket.name, name_share * row_height(study), most_name_room)
     color = palette.bucket_color(index)
     rows.push("""
-      <g transform="translate(0 {number(row_height * (F64(index) + 0.5))})">
-      <text class="label" x="-10" dy="0.35em" font-size="{number(0.75 * row_height)}" fill="{color}">{bucket.name}</text>
-      <path stroke="{color}" stroke-width="{number(0.67 * row_height)}" d="{marks[index]}"/>
+      <g transform="translate(0 {number(row_height(study) * (F64(index) + 0.5))})">
+      <text class="label" x="-{name_gap}" dy="0.35em" font-size="{size}" fill="{color}">{bucket.name}</text>
+      <path stroke="{color}" stroke-width="{number(0.67 * row_height(study))}" d="{marks[index]}"/>
       </g>
 
       """)

@@ -22,7 +22,8 @@ test "each row has its bucket's name, and each tick has its time" {
   expect score.contains("x=\"120\" y=\"48\">2 s<") and score.contains("x=\"600\" y=\"48\">10 s<")
 }
 
-expect [1, 4503, 300_000, 86_400_000].map(end => axis_step(end)) == [100, 1000, 60_000, 14_400_000]
+expect [1, 4503, 300_000, 86_400_000].map(end => axis_step(end, 624.0))
+  == [100, 1000, 60_000, 14_400_000]
 
 test "many rows share the height of a few" {
   buckets = List.filled_by(200, index => bucket(30 * index, 50))
