@@ -4,6 +4,7 @@ import server/scenarios {
   CommandResult, check_all_or_nothing, main_host, read_file, read_file_bytes, run_command,
   start_command, write_file,
 }
+import ./samples { courtyard }
 
 const one_cup = "spout tap at 0 100 drips 1/s\nbucket cup at 0 50 holds 3 pours right\n"
 
@@ -133,6 +134,52 @@ test "a mistake in the plan is reported before a file is refused" with scenarios
   with_tool(() => {
     expect run_command("- cup.txt", input: "spout tap at 0 100\n")
       == CommandResult { exit_code: 1, stderr: "buckets: line 1: `drips` is missing\n" }
+  })
+}
+
+test "one draft's picture replaces another's" with scenarios {
+  with_tool(() => {
+    write_file("b.txt", second_draft)
+    expect run_command("b.txt draft.svg") == run_command("b.txt")
+    expect read_file("draft.svg") is some(svg) and svg.contains("Second draft")
+    expect run_command("cup.txt draft.svg") == run_command("cup.txt")
+    expect read_file("draft.svg") is some(svg) and svg.contains("Tipping buckets")
+  })
+}
+
+const courtyard_log = """
+  Courtyard shishi-odoshi for the walled garden, third draft with the copper trough
+
+  What lies below, and the time to fall there:
+  spout north_wall_bamboo_pipe            upper_left_bamboo_cup (0.235 s), then the basin (0.452 s)
+  spout south_wall_lion_head              great_copper_trough_by_the_gate (0.268 s), then the basin (0.452 s)
+  lip of upper_left_bamboo_cup            lower_left_bamboo_cup (0.222 s), then the basin (0.370 s)
+  lip of lower_left_bamboo_cup            the basin (0.275 s)
+  lip of great_copper_trough_by_the_gate  the basin (0.335 s)
+
+  Tips in the first 6.057 s, timed in seconds:
+   tips  spills  is back  bucket                           drops
+  1.735   2.135    2.935  upper_left_bamboo_cup                3  in the cycle
+  4.235   4.635    5.435  upper_left_bamboo_cup                3  in the cycle
+  4.268   4.668    5.468  great_copper_trough_by_the_gate      4  in the cycle
+  4.857   5.257    6.057  lower_left_bamboo_cup                6  in the cycle
+  Drops so far: 18 dripped = 1 in buckets + 2 in the air + 15 in the basin.
+
+  Cycle: from 1.057 s on, everything repeats every 5 s.
+  Each cycle takes 15 drops to the basin.
+
+  Totals in each cycle:
+  bucket                           tips  drops missed
+  upper_left_bamboo_cup               2             4
+  lower_left_bamboo_cup               1             0
+  great_copper_trough_by_the_gate     1             1
+
+  """
+
+test "long names are whole in the log too" with scenarios {
+  with_tool(() => {
+    expect run_command("- courtyard.svg", input: courtyard)
+      == CommandResult { exit_code: 0, stdout: courtyard_log }
   })
 }
 

@@ -6,7 +6,7 @@ import ./plan { Direction, Plan, Rate }
 import ./player { value_at }
 import ./proofreader { Writing, cut_off, writings }
 import ./reader
-import ./samples { Sketch, bucket, plan_of, spout }
+import ./samples { Sketch, bucket, courtyard, plan_of, spout }
 import ./viewer { DrawnBucket, Picture }
 
 fn one_cup() -> Plan { plan_of([spout(0, 100)], [bucket(0, 50, pours: :left)]) }
@@ -377,15 +377,6 @@ test "a drop that's caught is seen down to a wall, or nearly to the floor" {
   gaps = [x - (-50.0 + 4.0 * (y + 25.0) / 40.0), 50.0 - (y + 25.0) - x, 15.0 - y]
   expect gaps.all(gap => gap > -0.01) and gaps.any(gap => gap < 0.01)
 }
-
-const courtyard = """
-  title Courtyard shishi-odoshi for the walled garden, third draft with the copper trough
-  spout north_wall_bamboo_pipe at 0 100 drips 2/s
-  spout south_wall_lion_head at 150 100 drips 1/s
-  bucket upper_left_bamboo_cup at 0 70 holds 3 pours right width 12
-  bucket lower_left_bamboo_cup at 8 40 holds 6 pours right width 12
-  bucket great_copper_trough_by_the_gate at 150 60 holds 4 pours left width 20
-  """
 
 test "the courtyard's long title and names are on the page" {
   svg = draw(Study(reader.read_plan(courtyard), 300_000, 1))

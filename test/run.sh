@@ -45,3 +45,13 @@ PLAN
 "$PROGRAM" limits.txt limits.svg --show 50s --search 10m > log
 grep -q '^Drops so far: 50150 dripped = 59 in buckets' log
 [ "$(tail -n 1 limits.svg)" = '</svg>' ]
+
+# A title and names of a million letters are drawn whole, the bucket's in the score too.
+long=$(head -c 1000000 /dev/zero | tr '\0' W)
+cat > long.txt <<PLAN
+title $long
+spout s$long at 0 100 drips 1/s
+bucket b$long at 0 50 holds 3 pours left
+PLAN
+"$PROGRAM" long.txt long.svg > log
+[ "$(awk '/^<text/ && length > 1000000' long.svg | wc -l)" = 4 ]
