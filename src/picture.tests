@@ -197,7 +197,10 @@ fn expect_forming(picture: Picture, plan: Plan, view: View, time: Int) {
 fn expect_playhead(picture: Picture, study: Study, time: Int, width: F64 = 624.0) {
   start = study.loop_start() else 0
   shown = if time < start { time } else { start + (time - start) % (study.end - start) }
-  expect is_near(value_at(picture.playhead, time), width * F64(shown) / F64(study.end), 0.02)
+
+  // The player looks a microsecond late, which shows if the study is only a few milliseconds long.
+  along = width * (F64(shown) + 0.001) / F64(study.end)
+  expect is_near(value_at(picture.playhead, time), along, 0.02)
 }
 
 fn expect_marks(picture: Picture, plan: Plan, end: Int, width: F64 = 624.0) {
@@ -441,6 +444,11 @@ test "any title and names are whole and on the page, at full size up to 30 lette
     expect writing.size <= drawn_short[index].size
     expect writing.size == drawn_short[index].size or letters > 30
   }
+}
+
+test "the playhead keeps time in a study of a few milliseconds" {
+  study = Study(one_cup(), 18, 1)
+  expect_playhead(Picture(draw(study)), study, 7)
 }
 
 test "the score's names are clear of its marks, which keep to the axis and the playhead" (
