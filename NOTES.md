@@ -1,9 +1,9 @@
 # Notes
 
 ## Open questions about the spec
-- **Is `/dev/stdout` still a device when the shell points it at a file?** Here it is, and so is
-  `/dev/stderr`. So `main a.txt /dev/stdout >> notes.txt` adds the picture to the notes, as it adds
-  the log, and rule 7 leaves that out. It's refused only if the file is the plan or an exact copy.
+- **Does "busy in any repeat" count the repeats before `--from`?** Here it's the repeats that the
+  loop plays. It matters only if a tip from before the cycle keeps the cycle's first repeat busy,
+  and `--from` is later than that. That tip is then long over, and doesn't shorten a skip.
 
 ## Rules that must always hold
 1. Every drop that has dripped is in a bucket, in the air or in the basin. None is lost or made up.
@@ -11,9 +11,14 @@
 3. A bucket catches nothing from when it tips until it has swung back.
 4. Water falls straight down, and meets just the buckets that are under it, highest first.
 5. A cycle is reported only when the entire state has really recurred.
-6. The log and the animation show what the water did, at the times that it did it.
-7. Saving a picture never changes a file that holds something other than a picture.
+6. The log and the animation show what the water did, at the times that it did it. Only a
+   skipped wait is drawn otherwise.
+7. Saving a picture never changes a file that holds something other than a picture. `/dev/stdout`
+   and `/dev/stderr` are devices, even when the shell points them at a file.
 8. The picture's title and names are whole and on the page.
+9. Skipping never hides or hurries a swing. Every swing in what's shown plays in real time, in its
+   true order.
+10. `--from`, `--skip-waits` and `--rhythm` change what's seen, and never what the water does.
 
 ## Other rules
 - Time is counted in whole milliseconds. A drip or a landing is at the first millisecond at which
@@ -34,18 +39,30 @@
   in the air. The basin's count and the clock aren't part of it.
 - A cycle's start is the earliest millisecond whose state recurs, and its period is the shortest. A
   tip at the very start is counted at the cycle's end instead.
-- "No cycle" means that no state recurs within the search, which goes at least as far as `--show`. A
-  cycle that closes somewhat later may be found too, and is then reported.
+- "No cycle" means that no state recurs within the search, which goes at least to the end of
+  `--show`. A cycle that closes somewhat later may be found too, and is then reported.
+- A tip at the very time of `--from` isn't in the log or the totals. Its swing is in the picture,
+  like any other that's under way then, and has a mark from the chart's left edge.
+- The chart spans just what's shown, with its ticks at round times since 0. If that gives fewer than
+  two, there's one at the start too. A tick has no label if that would touch another or leave the
+  page.
+- With `--skip-waits`, the caption says so even if no wait is long enough to skip. A skip hides the
+  drops that are forming too, and its sign is under the basin.
+- A wait that's cut by a loop's start, or by either end of what's shown, is measured as it's cut.
+  Each part that's over 1 s counts as a wait skipped, and has its own sign.
+- With no cycle, `--rhythm` counts a gap only if both its tips are within the search.
 - A plan is refused if it has no spout, if two parts share a name, if a bucket touches another, a
   nozzle or the basin, or if it has a control character other than a tab outside a comment. A line
   ends with LF or CR LF. A name is one word.
 - Only parts that touch at rest are refused, so a swing isn't checked for clearance. A tipped bucket
   rises 0.3 of its width above its mouth, which the animation shows.
 - A number in a plan that's finer than a millimetre, a millisecond or three decimal places is
-  refused, and never rounded. `--show` and `--search` are rounded down to a millisecond.
+  refused, and never rounded. `--from`, `--show` and `--search` are rounded down to a millisecond.
 - To keep the arithmetic exact, lengths go up to 10 km, a plan's times to 24 h, capacities to a
   billion drops, and rates to 1000 a second.
 - The picture is saved whole or not at all. A file that can't be read is refused even if it's empty.
+- `main a.txt /dev/stdout >> notes.txt` adds the picture to the notes. It's refused only if that
+  file is the plan or an exact copy.
 - A mistake in the plan is reported before a file is refused. A refusal prints no log.
 - The page's width and the sculpture's scale don't depend on the text. A bucket's name slides inward
   from the page's edge. A spout's name goes above its pipe if there's no room to the right. Names in
