@@ -15,6 +15,7 @@ data Options {
   svg: cli.File?,        // where to save the animation
   show: Span = 5m,       // the most time to cover, if the first cycle hasn't ended sooner
   search: Span = 24h,    // how far to look for a cycle
+  rhythm: Bool,          // list the time between each bucket's tips
 }
 
 Options is cli.Cli {
@@ -86,7 +87,7 @@ fn run(options: Options) {
 
   study = Study(plan, options.show.ms(), options.search.ms())
   if options.svg is some(file) { save_picture(picture.draw(study), file.path(), text) }
-  io.with_stdout(add => add(tip_log.write(study))) catch e {
+  io.with_stdout(add => add(tip_log.write(study, options.rhythm))) catch e {
     fail Failure { problem: :cannot_write, message: "the log is incomplete: {e}" }
   }
 }

@@ -39,6 +39,13 @@ test "--show and --search are rounded down to a millisecond" with scenarios {
   })
 }
 
+test "--rhythm adds its table to the log" with scenarios {
+  with_tool(() => {
+    added = run_command("--rhythm cup.txt").stdout.strip_prefix(run_command("cup.txt").stdout)
+    expect added is some(table) and table.starts_with("\nRhythm in each cycle")
+  })
+}
+
 test "each failure has its message and exit code" with scenarios {
   with_tool(() => {
     expect run_command("-", input: "\nspout tap at 0 100")

@@ -3,17 +3,19 @@ import unicode
 import ./cycle { Cycle }
 import ./layout { Fall, Layout }
 import ./plan { Plan }
+import ./rhythm
 import ./run { Run }
 import ./study { Study }
 import ./units { seconds, time_span }
 
-pub fn write(study: Study) -> Text {
-  sections: List<Text> = [
+pub fn write(study: Study, has_rhythm: Bool = false) -> Text {
+  var sections: List<Text> = [
     "{study.layout.plan.title}\n",
     falls(study.layout),
     tips(study),
     if study.cycle is some(cycle) { cycle_note(study, cycle) } else { no_cycle_note(study) },
   ]
+  if has_rhythm and not study.layout.plan.buckets.is_empty() { sections.push(rhythms(study)) }
   sections.join("\n")
 }
 
@@ -98,4 +100,17 @@ fn tallies(take run: Run, end: Int, span: Str) -> Text {
   var rows: List<List<Text>> = [["bucket", "tips", "drops missed"]]
   for index, tally in by_bucket { rows.push([names[index], "{tally.tips}", "{tally.missed}"]) }
   "\nTotals {span}:\n{unicode.format_table(rows, [:left, :right, :right])}"
+}
+
+fn rhythms(study: Study) -> Text {
+  var rows: List<List<Text>> = [["bucket", "first tip", "shortest gap", "mean gap", "longest gap"]]
+  for index, it in rhythm.measure(study) {
+    figures = [it.first_tip, it.gaps?.shortest, it.gaps?.mean(), it.gaps?.longest]
+    cells = figures.map(figure => if figure is some(ms) { seconds(ms) } else { "-" })
+    rows.push([study.layout.plan.buckets[index].name] + cells)
+  }
+
+  span = if study.cycle is none { "the first {time_span(study.search_ms)}" } else { "each cycle" }
+  listing = unicode.format_table(rows, [:left, :right, :right, :right, :right])
+  "Rhythm in {span}, timed in seconds:\n{listing}"
 }

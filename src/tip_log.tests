@@ -146,3 +146,25 @@ test "a tip at the very start of a cycle is counted at its end instead" {
   expect cycle.first.events.any(event => event is :tipped(_))
   expect_model_log(jumble(497))
 }
+
+test "the rhythm comes after the totals, unless there are no buckets" {
+  study = Study(one_cup(), 60_000, 60_000)
+  expect write(study, has_rhythm: true) == write(study) + """
+
+    Rhythm in each cycle, timed in seconds:
+    bucket  first tip  shortest gap  mean gap  longest gap
+    cup         3.303         4.000     4.000        4.000
+
+    """
+
+  bare = Study(plan_of([spout(0, 100)], []), 60_000, 60_000)
+  expect write(bare, has_rhythm: true) == write(bare)
+}
+
+test "with no cycle, a gap that ends after the search isn't counted" {
+  plan = plan_of([spout(0, 100), spout(90, 100, ms: 1001)], [bucket(0, 50)])
+  (search_ms, row) =
+    each((3302, "cup - - - -"), (7302, "cup 3.303 - - -"), (7303, "cup 3.303 4.000 4.000 4.000"))
+  log = write(Study(plan, 1000, search_ms), has_rhythm: true)
+  expect rows_under(log, "Rhythm in the first {in_seconds(search_ms)} s,")[0].join(" ") == row
+}
