@@ -11,6 +11,9 @@ pub fn Cycle.start(self) -> Int { @first.now }
 pub fn Cycle.end(self) -> Int { @again.now }
 pub fn Cycle.period(self) -> Int { @again.now - @first.now }
 
+// When a whole period has passed since a time, or since the cycle's start if that's later.
+pub fn Cycle.period_ends_after(self, time: Int) -> Int { max(time, @start()) + @period() }
+
 // A cycle neither stores water nor uses any up: as much reaches the basin as drips from the spouts.
 pub fn Cycle.drops(self) -> Int {
   claim result == @again.in_basin - @first.in_basin

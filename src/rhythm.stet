@@ -43,7 +43,7 @@ fn Rhythm.measure_to(edit self, tip: Int) {
 // Each bucket's rhythm in one cycle, or with no cycle in the whole search.
 pub fn measure(study: Study) -> List<Rhythm> {
   (start, end) = (study.cycle?.start() else 0, study.cycle?.end() else study.search_ms)
-  var rhythms = study.layout.plan.buckets.map(_ => Rhythm {}), run = study.start_run()
+  var rhythms = study.layout.plan.buckets.map(_ => Rhythm {}), run = study.run_at(0)
   run.watch_to(end, (at, event) => {
     :tipped(index) = event else return
     edit rhythm = rhythms[index]

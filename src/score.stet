@@ -94,7 +94,7 @@ fn draw_axis(study: Study, width: F64) -> List<Html> {
 
 fn draw_rows(study: Study, width: F64) -> List<Html> {
   buckets = study.layout.plan.buckets
-  var marks = List.filled(buckets.size, Text()), run = study.start_run()
+  var marks = List.filled(buckets.size, Text()), run = study.run_at(0)
   run.watch_to(study.end, (at, event) => {
     :tipped(index) = event else return
     back = min(at + buckets[index].tip_ms + buckets[index].return_ms, study.end)

@@ -4,47 +4,74 @@ import ./layout { Layout }
 import ./plan { Plan }
 import ./run { Run }
 import ./track { Playback }
+import ./units { time_span }
 
-// The log and the picture cover the times after 0, up to and including `end`.
+// Only speed depends on this. It's further than the picture looks back from the study's start.
+const lead_in_ms = 120_000
+
+// The log and the picture cover the times after `start`, up to and including `end`.
 pub type Study {
   pub readonly layout: Frozen<Layout>,
   pub readonly search_ms: Int,
   pub readonly cycle: Cycle?,
+  pub readonly start: Int,
   pub readonly end: Int,
+  lead_in: Run,  // stopped a little before `start`, so that the way there is run only once
 }
-  // The cycle is this sculpture's.
+  // The cycle and the run are this sculpture's.
   claim if @cycle is some(repeat) { identical(repeat.first.layout, @layout) }
+  claim identical(@lead_in.layout, @layout)
 
-// The study ends with the first cycle, or after `show_ms` if that's sooner. The search goes at
-// least as far as what's shown, so that a repeat that can be seen is never left unreported.
-pub fn Study.new(take plan: Plan, show_ms: Int, search_ms: Int) -> Study {
-  require show_ms >= 1
+// The study ends once it has a whole period of the cycle, or after `show_ms` if that's sooner. The
+// search goes at least as far as what's shown, so that a repeat that can be seen is never left
+// unreported.
+pub fn Study.new(take plan: Plan, show_ms: Int, search_ms: Int, from_ms: Int = 0) -> Study {
+  require show_ms >= 1, from_ms >= 0
   claim identical(result.layout.plan, plan)
-  claim result.search_ms >= search_ms and result.search_ms >= show_ms
-  claim 1 <= result.end <= show_ms
-  claim result.end == show_ms or (result.cycle is some(repeat) and repeat.again.now == result.end)
+  claim result.search_ms >= search_ms and result.search_ms >= from_ms + show_ms
+  claim result.start == from_ms and 1 <= result.end - from_ms <= show_ms
+  claim result.end == from_ms + show_ms
+    or (result.cycle is some(repeat)
+      and result.end - max(from_ms, repeat.first.now) == repeat.again.now - repeat.first.now)
 
   laid_out = Frozen.of(Layout(plan))
-  searched_ms = max(search_ms, show_ms)
+  latest = from_ms + show_ms
+  searched_ms = max(search_ms, latest)
   found = cycle.find(laid_out, searched_ms)
-  end = if found is some(repeat) { min(repeat.end(), show_ms) } else { show_ms }
-  Study { layout: laid_out, search_ms: searched_ms, cycle: found, end }
+  end = if found is some(repeat) { min(repeat.period_ends_after(from_ms), latest) } else { latest }
+
+  var lead_in = Run(laid_out)
+  lead_in.skip_to(max(from_ms - lead_in_ms, 0))
+  Study { layout: laid_out, search_ms: searched_ms, cycle: found, start: from_ms, end, lead_in }
 }
 
-// The time whose state comes back at `end`, if a whole cycle is covered.
+// The time whose state comes back at `end`, if a whole period is covered.
 pub fn Study.loop_start(self) -> Int? {
   claim if result is some(start) {
-    @cycle is some(repeat) and repeat.first.now == start and repeat.again.now == @end
+    @cycle is some(repeat)
+      and start == max(@start, repeat.first.now)
+      and @end - start == repeat.again.now - repeat.first.now
   }
 
-  if @cycle is some(repeat) and repeat.end() == @end { repeat.start() } else { none }
+  repeat = try @cycle
+  if repeat.period_ends_after(@start) == @end { @end - repeat.period() } else { none }
 }
 
 // Without a whole cycle to loop, the animation starts again from dry.
 pub fn Study.playback(self) -> Playback { Playback { loop_start: @loop_start() else 0, end: @end } }
 
-pub fn Study.start_run(self) -> Run {
-  claim identical(result.layout, @layout) and result.now == 0
+// The sculpture at a time, having started dry at 0.
+pub fn Study.run_at(self, time: Int) -> Run {
+  require time >= 0
+  claim identical(result.layout, @layout) and result.now == time
 
-  Run(@layout)
+  var run = if @lead_in.now <= time { copy @lead_in } else { Run(@layout) }
+  run.skip_to(time)
+  run
+}
+
+// What's shown, for a sentence. `lead` goes before "the first 5 min", but not before "from".
+pub fn Study.span(self, lead: Str = "") -> Text {
+  if @start == 0 { return "{lead}the first {time_span(@end)}" }
+  "from {time_span(@start)} to {time_span(@end)}"
 }

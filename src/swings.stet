@@ -22,7 +22,7 @@ pub fn record(study: Study) -> List<Swing> {
     level: Track(empty_level),
   })
 
-  var water = List.filled(buckets.size, 0), run = study.start_run()
+  var water = List.filled(buckets.size, 0), run = study.run_at(0)
   run.watch_to(study.end, (at, event) => match event {
     :landed(landing) => if landing.target is :bucket(index) {
       water[index] += landing.drops

@@ -39,7 +39,7 @@ fn route(fall: Fall, plan: Plan) -> Text {
 }
 
 fn tips(study: Study) -> Text {
-  var run = study.start_run(), rows = List<List<Text>>()
+  var run = study.run_at(study.start), rows = List<List<Text>>()
   run.watch_to(study.end, (at, event) => {
     :tipped(index) = event else return
     bucket = study.layout.plan.buckets[index]
@@ -55,11 +55,11 @@ fn tips(study: Study) -> Text {
     ])
   })
 
-  span = "the first {time_span(study.end)}"
-  if rows.is_empty() { return "Nothing tips in {span}.\n{whereabouts(run)}" }
+  span = study.span(lead: "in ")
+  if rows.is_empty() { return "Nothing tips {span}.\n{whereabouts(run)}" }
   rows.insert(0, ["tips", "spills", "is back", "bucket", "drops"])
   listing = unicode.format_table(rows, [:right, :right, :right, :left, :right])
-  "Tips in {span}, timed in seconds:\n{listing}{whereabouts(run)}"
+  "Tips {span}, timed in seconds:\n{listing}{whereabouts(run)}"
 }
 
 fn whereabouts(run: Run) -> Text {
@@ -71,7 +71,8 @@ fn whereabouts(run: Run) -> Text {
 fn cycle_note(study: Study, cycle: Cycle) -> Text {
   var note = "Cycle: from {time_span(cycle.start())} on, everything repeats every {time_span(cycle.period())}.\n"
   if study.loop_start() is none {
-    note += "To see all of it, use --show {seconds(cycle.end()).without_trailing_zeros()}s.\n"
+    show_ms = cycle.period_ends_after(study.start) - study.start
+    note += "To see all of it, use --show {seconds(show_ms).without_trailing_zeros()}s.\n"
   }
 
   note += "Each cycle takes {cycle.drops().with_noun("drop", "drops")} to the basin.\n"
@@ -80,7 +81,7 @@ fn cycle_note(study: Study, cycle: Cycle) -> Text {
 
 fn no_cycle_note(study: Study) -> Text {
   "No cycle: the whole state doesn't recur in the first {time_span(study.search_ms)}.\n"
-    + tallies(study.start_run(), study.end, "in the first {time_span(study.end)}")
+    + tallies(study.run_at(study.start), study.end, study.span(lead: "in "))
 }
 
 data Tally { tips: Int = 0, missed: Int = 0 }

@@ -63,7 +63,8 @@ fn in_seconds(ms: Int) -> Text { "{ms / 1000}.{(ms % 1000).zero_pad(3)}" }
 fn expect_model_tips(log: Str, study: Study, plan: Plan) {
   var model = Model(plan)
   model.run_to(study.end)
-  expect rows_under(log, "Tips in").map(row => row.join(" ")) == model.tips.map(tip => {
+  shown = model.tips.filter(tip => tip.at > study.start)
+  expect rows_under(log, "Tips ").map(row => row.join(" ")) == shown.map(tip => {
     Bucket { name, tip_ms, return_ms, capacity, .. } = plan.buckets[tip.bucket]
     times = [tip.at, tip.at + tip_ms, tip.at + tip_ms + return_ms].map(ms => in_seconds(ms))
     mark = if study.cycle is some(cycle) and tip.at > cycle.start() { " in the cycle" } else { "" }
@@ -76,7 +77,12 @@ fn expect_model_tips(log: Str, study: Study, plan: Plan) {
 }
 
 fn expect_model_totals(log: Str, study: Study, plan: Plan) {
-  (from, to) = if study.cycle is some(cycle) { (cycle.start(), cycle.end()) } else { (0, 3000) }
+  (from, to) = if study.cycle is some(cycle) {
+    (cycle.start(), cycle.end())
+  } else {
+    (study.start, study.start + 3000)
+  }
+
   var model = Model(plan)
   model.run_to(from)
   model = Model { ..model, in_basin: 0, tips: [], missed: plan.buckets.map(_ => 0) }
@@ -115,8 +121,8 @@ fn expect_model_routes(log: Str, plan: Plan) {
   expect log.lines()[3..4 + rows.size].map(line => line.words().list().join(" ")) == rows + [""]
 }
 
-fn expect_model_log(plan: Plan) {
-  study = Study(plan, 3000, 1)
+fn expect_model_log(plan: Plan, from_ms: Int = 0) {
+  study = Study(plan, 3000, 1, from_ms)
   log = write(study)
   expect_model_routes(log, plan)
   expect_model_tips(log, study, plan)
@@ -167,4 +173,35 @@ test "with no cycle, a gap that ends after the search isn't counted" {
     each((3302, "cup - - - -"), (7302, "cup 3.303 - - -"), (7303, "cup 3.303 4.000 4.000 4.000"))
   log = write(Study(plan, 1000, search_ms), has_rhythm: true)
   expect rows_under(log, "Rhythm in the first {in_seconds(search_ms)} s,")[0].join(" ") == row
+}
+
+type Start = Int where 1 <= it <= 3000
+
+test "a log that starts later is the model's" (seed: u32, from_ms: Start) {
+  expect_model_log(jumble(seed), from_ms)
+}
+
+test "a log that starts an hour in has one period, and counts from 0" {
+  expect write(Study(one_cup(), 300_000, 1, from_ms: 3_603_500)).contains("""
+    Tips from 1 h 3.5 s to 1 h 7.5 s, timed in seconds:
+        tips    spills   is back  bucket  drops
+    3607.303  3607.703  3608.503  cup         3  in the cycle
+    Drops so far: 3607 dripped = 3 in buckets + 0 in the air + 3604 in the basin.
+
+    Cycle: from 0.503 s on, everything repeats every 4 s.
+    Each cycle takes 4 drops to the basin.
+    """)
+}
+
+test "a tip at the very start of what's shown is left out" {
+  expect write(Study(one_cup(), 1000, 1, from_ms: 3302)).contains("\n3.303 ")
+  expect write(Study(one_cup(), 1000, 1, from_ms: 3303))
+    .contains("Nothing tips from 3.303 s to 4.303 s.")
+}
+
+test "the --show that the log suggests is the least that loops" {
+  (from_ms, show_ms) = each((3, 4500), (503, 4000), (9000, 4000))
+  expect write(Study(one_cup(), show_ms - 1, 60_000, from_ms))
+    .contains("use --show {F64(show_ms) / 1000.0}s.")
+  expect Study(one_cup(), show_ms, 60_000, from_ms).loop_start() == max(from_ms, 503)
 }

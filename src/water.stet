@@ -42,7 +42,7 @@ pub fn draw(study: Study, view: View) -> List<Html> {
 }
 
 fn record(study: Study, view: View) -> Recording {
-  var recording = Recording { playback: study.playback() }, run = study.start_run()
+  var recording = Recording { playback: study.playback() }, run = study.run_at(0)
   run.watch_to(study.end, (at, event) => recording.add_event(at, event, study, view))
 
   // Water is still seen after it lands, as a ripple or the end of a spill. So its loop starts later
