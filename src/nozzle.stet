@@ -40,6 +40,9 @@ pub fn Nozzle.ms_to_drip(self) -> Int {
   (@rate.ms - @gathered).ceil_div(@rate.drops)
 }
 
+// A drip leaves less behind than one millisecond gathers.
+pub fn Nozzle.ms_since_drip(self) -> Int { @gathered / @rate.drops }
+
 // Lets time pass, as far as the next drip at most. Returns whether a drop fell.
 pub fn Nozzle.wait(edit self, ms: Int) -> Bool {
   require 1 <= ms <= @ms_to_drip()

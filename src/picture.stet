@@ -75,7 +75,7 @@ fn caption(study: Study) -> Text {
   }
 
   if study.loop_start() is not none { return verdict }
-  "{verdict} This shows the first {time_span(study.end)}, and then starts again."
+  "{verdict} This shows {study.span()}, and then starts again."
 }
 
 // The posts that hold the buckets, and a dotted line under each spout and lip.

@@ -118,10 +118,10 @@ fn unmatched(spots: [Spot], others: [Spot]) -> List<Spot> {
 }
 
 // Each of the model's drops is drawn where it is. Any other that's in sight is entering a bucket.
-fn expect_drops(picture: Picture, model: Model, view: View) {
+fn expect_drops(picture: Picture, model: Model, view: View, time: Int) {
   var drawn = List<Spot>(), in_the_open = List<Spot>()
   for train in picture.trains {
-    fallen = value_at(train.fallen, model.now)
+    fallen = value_at(train.fallen, time)
     head = Spot { x: train.x, y: train.y + fallen }
     is_in_bucket = model.plan.buckets.any(bucket => {
       view.x(bucket.left()) < head.x < view.x(bucket.right())
@@ -152,7 +152,7 @@ fn drops_seen(picture: Picture, from: Spot, fallen: F64, time: Int) -> Int {
 }
 
 // No drop of a spill hides another, so all that are in the air can be counted, up to 40.
-fn expect_spills_whole(picture: Picture, model: Model, view: View) {
+fn expect_spills_whole(picture: Picture, model: Model, view: View, time: Int) {
   var spills = Map<Drop, Int>()
   for drop in model.scene.drops {
     if drop.source < 0 { spills.increment(drop) }
@@ -161,15 +161,15 @@ fn expect_spills_whole(picture: Picture, model: Model, view: View) {
   for drop, count in spills {
     from = Spot { x: view.x(drop.x), y: view.y(drop.from_height) }
     fallen = view.size(981 * drop.age * drop.age / 200)
-    expect min(count, 40) <= drops_seen(picture, from, fallen, model.now) <= 40
+    expect min(count, 40) <= drops_seen(picture, from, fallen, time) <= 40
   }
 }
 
 // Each splash makes one ring, which slows as it spreads for 1.1 s, and has faded by 46 pixels. A
 // spot's y is a ring's radius here.
-fn expect_ripples(picture: Picture, model: Model, view: View) {
+fn expect_ripples(picture: Picture, model: Model, view: View, time: Int) {
   expect picture.ripples.all(ring => is_at(ring.y, view.y(0)))
-  drawn = picture.ripples.map(ring => Spot { x: ring.x, y: value_at(ring.size, model.now) })
+  drawn = picture.ripples.map(ring => Spot { x: ring.x, y: value_at(ring.size, time) })
   real = model.splashes.filter(splash => model.now - splash.at < 1100).map(splash => {
     time_left = 1.0 - F64(model.now - splash.at) / 1100.0
     Spot { x: view.x(splash.x), y: 46.0 * (1.0 - time_left * time_left) }
@@ -180,63 +180,72 @@ fn expect_ripples(picture: Picture, model: Model, view: View) {
 }
 
 // A drop grows steadily from one drip to the next.
-fn expect_forming(picture: Picture, plan: Plan, view: View, time: Int) {
-  expect picture.forming.size == plan.spouts.size
-  for index, spout in plan.spouts {
+fn expect_forming(picture: Picture, model: Model, view: View, time: Int) {
+  expect picture.forming.size == model.plan.spouts.size
+  for index, spout in model.plan.spouts {
     drawn = picture.forming[index]
     expect is_at(drawn.x, view.x(spout.x)) and is_at(drawn.y, view.y(spout.height))
 
-    count = time * spout.rate.drops / spout.rate.ms
+    count = model.now * spout.rate.drops / spout.rate.ms
     last = (count * spout.rate.ms).ceil_div(spout.rate.drops)
     next = ((count + 1) * spout.rate.ms).ceil_div(spout.rate.drops)
-    expect is_near(value_at(drawn.size, time), F64(time - last) / F64(next - last), 0.01)
+    expect is_near(value_at(drawn.size, time), F64(model.now - last) / F64(next - last), 0.01)
   }
 }
 
 // The playhead is at the time that's being shown, which goes back with each loop.
 fn expect_playhead(picture: Picture, study: Study, time: Int, width: F64 = 624.0) {
-  start = study.loop_start() else 0
-  shown = if time < start { time } else { start + (time - start) % (study.end - start) }
+  (now, start) = (study.start + time, study.loop_start() else study.start)
+  shown = if now < start { now } else { start + (now - start) % (study.end - start) }
 
   // The player looks a microsecond late, which shows if the study is only a few milliseconds long.
-  along = width * (F64(shown) + 0.001) / F64(study.end)
+  along = width * (F64(shown - study.start) + 0.001) / F64(study.end - study.start)
   expect is_near(value_at(picture.playhead, time), along, 0.02)
 }
 
-fn expect_marks(picture: Picture, plan: Plan, end: Int, width: F64 = 624.0) {
+fn expect_marks(picture: Picture, plan: Plan, study: Study, width: F64 = 624.0) {
   var model = Model(plan)
-  model.run_to(end)
+  model.run_to(study.end)
+  length = F64(study.end - study.start)
   expect picture.marks.size == plan.buckets.size
   for index, bucket in plan.buckets {
+    swing_ms = bucket.tip_ms + bucket.return_ms
     expect picture.marks[index]
       == model.tips
-        .filter(tip => tip.bucket == index)
+        .filter(tip => tip.bucket == index and tip.at + swing_ms > study.start)
         .map(tip => {
-          ms = min(bucket.tip_ms + bucket.return_ms, end - tip.at)
-          "M{number(width * F64(tip.at) / F64(end))} 0h{number(max(width * F64(ms) / F64(end), 1.5))}"
+          at = max(tip.at, study.start)
+          ms = min(tip.at + swing_ms, study.end) - at
+          "M{number(width * F64(at - study.start) / length)} 0h{number(max(width * F64(ms) / length, 1.5))}"
         })
         .join("")
   }
 }
 
-fn expect_picture_of_model(plan: Plan) {
-  (study, view) = (Study(plan, 2000, 1), View(plan))
+// When the picture has played for `time`, it shows the sculpture as the model is now.
+fn expect_scene(picture: Picture, model: Model, view: View, time: Int) {
+  for index, drawn in picture.buckets {
+    expect_bucket(drawn, model.plan.buckets[index], model.scene.cups[index], time)
+  }
+
+  expect_drops(picture, model, view, time)
+  expect_spills_whole(picture, model, view, time)
+  expect_ripples(picture, model, view, time)
+  expect_forming(picture, model, view, time)
+}
+
+fn expect_picture_of_model(plan: Plan, from_ms: Int = 0) {
+  (study, view) = (Study(plan, 2000, 1, from_ms), View(plan))
   picture = Picture(draw(study))
   expect picture.buckets.size == plan.buckets.size
   for index, drawn in picture.buckets { expect_in_place(drawn, plan.buckets[index], view) }
-  expect_marks(picture, plan, study.end)
+  expect_marks(picture, plan, study)
 
   var model = Model(plan)
-  for time in 0..(if study.loop_start() is none { study.end } else { 3 * study.end }) by 173 {
-    model.run_to(time)
-    for index, drawn in picture.buckets {
-      expect_bucket(drawn, plan.buckets[index], model.scene.cups[index], time)
-    }
-
-    expect_drops(picture, model, view)
-    expect_spills_whole(picture, model, view)
-    expect_ripples(picture, model, view)
-    expect_forming(picture, plan, view, time)
+  length = study.end - from_ms
+  for time in 0..(if study.loop_start() is none { length } else { 3 * length }) by 173 {
+    model.run_to(from_ms + time)
+    expect_scene(picture, model, view, time)
     expect_playhead(picture, study, time)
   }
 }
@@ -247,6 +256,30 @@ test "the finished picture plays what the model does, in later loops too" (sketc
 
 test "an irregular sculpture's picture plays what the model does" (seed: u32) {
   expect_picture_of_model(jumble(seed))
+}
+
+type Start = Int where 1 <= it <= 3000
+
+test "a picture that starts later plays what the model does" (sketch: Sketch, from_ms: Start) {
+  expect_picture_of_model(sketch.plan(), from_ms)
+}
+
+test "an irregular sculpture's picture can start later too" (seed: u32, from_ms: Start) {
+  expect_picture_of_model(jumble(seed), from_ms)
+}
+
+test "a picture opens in the midst of a drip, a tip, a spill or a return" {
+  from_ms = each(3000, 3303, 3703, 4006, 4503, 131_303) + each(-1, 0, 1)
+  expect_picture_of_model(one_cup(), from_ms)
+}
+
+test "without a whole period, the picture starts again from its own start" {
+  svg = draw(Study(one_cup(), 1000, 60_000, from_ms: 63_500))
+  expect svg.contains("on. This shows from 1 min 3.5 s to 1 min 4.5 s, and then starts again.<")
+
+  var model = Model(one_cup())
+  model.run_to(63_500)
+  expect_scene(Picture(svg), model, View(one_cup()), time: each(0, 1000, 5000))
 }
 
 test "a drop that lands as the cycle ends still ripples the basin" {
@@ -269,7 +302,7 @@ test "a spill of any size is drawn whole, however two buckets share it" (holds: 
   var model = Model(plan)
   for time in 0..2000 by 50 {
     model.run_to(time)
-    expect_spills_whole(picture, model, View(plan))
+    expect_spills_whole(picture, model, View(plan), time)
   }
 }
 
@@ -314,6 +347,24 @@ test "at any scale, the loop shows the drops that playing straight on would" (
   var plan = sketch.plan()
   plan.buckets.push(bucket(100 << doublings, 50))
   expect_seamless_loop(plan)
+}
+
+test "at any scale, a later start shows the drops that starting from 0 would" (
+  sketch: Sketch,
+  doublings: Doublings,
+  from_ms: Start,
+) {
+  var plan = sketch.plan()
+  plan.buckets.push(bucket(100 << doublings, 50))
+  (later, whole) = (Study(plan, 1000, 1, 2 * from_ms), Study(plan, 7000, 1))
+  (from_later, from_zero) = (Picture(draw(later)), Picture(draw(whole)))
+  for time in [0, 500, 999] {
+    views = [(from_later, time), (from_zero, later.start + time)]
+    for (one, other) in [(views[0], views[1]), (views[1], views[0])] {
+      expect unmatched(drops_in_sight(one.0, one.1, 1.0), drops_in_sight(other.0, other.1, -1.0))
+        == []
+    }
+  }
 }
 
 // Where a point on a bucket's outline is on the page, when the bucket is tilted by so many degrees.
@@ -463,7 +514,7 @@ test "the score's names are clear of its marks, which keep to the axis and the p
   ticks = writings(svg).filter(writing => writing.class == "tick")
   left = ((ticks[0].left + ticks[0].right) / 2.0).round()
   expect names_in(svg).all(name => name.class != "label" or name.right < left)
-  expect_marks(Picture(svg), short, study.end, 720.0 - left)
+  expect_marks(Picture(svg), short, study, 720.0 - left)
   expect_playhead(Picture(svg), study, rng.below(study.end), 720.0 - left)
   for tick in ticks {
     seconds = tick.text.trim_suffix(" s").to_float() else panic("it's under a minute")

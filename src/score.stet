@@ -41,14 +41,19 @@ fn rows_left(study: Study) -> F64 {
   left
 }
 
+// How much of the rows a length of time takes up.
+fn extent(ms: Int, study: Study, width: F64) -> F64 {
+  width * F64(ms) / F64(study.end - study.start)
+}
+
 // How far along the rows a time is.
-fn x(time: Int, study: Study, width: F64) -> F64 { width * F64(time) / F64(study.end) }
+fn x(time: Int, study: Study, width: F64) -> F64 { extent(time - study.start, study, width) }
 
 pub fn draw(study: Study, top: F64) -> Html {
   left = rows_left(study)
   width = right - left
   var playhead = Track(0.0)
-  playhead.add(Move { start: 0, end: study.end, from: 0.0, to: width })
+  playhead.add(Move { start: study.start, end: study.end, from: 0.0, to: width })
   """
     <g transform="translate({left} {number(top + 16.0)})">
     {draw_cycle(study, width)}
@@ -69,19 +74,20 @@ fn draw_cycle(study: Study, width: F64) -> Html {
 }
 
 // The shortest round time that leaves room between the ticks, which makes seven gaps at most.
-fn axis_step(end: Int, width: F64) -> Int {
+fn axis_step(length_ms: Int, width: F64) -> Int {
   gaps = (width / least_tick_gap).floor().to_int() else panic("the rows are on the page")
   steps = [100, 200, 500, 1000, 2000, 5000, 10_000, 15_000, 30_000]
   for ms in steps + [1, 2, 5, 10, 15, 30].map(minutes => minutes * 60_000) {
-    if end <= gaps * ms { return ms }
+    if length_ms <= gaps * ms { return ms }
   }
 
-  end.ceil_div(gaps).round_up(3_600_000)
+  length_ms.ceil_div(gaps).round_up(3_600_000)
 }
 
 fn draw_axis(study: Study, width: F64) -> List<Html> {
   var ticks = List<Html>()
-  for time in 0..=study.end by axis_step(study.end, width) {
+  step = axis_step(study.end - study.start, width)
+  for time in study.start.round_up(step)..=study.end by step {
     ticks.push("""
       <path class="grid" d="M{number(x(time, study, width))} 0v{rows_height(study) + 4.0}"/>
       <text class="tick" x="{number(x(time, study, width))}" y="{rows_height(study) + 18.0}">{time_span(time)}</text>
@@ -94,12 +100,12 @@ fn draw_axis(study: Study, width: F64) -> List<Html> {
 
 fn draw_rows(study: Study, width: F64) -> List<Html> {
   buckets = study.layout.plan.buckets
-  var marks = List.filled(buckets.size, Text()), run = study.run_at(0)
-  run.watch_to(study.end, (at, event) => {
-    :tipped(index) = event else return
-    back = min(at + buckets[index].tip_ms + buckets[index].return_ms, study.end)
-    marks[index] += "M{number(x(at, study, width))} 0h{number(max(x(back - at, study, width), thinnest_mark))}"
-  })
+  var marks = List.filled(buckets.size, Text())
+  for tip in study.tips(study.start, study.end) {
+    (at, back) = (max(tip.at, study.start), min(tip.back, study.end))
+    length = max(extent(back - at, study, width), thinnest_mark)
+    marks[tip.bucket] += "M{number(x(at, study, width))} 0h{number(length)}"
+  }
 
   var rows = List<Html>()
   for index, bucket in buckets {

@@ -57,8 +57,10 @@ pub fn Study.loop_start(self) -> Int? {
   if repeat.period_ends_after(@start) == @end { @end - repeat.period() } else { none }
 }
 
-// Without a whole cycle to loop, the animation starts again from dry.
-pub fn Study.playback(self) -> Playback { Playback { loop_start: @loop_start() else 0, end: @end } }
+// Without a whole cycle to loop, all of the animation starts again.
+pub fn Study.playback(self) -> Playback {
+  Playback { start: @start, loop_start: @loop_start() else @start, end: @end }
+}
 
 // The sculpture at a time, having started dry at 0.
 pub fn Study.run_at(self, time: Int) -> Run {
@@ -68,6 +70,28 @@ pub fn Study.run_at(self, time: Int) -> Run {
   var run = if @lead_in.now <= time { copy @lead_in } else { Run(@layout) }
   run.skip_to(time)
   run
+}
+
+// A bucket's swing, from when it tips until it's back.
+pub data Tip { bucket: Size, at: Int, back: Int }
+
+// The swings that are under way at `from`, and then those that begin after it, up to `to`.
+pub fn Study.tips(self, from: Int, to: Int) -> List<Tip> {
+  var run = @run_at(from), tips = List<Tip>()
+  for index, vessel in run.state.vessels {
+    if vessel.ms_since_tip() is some(ms) { tips.push(@tip(index, from - ms)) }
+  }
+
+  run.watch_to(to, (at, event) => {
+    if event is :tipped(index) { tips.push(@tip(index, at)) }
+  })
+
+  tips
+}
+
+fn Study.tip(self, index: Size, at: Int) -> Tip {
+  bucket = @layout.plan.buckets[index]
+  Tip { bucket: index, at, back: at + bucket.tip_ms + bucket.return_ms }
 }
 
 // What's shown, for a sentence. `lead` goes before "the first 5 min", but not before "from".

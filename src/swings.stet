@@ -16,18 +16,24 @@ pub data Swing { tilt: Track, counter_tilt: Track, level: Track }
 
 pub fn record(study: Study) -> List<Swing> {
   buckets = study.layout.plan.buckets
-  var swings = buckets.map(_ => Swing {
+  var run = study.run_at(study.start)
+  var water = run.state.vessels.map(vessel => vessel.water)
+  var swings = List.filled_by(buckets.size, index => Swing {
     tilt: Track(0.0),
     counter_tilt: Track(0.0),
-    level: Track(empty_level),
+    level: Track(level_of(water[index], buckets[index])),
   })
 
-  var water = List.filled(buckets.size, 0), run = study.run_at(0)
+  for index, vessel in run.state.vessels {
+    swung_ms = vessel.ms_since_tip() else continue
+    water[index] = 0
+    swings[index].add_tip(run.now - swung_ms, buckets[index])
+  }
+
   run.watch_to(study.end, (at, event) => match event {
     :landed(landing) => if landing.target is :bucket(index) {
       water[index] += landing.drops
-      share = F64(water[index]) / F64(buckets[index].capacity)
-      swings[index].level.jump(at, empty_level + share * (full_level - empty_level))
+      swings[index].level.jump(at, level_of(water[index], buckets[index]))
     }
     :tipped(index) => {
       water[index] = 0
@@ -37,6 +43,10 @@ pub fn record(study: Study) -> List<Swing> {
   })
 
   swings
+}
+
+fn level_of(water: Int, bucket: Bucket) -> F64 {
+  empty_level + F64(water) / F64(bucket.capacity) * (full_level - empty_level)
 }
 
 // The bucket lingers at full tilt for the first third of its return, while it's seen to drain.

@@ -79,8 +79,10 @@ fn Track.keys(self, from: Int, to: Int) -> List<Key> {
   keys
 }
 
-// The animation plays up to `end` once, and then from `loop_start` to `end` forever.
-pub data Playback { loop_start: Int, end: Int } where 0 <= loop_start < end
+// The animation plays from `start` to `end` once, and then from `loop_start` to `end` forever.
+pub data Playback { start: Int = 0, loop_start: Int, end: Int } where 0 <= start <= loop_start < end
+
+pub fn Move.is_seen(self, playback: Playback) -> Bool { @end > playback.start }
 
 // What a track can change. `before` goes in front of each value.
 pub table Property | element: Str                | before: Str {
@@ -94,17 +96,17 @@ pub table Property | element: Str                | before: Str {
 // The elements that animate their parent.
 pub fn Track.animate(self, property: Property, playback: Playback) -> Html {
   var source = ""
-  if playback.loop_start > 0 {
-    source += element(@keys(0, playback.loop_start), property, "1")
+  if playback.loop_start > playback.start {
+    source += element(@keys(playback.start, playback.loop_start), playback, property, "1")
   }
 
-  source += element(@keys(playback.loop_start, playback.end), property, "indefinite")
+  source += element(@keys(playback.loop_start, playback.end), playback, property, "indefinite")
 
   // Html's templates don't allow data in an animation. This has only numbers and this file's words.
   markup.any_html(source)
 }
 
-fn element(keys: [Key], property: Property, repeats: Str) -> Text {
+fn element(keys: [Key], playback: Playback, property: Property, repeats: Str) -> Text {
   begin = keys[0].time
   duration = keys[keys.size - 1].time - begin
   values = keys.map(key => "{property.before}{number(key.value)}").join(";")
@@ -115,7 +117,7 @@ fn element(keys: [Key], property: Property, repeats: Str) -> Text {
     " calcMode='spline' keySplines='{keys[1..].map(key => spline(key.slope)).join(";")}'"
   }
 
-  timing = "begin='{begin}ms' dur='{duration}ms' repeatCount='{repeats}'"
+  timing = "begin='{begin - playback.start}ms' dur='{duration}ms' repeatCount='{repeats}'"
   "<{property.element} {timing} values='{values}' keyTimes='{times}'{easing}/>"
 }
 

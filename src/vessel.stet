@@ -73,6 +73,18 @@ pub fn Vessel.ms_to_next_pose(self) -> Int? {
   }
 }
 
+// How long ago the bucket tipped, unless it's upright.
+pub fn Vessel.ms_since_tip(self) -> Int? {
+  claim if result is some(ms) { ms == swung_ms(self) }
+  claim (result is none) == (@pose is :upright)
+
+  match @pose {
+    :upright => none
+    :tipping(left) => @tip_ms - left
+    :returning(left) => @tip_ms + @return_ms - left
+  }
+}
+
 // Lets time pass, as far as the next pose at most. Returns how many drops were spilled.
 pub fn Vessel.wait(edit self, ms: Int) -> Int {
   require 1 <= ms <= (@ms_to_next_pose() else ms)

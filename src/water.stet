@@ -38,11 +38,16 @@ pub fn draw(study: Study, view: View) -> List<Html> {
     shapes.push(draw_stream(stream, id: shapes.size, lanes, recording.playback, study, view))
   }
 
-  shapes + study.layout.plan.spouts.map(spout => draw_forming_drop(spout, view, study.playback()))
+  for index, nozzle in study.run_at(study.start).state.nozzles {
+    shapes.push(draw_forming_drop(study.layout.plan.spouts[index], nozzle, view, study.playback()))
+  }
+
+  shapes
 }
 
 fn record(study: Study, view: View) -> Recording {
-  var recording = Recording { playback: study.playback() }, run = study.run_at(0)
+  var recording = Recording { playback: study.playback() }
+  var run = study.run_at(max(study.start - longest_sight_ms(view), 0))
   run.watch_to(study.end, (at, event) => recording.add_event(at, event, study, view))
 
   // Water is still seen after it lands, as a ripple or the end of a spill. So its loop starts later
@@ -50,7 +55,12 @@ fn record(study: Study, view: View) -> Recording {
   // off what landed near its end.
   if study.loop_start() is some(start) {
     later = recording.lingers_ms
-    recording.playback = Playback { loop_start: start + later, end: study.end + later }
+    recording.playback = Playback {
+      start: study.start,
+      loop_start: start + later,
+      end: study.end + later,
+    }
+
     run.watch_to(study.end + later, (at, event) => recording.add_event(at, event, study, view))
   }
 
@@ -63,6 +73,12 @@ fn record(study: Study, view: View) -> Recording {
   recording
 }
 
+// No water is seen for longer than this after it lands.
+fn longest_sight_ms(view: View) -> Int {
+  longest_train = drop_length + drop_spacing * F64(most_drops_drawn)
+  max(free_fall(0, view.y(0) + longest_train, view).end, ripple_ms)
+}
+
 fn Recording.add_event(edit self, at: Int, event: Event, study: Study, view: View) {
   :landed(Landing { source, target, drops, fall_ms, left_over }) = event else return
   stream = Stream(source, target, drops, ahead: left_over)
@@ -71,14 +87,19 @@ fn Recording.add_event(edit self, at: Int, event: Event, study: Study, view: Vie
   @lingers_ms = max(@lingers_ms, gone_at - at)
   if target is :basin {
     ripple = Move { start: at, end: at + ripple_ms, from: 0.0, to: ripple_radius, ease: :slowing }
-    add_to_lane(edit @ripples.get_or_insert(source, Deque()), ripple)
+    if ripple.is_seen(@playback) {
+      add_to_lane(edit @ripples.get_or_insert(source, Deque()), ripple)
+    }
   }
 }
 
 // Returns when the last drop goes out of sight.
 fn Recording.add_fall(edit self, stream: Stream, start: Int, study: Study, view: View) -> Int {
   fall = free_fall(start, stream.visible_height(study, view) + stream.train_length(), view)
-  add_to_lane(edit @streams.get_or_insert(stream, Deque()), fall)
+  if fall.is_seen(@playback) {
+    add_to_lane(edit @streams.get_or_insert(stream, Deque()), fall)
+  }
+
   fall.end
 }
 
@@ -170,11 +191,11 @@ fn draw_ripples(
     """
 }
 
-fn draw_forming_drop(spout: Spout, view: View, playback: Playback) -> Html {
-  var size = Track(0.0), nozzle = Nozzle(spout.rate), time = 0
+fn draw_forming_drop(spout: Spout, at_start: Nozzle, view: View, playback: Playback) -> Html {
+  var size = Track(0.0), nozzle = copy at_start, time = playback.start
   while time < playback.end {
     ms = nozzle.ms_to_drip()
-    size.add(Move { start: time, end: time + ms, from: 0.0, to: 1.0 })
+    size.add(Move { start: time - nozzle.ms_since_drip(), end: time + ms, from: 0.0, to: 1.0 })
     _ = nozzle.wait(ms)
     time += ms
   }
