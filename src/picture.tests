@@ -535,6 +535,19 @@ test "however long the times, the caption is on the page and the ticks are apart
   for index in 1..ticks.size { expect ticks[index - 1].right < ticks[index].left }
 }
 
+test "however late the start, the caption is on the page and the ticks are apart" (seed: u32) {
+  var rng = random.new(seed)
+  slow = [spout(0, 100, ms: 86_399_999_999), spout(50, 100, ms: 86_399_999_998)]
+  name = each("cup", "水".repeat(30))
+  plan = plan_of(slow, [Bucket { ..bucket(100, 50), name }])
+  (from_ms, show_ms) = (1 + rng.below(1 << rng.below(44)), 1 + rng.below(1 << rng.below(30)))
+  svg = draw(Study(plan, show_ms, 1, from_ms))
+  expect cut_off(svg) == []
+  ticks = writings(svg).filter(writing => writing.class == "tick")
+  expect ticks.size >= 1
+  for index in 1..ticks.size { expect ticks[index - 1].right < ticks[index].left }
+}
+
 test "a tiny bucket's endless name is on the page, though its size is rounded up" {
   // A short name's size would be 0.126 pixels, which is written as 0.13.
   tiny = Bucket { ..bucket(0, 50), name: "n".repeat(each(8000, 9000, 100_000)), width: 1050 }

@@ -6,6 +6,7 @@ import ./palette
 import ./study { Study }
 import ./track { Move, Track, number }
 import ./units { time_span }
+import ./view { page_width }
 
 // In pixels.
 const least_left = 96.0
@@ -15,6 +16,7 @@ const least_tick_gap = 80.0
 const tallest_row = 15.0
 const tallest_score = 300.0
 const thinnest_mark = 1.5
+const tick_size = 11.0  // as in style.html
 
 // A name's font size is this share of its row's height.
 const name_share = 0.75
@@ -84,13 +86,30 @@ fn axis_step(length_ms: Int, width: F64) -> Int {
   length_ms.ceil_div(gaps).round_up(3_600_000)
 }
 
-fn draw_axis(study: Study, width: F64) -> List<Html> {
-  var ticks = List<Html>()
+// A short study may have hardly any round times in it, and then its start is marked too.
+fn tick_times(study: Study, width: F64) -> List<Int> {
   step = axis_step(study.end - study.start, width)
-  for time in study.start.round_up(step)..=study.end by step {
+  var times = List<Int>()
+  for time in study.start.round_up(step)..=study.end by step { times.push(time) }
+  if times.size < 2 and not times.has(study.start) { times.insert(0, study.start) }
+  times
+}
+
+// Late times have long labels, so one is left out if it would touch the last or leave the page.
+fn draw_axis(study: Study, width: F64) -> List<Html> {
+  var ticks = List<Html>(), clear_from = width - right
+  for time in tick_times(study, width) {
+    (along, label) = (x(time, study, width), time_span(time))
     ticks.push("""
-      <path class="grid" d="M{number(x(time, study, width))} 0v{rows_height(study) + 4.0}"/>
-      <text class="tick" x="{number(x(time, study, width))}" y="{rows_height(study) + 18.0}">{time_span(time)}</text>
+      <path class="grid" d="M{number(along)} 0v{rows_height(study) + 4.0}"/>
+
+      """)
+
+    reach = lettering.width(label, tick_size) / 2.0
+    if along - reach < clear_from or along + reach > width + page_width - right { continue }
+    clear_from = along + reach
+    ticks.push("""
+      <text class="tick" x="{number(along)}" y="{rows_height(study) + 18.0}">{label}</text>
 
       """)
   }

@@ -29,3 +29,16 @@ test "many rows share the height of a few" {
   buckets = List.filled_by(200, index => bucket(30 * index, 50))
   expect height(Study(plan_of([spout(0, 100)], buckets), 1, 1)) == 356.0
 }
+
+test "a later score spans what's shown, and its axis counts from 0" {
+  plan = plan_of([spout(0, 100), spout(90, 100, ms: 1001)], [bucket(0, 50)])
+  score = draw(Study(plan, 10_400, 1, from_ms: 63_500), 0.0).into_text()
+  expect score.contains("x=\"30\" y=\"33\">1 min 4 s<")
+  expect score.contains("x=\"510\" y=\"33\">1 min 12 s<") and score.count("class=\"tick\"") == 5
+  expect score.contains("d=\"M0 0h60.18M228.18 0h72M468.18 0h72\"")
+}
+
+test "a score with no round time in it has a tick at its start" {
+  score = draw(Study(plan_of([spout(0, 100)], []), 50, 1, from_ms: 3010), 0.0).into_text()
+  expect score.contains("x=\"0\" y=\"18\">3.01 s<")
+}
