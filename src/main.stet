@@ -8,18 +8,24 @@ import ./study { Study }
 import ./tip_log
 
 type Span = Duration where it >= 1ms, "must be at least 1ms"
+type Start = Duration where it >= 0s, "can't be before 0s"
 
 // Works out when each bucket of a water sculpture tips, and whether the whole of it repeats.
 data Options {
   plan: cli.FileOrDash,  // the file that lists the spouts and buckets
   svg: cli.File?,        // where to save the animation
-  show: Span = 5m,       // the most time to cover, if the first cycle hasn't ended sooner
+  from: Start = 0s,      // the time at which the log and the animation begin
+  show: Span = 5m,       // the most time to cover, if a whole cycle hasn't passed sooner
   search: Span = 24h,    // how far to look for a cycle
   rhythm: Bool,          // list the time between each bucket's tips
 }
 
 Options is cli.Cli {
-  plan as "PLAN", svg as "SVG", show as "--show TIME", search as "--search TIME"
+  plan as "PLAN",
+  svg as "SVG",
+  from as "--from TIME",
+  show as "--show TIME",
+  search as "--search TIME"
 }
 
 table Problem  | exit_code: u8 {
@@ -85,7 +91,7 @@ fn run(options: Options) {
     fail Failure { problem: :bad_plan, message: "{place}{mistake.message}" }
   }
 
-  study = Study(plan, options.show.ms(), options.search.ms())
+  study = Study(plan, options.show.ms(), options.search.ms(), options.from.ms())
   if options.svg is some(file) { save_picture(picture.draw(study), file.path(), text) }
   io.with_stdout(add => add(tip_log.write(study, options.rhythm))) catch e {
     fail Failure { problem: :cannot_write, message: "the log is incomplete: {e}" }

@@ -4,7 +4,7 @@ import server/scenarios {
   CommandResult, check_all_or_nothing, main_host, read_file, read_file_bytes, run_command,
   start_command, write_file,
 }
-import ./samples { courtyard }
+import ./samples { courtyard, life_size }
 
 const one_cup = "spout tap at 0 100 drips 1/s\nbucket cup at 0 50 holds 3 pours right\n"
 
@@ -36,6 +36,15 @@ test "--show and --search are rounded down to a millisecond" with scenarios {
     log = run_command("cup.txt --show 1.9ms --search 2.9ms").stdout
     expect log.contains("Nothing tips in the first 0.001 s.")
     expect log.contains("doesn't recur in the first 0.002 s.")
+  })
+}
+
+test "--from is a time, which may be 0 and is rounded down to a millisecond" with scenarios {
+  with_tool(() => {
+    expect run_command("cup.txt a.svg --from {each("0s", "0.9ms")}") == run_command("cup.txt b.svg")
+    expect read_file("a.svg") == read_file("b.svg")
+    result = run_command("cup.txt --from {each("soon", "-1s")}")
+    expect result.exit_code == 2 and result.stdout == "" and result.stderr.contains("--from")
   })
 }
 
@@ -200,4 +209,163 @@ test "a reader that goes away ends the tool with 141" with scenarios {
     process.close_output()
     expect process.wait_for_exit(1m) == 141
   })
+}
+
+fn expect_log(arguments: Str, plan: Str, log: Str) {
+  with_tool(() => {
+    expect run_command(arguments, input: plan) == CommandResult { exit_code: 0, stdout: log }
+  })
+}
+
+test "an hour in, one period is shown" with scenarios {
+  plan = """
+    title One cup
+    spout tap at 0 100 drips 1/s
+    bucket cup at 0 50 holds 3 pours right
+    """
+  expect_log("- cup.svg --from 3603.5s", plan, """
+    One cup
+
+    What lies below, and the time to fall there:
+    spout tap   cup (0.303 s), then the basin (0.452 s)
+    lip of cup  the basin (0.303 s)
+
+    Tips from 1 h 3.5 s to 1 h 7.5 s, timed in seconds:
+        tips    spills   is back  bucket  drops
+    3607.303  3607.703  3608.503  cup         3  in the cycle
+    Drops so far: 3607 dripped = 3 in buckets + 0 in the air + 3604 in the basin.
+
+    Cycle: from 0.503 s on, everything repeats every 4 s.
+    Each cycle takes 4 drops to the basin.
+
+    Totals in each cycle:
+    bucket  tips  drops missed
+    cup        1             1
+
+    """)
+}
+
+test "a sculpture that settles down has tips and gaps that don't recur" with scenarios {
+  plan = """
+    title Settling down
+    spout tap at 0 100 drips 1/s
+    spout side at 15 100 drips 2/s
+    bucket cup at 0 70 holds 5 pours right
+    bucket pail at 14 40 holds 6 pours right
+    bucket tray at 10 10 holds 1 pours left width 6
+    bucket spare at -40 20 holds 5 pours left
+    """
+  expect_log("- --from 3s --show 5s --rhythm", plan, """
+    Settling down
+
+    What lies below, and the time to fall there:
+    spout tap     cup (0.226 s), then the basin (0.452 s)
+    spout side    pail (0.335 s), then the basin (0.452 s)
+    lip of cup    pail (0.202 s), then tray (0.331 s), then the basin (0.365 s)
+    lip of pail   the basin (0.268 s)
+    lip of tray   the basin (0.132 s)
+    lip of spare  the basin (0.175 s)
+
+    Tips from 3 s to 8 s, timed in seconds:
+     tips  spills  is back  bucket  drops
+    3.335   3.735    4.535  pail        6
+    5.226   5.626    6.426  cup         5
+    5.828   6.228    7.028  pail        6
+    5.957   6.357    7.157  tray        1
+    Drops so far: 24 dripped = 3 in buckets + 2 in the air + 19 in the basin.
+
+    Cycle: from 7.157 s on, everything repeats every 6 s.
+    To see all of it, use --show 10.157s.
+    Each cycle takes 18 drops to the basin.
+
+    Totals in each cycle:
+    bucket  tips  drops missed
+    cup        1             1
+    pail       2             5
+    tray       0             0
+    spare      0             0
+
+    Rhythm in each cycle, timed in seconds:
+    bucket  first tip  shortest gap  mean gap  longest gap
+    cup         5.226         6.000     6.000        6.000
+    pail        3.335         1.993     3.000        4.007
+    tray        5.957             -         -            -
+    spare           -             -         -            -
+
+    """)
+}
+
+test "the search and the rhythm go to the end of what's shown" with scenarios {
+  plan = """
+    title Drift
+    spout quick at -14 90 drips 151.37/min
+    spout slow at 14 90 drips 97.1/min
+    bucket left at -14 68 holds 7 pours right width 18
+    bucket right at 14 68 holds 5 pours left width 18
+    bucket middle at 0 42 holds 23 pours right width 26
+    """
+  expect_log("- --from 10.892s --show 7.217s --search 1s --rhythm", plan, """
+    Drift
+
+    What lies below, and the time to fall there:
+    spout quick    left (0.189 s), then the basin (0.429 s)
+    spout slow     right (0.189 s), then the basin (0.429 s)
+    lip of left    middle (0.175 s), then the basin (0.360 s)
+    lip of right   middle (0.175 s), then the basin (0.360 s)
+    lip of middle  the basin (0.270 s)
+
+    Tips from 10.892 s to 18.109 s, timed in seconds:
+      tips  spills  is back  bucket  drops
+    14.402  14.802   15.602  right       5
+    14.856  15.256   16.056  left        7
+    15.431  15.831   16.631  middle     23
+    18.109  18.509   19.309  right       5
+    Drops so far: 74 dripped = 10 in buckets + 0 in the air + 64 in the basin.
+
+    No cycle: the whole state doesn't recur in the first 18.109 s.
+
+    Totals from 10.892 s to 18.109 s:
+    bucket  tips  drops missed
+    left       1             6
+    right      2             2
+    middle     1             1
+
+    Rhythm in the first 18.109 s, timed in seconds:
+    bucket  first tip  shortest gap  mean gap  longest gap
+    left        2.964         3.964     3.964        3.964
+    right       3.279         3.707     3.708        3.708
+    middle      7.562         7.869     7.869        7.869
+
+    """)
+}
+
+test "a life-size sculpture is shown from just before its trough tips" with scenarios {
+  expect_log("- courtyard.svg --from 35m --show 1m", life_size, """
+    Courtyard shishi-odoshi
+
+    What lies below, and the time to fall there:
+    spout tap                   cup (0.212 s), then great_copper_trough (0.441 s), then the basin (0.554 s)
+    spout side                  ladle (0.212 s), then the basin (0.554 s)
+    lip of cup                  pail (0.229 s), then great_copper_trough (0.370 s), then the basin (0.499 s)
+    lip of ladle                pail (0.229 s), then the basin (0.499 s)
+    lip of pail                 great_copper_trough (0.242 s), then the basin (0.413 s)
+    lip of great_copper_trough  the basin (0.268 s)
+
+    Tips from 35 min to 36 min, timed in seconds:
+        tips    spills   is back  bucket               drops
+    2102.538  2102.938  2103.738  cup                   1000
+    2103.167  2103.867  2105.267  pail                  3000
+    2103.308  2104.308  2106.308  great_copper_trough  10000
+    Drops so far: 15516 dripped = 848 in buckets + 2 in the air + 14666 in the basin.
+
+    No cycle: the whole state doesn't recur in the first 24 h.
+
+    Totals from 35 min to 36 min:
+    bucket               tips  drops missed
+    cup                     1             5
+    ladle                   0             0
+    pail                    1           600
+    great_copper_trough     1          3445
+
+    """)
 }
