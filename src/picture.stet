@@ -4,10 +4,11 @@ import ./layout { Fall, Layout }
 import ./lettering { line_room, shift_onto_page, size_to_fit }
 import ./palette
 import ./plan { Bucket, Spout }
+import ./playback { Playback }
 import ./score
 import ./study { Study }
 import ./swings { Swing, empty_level }
-import ./track { Playback, number }
+import ./track { number }
 import ./units { time_span }
 import ./view { View, page_width }
 import ./water
@@ -31,7 +32,7 @@ pub fn draw(study: Study) -> Text {
   var buckets = List<Html>()
   for index, swing in swings.record(study) {
     buckets.push(
-      draw_bucket(plan.buckets[index], palette.bucket_color(index), swing, view, study.playback())
+      draw_bucket(plan.buckets[index], palette.bucket_color(index), swing, view, study.playback)
     )
   }
 

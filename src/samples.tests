@@ -82,3 +82,17 @@ pub const life_size = """
   bucket pail at 15 90 holds 3000 pours left width 26 tip 0.7s return 1.4s
   bucket great_copper_trough at -5 45 holds 10000 pours right width 40 tip 1s return 2s
   """
+
+// Sculptures with seconds between their tips, so that there are waits of every length to skip.
+pub data SlowSketch { sketch: Sketch, beat: Few, sizes: [Few; 4], slow_return: Few }
+
+pub fn SlowSketch.plan(self) -> Plan {
+  var plan = @sketch.plan()
+  for edit part in plan.spouts {
+    part.rate = Rate { drops: 1, ms: part.rate.ms * (2 + @beat) }
+  }
+
+  for index, size in @sizes { plan.buckets[index].capacity *= [1, 3, 4, 6][size - 1] }
+  plan.buckets[0].return_ms *= @slow_return * @slow_return
+  plan
+}

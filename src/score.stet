@@ -61,7 +61,7 @@ pub fn draw(study: Study, top: F64) -> Html {
     {draw_cycle(study, width)}
     {draw_axis(study, width)}
     {draw_rows(study, width)}
-    <path class="playhead" d="M0 -4V{rows_height(study) + 4.0}">{playhead.animate(:x, study.playback())}</path>
+    <path class="playhead" d="M0 -4V{rows_height(study) + 4.0}">{playhead.animate(:x, study.playback)}</path>
     </g>
     """
 }

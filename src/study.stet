@@ -2,9 +2,10 @@
 import ./cycle { Cycle }
 import ./layout { Layout }
 import ./plan { Plan }
+import ./playback { Playback }
 import ./run { Run }
-import ./track { Playback }
 import ./units { time_span }
+import ./waits
 
 // Only speed depends on this. It's further than the picture looks back from the study's start.
 const lead_in_ms = 120_000
@@ -16,6 +17,8 @@ pub type Study {
   pub readonly cycle: Cycle?,
   pub readonly start: Int,
   pub readonly end: Int,
+  pub readonly playback: Playback,
+  pub readonly skips_waits: Bool = false,
   lead_in: Run,  // stopped a little before `start`, so that the way there is run only once
 }
   // The cycle and the run are this sculpture's.
@@ -40,9 +43,19 @@ pub fn Study.new(take plan: Plan, show_ms: Int, search_ms: Int, from_ms: Int = 0
   found = cycle.find(laid_out, searched_ms)
   end = if found is some(repeat) { min(repeat.period_ends_after(from_ms), latest) } else { latest }
 
+  // Without a whole period to loop, all of the animation starts again.
+  playback = Playback(from_ms, whole_period(found, from_ms, end) else from_ms, end)
   var lead_in = Run(laid_out)
   lead_in.skip_to(max(from_ms - lead_in_ms, 0))
-  Study { layout: laid_out, search_ms: searched_ms, cycle: found, start: from_ms, end, lead_in }
+  Study {
+    layout: laid_out,
+    search_ms: searched_ms,
+    cycle: found,
+    start: from_ms,
+    end,
+    playback,
+    lead_in,
+  }
 }
 
 // The time whose state comes back at `end`, if a whole period is covered.
@@ -53,13 +66,25 @@ pub fn Study.loop_start(self) -> Int? {
       and @end - start == repeat.again.now - repeat.first.now
   }
 
-  repeat = try @cycle
-  if repeat.period_ends_after(@start) == @end { @end - repeat.period() } else { none }
+  whole_period(@cycle, @start, @end)
 }
 
-// Without a whole cycle to loop, all of the animation starts again.
-pub fn Study.playback(self) -> Playback {
-  Playback { start: @start, loop_start: @loop_start() else @start, end: @end }
+// Where the whole period that's between two times begins, if there is one.
+fn whole_period(cycle: Cycle?, start: Int, end: Int) -> Int? {
+  if cycle is some(repeat) and repeat.period_ends_after(start) == end {
+    end - repeat.period()
+  } else {
+    none
+  }
+}
+
+pub fn Study.skip_waits(edit self) {
+  // Only the way that it's played changes.
+  claim identical(self, Study { ..old self, playback: @playback, skips_waits: true })
+
+  tips = @tips(max(@start - waits.margin_ms, 0), @end + waits.margin_ms)
+  @playback = waits.skipped(@playback, @loop_start() is not none, tips)
+  @skips_waits = true
 }
 
 // The sculpture at a time, having started dry at 0.

@@ -4,7 +4,7 @@ import ./samples { Sketch, bucket, plan_of, spout }
 
 test "a bucket is at full tilt when it spills, however many loops have played" {
   study = Study(plan_of([spout(0, 100)], [bucket(0, 50)]), 60_000, 60_000)
-  tilt = record(study)[0].tilt.animate(:angle, study.playback()).into_text()
+  tilt = record(study)[0].tilt.animate(:angle, study.playback).into_text()
   later = 4000 * each(0, 1, 1000)
   expect [3303, 3503, 3703, 4503].map(at => value_at(tilt, later + at).round())
     == [0.0, 13.0, 53.0, 0.0]
@@ -13,8 +13,8 @@ test "a bucket is at full tilt when it spills, however many loops have played" {
 test "the buckets in the animation do what the model's do, in later loops too" (sketch: Sketch) {
   study = Study(sketch.plan(), 2500, 1)
   swings = record(study)
-  tilts = swings.map(swing => swing.tilt.animate(:angle, study.playback()).into_text())
-  levels = swings.map(swing => swing.level.animate(:y, study.playback()).into_text())
+  tilts = swings.map(swing => swing.tilt.animate(:angle, study.playback).into_text())
+  levels = swings.map(swing => swing.level.animate(:y, study.playback).into_text())
   var model = Model(sketch.plan())
   for time in 0..(if study.loop_start() is none { study.end } else { 3 * study.end }) by 131 {
     while model.now < time { model.tick() }

@@ -3,6 +3,7 @@ import unicode
 import ./cycle { Cycle }
 import ./layout { Fall, Layout }
 import ./plan { Plan }
+import ./playback { Playback }
 import ./rhythm
 import ./run { Run }
 import ./study { Study }
@@ -16,6 +17,7 @@ pub fn write(study: Study, has_rhythm: Bool = false) -> Text {
     if study.cycle is some(cycle) { cycle_note(study, cycle) } else { no_cycle_note(study) },
   ]
   if has_rhythm and not study.layout.plan.buckets.is_empty() { sections.push(rhythms(study)) }
+  if study.skips_waits { sections.push(playing_time(study.playback)) }
   sections.join("\n")
 }
 
@@ -114,4 +116,9 @@ fn rhythms(study: Study) -> Text {
   span = if study.cycle is none { "the first {time_span(study.search_ms)}" } else { "each cycle" }
   listing = unicode.format_table(rows, [:left, :right, :right, :right, :right])
   "Rhythm in {span}, timed in seconds:\n{listing}"
+}
+
+fn playing_time(playback: Playback) -> Text {
+  waits = playback.skips.size.with_noun("wait", "waits")
+  "With {waits} skipped, this plays in {time_span(playback.play_time(playback.end))}.\n"
 }

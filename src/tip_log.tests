@@ -175,6 +175,14 @@ test "with no cycle, a gap that ends after the search isn't counted" {
   expect rows_under(log, "Rhythm in the first {in_seconds(search_ms)} s,")[0].join(" ") == row
 }
 
+test "the last line gives the time to play, after the rhythm" {
+  var study = Study(plan_of([spout(0, 100)], [bucket(0, 50, capacity: 30)]), 60_000, 60_000)
+  unskipped = write(study, has_rhythm: true)
+  study.skip_waits()
+  expect write(study, has_rhythm: true)
+    == "{unskipped}\nWith 1 wait skipped, this plays in 6.703 s.\n"
+}
+
 type Start = Int where 1 <= it <= 3000
 
 test "a log that starts later is the model's" (seed: u32, from_ms: Start) {

@@ -1,5 +1,6 @@
 // One number that changes over time, and the SVG animation (SMIL) that plays it.
 import markup
+import ./playback { Playback }
 
 // A move's progress is s u + (1 - s) u², where u is the share of its time that has passed, and s is
 // its slope at the start. So `speeding` is exactly a fall from rest.
@@ -78,9 +79,6 @@ fn Track.keys(self, from: Int, to: Int) -> List<Key> {
   keys.dedup_by(key => (key.time, key.value.bits()))
   keys
 }
-
-// The animation plays from `start` to `end` once, and then from `loop_start` to `end` forever.
-pub data Playback { start: Int = 0, loop_start: Int, end: Int } where 0 <= start <= loop_start < end
 
 pub fn Move.is_seen(self, playback: Playback) -> Bool { @end > playback.start }
 

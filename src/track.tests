@@ -15,7 +15,7 @@ test "a value holds between moves, and a jump is two keys at one time" {
 }
 
 test "a fall that's cut by the start of the loop carries on along the same curve" {
-  expect track_of([fall]).animate(:y, Playback { loop_start: 300, end: 700 }).text()
+  expect track_of([fall]).animate(:y, Playback(0, 300, 700)).text()
     == [
       "<animateTransform attributeName='transform' type='translate'",
       " begin='0ms' dur='300ms' repeatCount='1' values='0 0;0 0;0 4' keyTimes='0;0.333333333;1'",

@@ -3,9 +3,10 @@ import markup
 import ./layout { Source, gravity }
 import ./nozzle { Nozzle }
 import ./plan { Spout }
+import ./playback { Playback }
 import ./run { Event, Landing, Target }
 import ./study { Study }
-import ./track { Move, Playback, Track, add_to_lane, number }
+import ./track { Move, Track, add_to_lane, number }
 import ./view { View }
 
 // A spill is drawn as a train of drops. Lengths are in pixels.
@@ -39,28 +40,23 @@ pub fn draw(study: Study, view: View) -> List<Html> {
   }
 
   for index, nozzle in study.run_at(study.start).state.nozzles {
-    shapes.push(draw_forming_drop(study.layout.plan.spouts[index], nozzle, view, study.playback()))
+    shapes.push(draw_forming_drop(study.layout.plan.spouts[index], nozzle, view, study.playback))
   }
 
   shapes
 }
 
 fn record(study: Study, view: View) -> Recording {
-  var recording = Recording { playback: study.playback() }
+  var recording = Recording { playback: study.playback }
   var run = study.run_at(max(study.start - longest_sight_ms(view), 0))
   run.watch_to(study.end, (at, event) => recording.add_event(at, event, study, view))
 
   // Water is still seen after it lands, as a ripple or the end of a spill. So its loop starts later
   // than the cycle, once all that's seen comes from within the cycle. Otherwise each loop would cut
   // off what landed near its end.
-  if study.loop_start() is some(start) {
+  if study.loop_start() is not none {
     later = recording.lingers_ms
-    recording.playback = Playback {
-      start: study.start,
-      loop_start: start + later,
-      end: study.end + later,
-    }
-
+    recording.playback = study.playback.looping_later(later)
     run.watch_to(study.end + later, (at, event) => recording.add_event(at, event, study, view))
   }
 

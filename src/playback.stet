@@ -1,0 +1,53 @@
+// Says when the animation shows each moment of the sculpture's time. Times are in milliseconds.
+
+// How long a skipped wait takes to play. A wait that's no longer than this isn't skipped.
+pub const skip_ms = 1000
+
+// A wait in the sculpture's time, and when the animation comes to it.
+pub data Skip { start: Int, end: Int, plays_at: Int } where end - start > skip_ms
+
+// The animation plays from `start` to `end` once, and then from `loop_start` to `end` forever.
+pub type Playback {
+  pub readonly start: Int,
+  pub readonly loop_start: Int,
+  pub readonly end: Int,
+  pub readonly skips: List<Skip>,
+} where 0 <= start <= loop_start < end
+
+pub fn Playback.new(start: Int, loop_start: Int, end: Int) -> Playback {
+  Playback { start, loop_start, end, skips: [] }
+}
+
+pub fn Playback.skip(edit self, start: Int, end: Int) {
+  require (@skips.last()?.end else @start) <= start
+
+  @skips.push(Skip { start, end, plays_at: @play_time(start) })
+}
+
+fn Playback.skips_passed(self, time: Int) -> Int {
+  @skips.partition_point(skip => skip.end <= time)
+}
+
+// How long the animation has played when it first shows a time. Within a skip, it's rounded down.
+pub fn Playback.play_time(self, time: Int) -> Int {
+  passed = @skips_passed(time)
+  if @skips.get(passed) is some(skip) and skip.start < time {
+    return skip.plays_at + (time - skip.start) * skip_ms / (skip.end - skip.start)
+  }
+
+  last = @skips.get(passed - 1) else return time - @start
+  last.plays_at + skip_ms + time - last.end
+}
+
+// The same animation, but with its loop starting later. The skips that are in the loop recur.
+pub fn Playback.looping_later(self, ms: Int) -> Playback {
+  var later = Playback { ..self, loop_start: @loop_start + ms, end: @end + ms }
+  var recurs = @skips_passed(@loop_start)
+  period = @end - @loop_start
+  while later.skips.get(recurs) is some(skip) and skip.start + period < later.end {
+    later.skip(skip.start + period, skip.end + period)
+    recurs += 1
+  }
+
+  later
+}

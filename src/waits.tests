@@ -1,0 +1,65 @@
+import ./model { skipped_waits }
+import ./plan { Plan }
+import ./samples { SlowSketch, bucket, plan_of, spout }
+import ./study { Study }
+
+fn playback_of(take plan: Plan, from_ms: Int, show_ms: Int) -> Playback {
+  var study = Study(plan, show_ms, 1, from_ms)
+  study.skip_waits()
+  study.playback
+}
+
+fn skips(take plan: Plan, from_ms: Int, show_ms: Int) -> List<(Int, Int)> {
+  playback_of(plan, from_ms, show_ms).skips.map(skip => (skip.start, skip.end))
+}
+
+// It tips at 30.303 s and is back at 31.503 s. It repeats every 31 s from 0.503 s.
+fn slow_cup() -> Plan { plan_of([spout(0, 100)], [bucket(0, 50, capacity: 30)]) }
+
+test "a loop's start is busy if the repeat before it ends busy" {
+  expect skips(slow_cup(), 0, 60_000) == [(2503, 28_303)]
+  expect skips(slow_cup(), 0, 31_502) == [(0, 28_303)]
+}
+
+test "a wait is skipped only if it's over 1 s, and a tip that isn't shown ends it too" {
+  expect skips(slow_cup(), 27_303, 2000) == []
+  expect skips(slow_cup(), 27_302, 2000) == [(27_302, 28_303)]
+}
+
+test "a swing from before what's shown keeps it busy" {
+  from_ms = each(30_303, 31_502, 31_503, 31_504, 33_502)
+  expect skips(slow_cup(), from_ms, 40_000 - from_ms) == [(33_503, 40_000)]
+}
+
+test "a swing that takes an hour isn't a wait" {
+  plan = plan_of([spout(0, 100)], [bucket(0, 50, capacity: 30, return_ms: 3_600_000)])
+  expect skips(plan, 3_000_000, 600_000) == []
+}
+
+test "a loop's start cuts a wait in two" {
+  lone = plan_of([spout(0, 1000, ms: 5000)], [])
+  expect skips(lone, 0, 60_000) == [(0, 1428), (1428, 6428)]
+  expect playback_of(lone, 0, 60_000).play_time(6428) == 2000
+}
+
+test "a swing from before the cycle keeps the loop's start busy" {
+  once = [Tip { bucket: 0, at: 3000, back: 4200 }]
+  expect skipped(Playback(0, 4200, 10_200), true, once).skips.map(skip => (skip.start, skip.end))
+    == [(6200, 10_200)]
+}
+
+type Start = Int where 0 <= it <= 20_000
+type Length = Int where 1 <= it <= 30
+
+test "the skips are the model's, and each takes a second" (
+  slow: SlowSketch,
+  from_ms: Start,
+  seconds: Length,
+) {
+  var study = Study(slow.plan(), 1000 * seconds, 1, from_ms)
+  study.skip_waits()
+  waits = skipped_waits(slow.plan(), from_ms, study.loop_start(), study.end)
+  expect study.playback.skips.map(skip => (skip.start, skip.end)) == waits
+  expect study.playback.play_time(study.end)
+    == study.end - from_ms - waits.sum(((from, to)) => to - from - 1000)
+}
