@@ -39,6 +39,34 @@ pub fn Playback.play_time(self, time: Int) -> Int {
   last.plays_at + skip_ms + time - last.end
 }
 
+// A part of the sculpture's time that plays at one speed.
+pub data Stretch { start: Int, end: Int, is_skipped: Bool }
+
+// The time from `from` to `to`, cut wherever a skip begins or ends. There's at least one stretch.
+pub fn Playback.stretches(self, from: Int, to: Int) -> List<Stretch> {
+  var stretches = List<Stretch>(), time = from
+  while time < to or stretches.is_empty() {
+    (edge, is_skipped) = match @skips.get(@skips_passed(time)) {
+      some(skip) if skip.start <= time => (skip.end, true)
+      some(skip) => (skip.start, false)
+      none => (to, false)
+    }
+
+    stretches.push(Stretch { start: time, end: min(edge, to), is_skipped })
+    time = min(edge, to)
+  }
+
+  stretches
+}
+
+// Whether the time from `from` to `to` ends before the start, or is shown only within one skip.
+pub fn Playback.passes_over(self, from: Int, to: Int) -> Bool {
+  to <= @start
+    or (@skips.get(@skips_passed(max(from, @start))) is some(skip)
+      and skip.start <= max(from, @start)
+      and to <= skip.end)
+}
+
 // The same animation, but with its loop starting later. The skips that are in the loop recur.
 pub fn Playback.looping_later(self, ms: Int) -> Playback {
   var later = Playback { ..self, loop_start: @loop_start + ms, end: @end + ms }

@@ -30,17 +30,32 @@ pub fn record(study: Study) -> List<Swing> {
     swings[index].add_tip(run.now - swung_ms, buckets[index])
   }
 
-  run.watch_to(study.end, (at, event) => match event {
-    :landed(landing) => if landing.target is :bucket(index) {
-      water[index] += landing.drops
-      swings[index].level.jump(at, level_of(water[index], buckets[index]))
+  for stretch in study.playback.stretches(study.start, study.end) {
+    if stretch.is_skipped {
+      run.skip_to(stretch.end)
+      for index, vessel in run.state.vessels {
+        from = level_of(replace(edit water[index], vessel.water), buckets[index])
+        to = level_of(vessel.water, buckets[index])
+        if to != from {
+          swings[index].level.add(Move { start: stretch.start, end: stretch.end, from, to })
+        }
+      }
+
+      continue
     }
-    :tipped(index) => {
-      water[index] = 0
-      swings[index].add_tip(at, buckets[index])
-    }
-    :missed(_, _) => {}
-  })
+
+    run.watch_to(stretch.end, (at, event) => match event {
+      :landed(landing) => if landing.target is :bucket(index) {
+        water[index] += landing.drops
+        swings[index].level.jump(at, level_of(water[index], buckets[index]))
+      }
+      :tipped(index) => {
+        water[index] = 0
+        swings[index].add_tip(at, buckets[index])
+      }
+      :missed(_, _) => {}
+    })
+  }
 
   swings
 }

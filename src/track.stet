@@ -62,49 +62,51 @@ fn Move.value_at(self, u: F64) -> F64 {
   @from + (@to - @from) * (@ease.slope * u + (1.0 - @ease.slope) * u * u)
 }
 
-// The keyframes from one time to another. A jump is two keys at one time.
-fn Track.keys(self, from: Int, to: Int) -> List<Key> {
+// The keyframes from one time to another, timed as they're played. A jump is two keys at one time.
+fn Track.keys(self, from: Int, to: Int, playback: Playback) -> List<Key> {
   require from < to
 
   var value = @moves.last_where(move => move.end <= from)?.to else @initial
   var keys: List<Key> = [Key { time: from, value }]
   for move in @moves {
     if move.end <= from or move.start >= to { continue }
-    (first, last) = move.cut(from, to)
-    keys.extend([Key { time: first.time, value }, first, last])
-    value = last.value
+    for stretch in playback.stretches(max(move.start, from), min(move.end, to)) {
+      (first, last) = move.cut(stretch.start, stretch.end)
+      keys.extend([Key { time: first.time, value }, first, last])
+      value = last.value
+    }
   }
 
   keys.push(Key { time: to, value })
+  for edit key in keys { key.time = playback.play_time(key.time) }
   keys.dedup_by(key => (key.time, key.value.bits()))
   keys
 }
 
-pub fn Move.is_seen(self, playback: Playback) -> Bool { @end > playback.start }
-
 // What a track can change. `before` goes in front of each value.
-pub table Property | element: Str                | before: Str {
+pub table Property | element: Str                      | before: Str {
   x                | "animateTransform attributeName='transform' type='translate'" | ""
   y                | "animateTransform attributeName='transform' type='translate'" | "0 "
   angle            | "animateTransform attributeName='transform' type='rotate'" | ""
   scale            | "animateTransform attributeName='transform' type='scale'" | ""
-  radius           | "animate attributeName='r'" | ""
+  radius           | "animate attributeName='r'"       | ""
+  opacity          | "animate attributeName='opacity'" | ""
 }
 
 // The elements that animate their parent.
 pub fn Track.animate(self, property: Property, playback: Playback) -> Html {
   var source = ""
-  if playback.loop_start > playback.start {
-    source += element(@keys(playback.start, playback.loop_start), playback, property, "1")
+  if playback.play_time(playback.loop_start) > 0 {
+    source += element(@keys(playback.start, playback.loop_start, playback), property, "1")
   }
 
-  source += element(@keys(playback.loop_start, playback.end), playback, property, "indefinite")
+  source += element(@keys(playback.loop_start, playback.end, playback), property, "indefinite")
 
   // Html's templates don't allow data in an animation. This has only numbers and this file's words.
   markup.any_html(source)
 }
 
-fn element(keys: [Key], playback: Playback, property: Property, repeats: Str) -> Text {
+fn element(keys: [Key], property: Property, repeats: Str) -> Text {
   begin = keys[0].time
   duration = keys[keys.size - 1].time - begin
   values = keys.map(key => "{property.before}{number(key.value)}").join(";")
@@ -115,7 +117,7 @@ fn element(keys: [Key], playback: Playback, property: Property, repeats: Str) ->
     " calcMode='spline' keySplines='{keys[1..].map(key => spline(key.slope)).join(";")}'"
   }
 
-  timing = "begin='{begin - playback.start}ms' dur='{duration}ms' repeatCount='{repeats}'"
+  timing = "begin='{begin}ms' dur='{duration}ms' repeatCount='{repeats}'"
   "<{property.element} {timing} values='{values}' keyTimes='{times}'{easing}/>"
 }
 

@@ -5,13 +5,14 @@ fn track_of(moves: [Move]) -> Track {
 }
 
 const fall = Move { start: 100, end: 500, from: 0.0, to: 16.0, ease: :speeding }
+const plain = Playback(0, 0, 1000)
 
 test "a value holds between moves, and a jump is two keys at one time" {
   var track = track_of([fall])
   track.jump(700, 5.0)
-  expect track.keys(0, 1000).map(key => (key.time, key.value))
+  expect track.keys(0, 1000, plain).map(key => (key.time, key.value))
     == [(0, 0.0), (100, 0.0), (500, 16.0), (700, 16.0), (700, 5.0), (1000, 5.0)]
-  expect track.keys(700, 800).map(key => (key.time, key.value)) == [(700, 5.0), (800, 5.0)]
+  expect track.keys(700, 800, plain).map(key => (key.time, key.value)) == [(700, 5.0), (800, 5.0)]
 }
 
 test "a fall that's cut by the start of the loop carries on along the same curve" {
@@ -24,6 +25,14 @@ test "a fall that's cut by the start of the loop carries on along the same curve
       " begin='300ms' dur='400ms' repeatCount='indefinite' values='0 0;0 4;0 16;0 16'",
       " keyTimes='0;0;0.5;1' calcMode='spline' keySplines='0 0 1 1;0.333 0.222 0.667 0.556;0 0 1 1'/>",
     ].join("")
+}
+
+test "a move keeps its speed on either side of a skip" {
+  var playback = Playback(0, 0, 10_000)
+  playback.skip(1000, 9000)
+  keys = track_of([Move { start: 0, end: 10_000, from: 0.0, to: 10.0 }]).keys(0, 10_000, playback)
+  expect keys.map(key => (key.time, key.value))
+    == [(0, 0.0), (1000, 1.0), (2000, 9.0), (3000, 10.0)]
 }
 
 test "moves share a lane unless they overlap" {
@@ -59,7 +68,7 @@ test "any cut has keys in order from end to end, and curves that SVG allows" (
   }
 
   to = Int(from) + length + 1
-  keys = track.keys(from, to)
+  keys = track.keys(from, to, plain)
   expect keys[0].time == from and keys[keys.size - 1].time == to
   expect keys.map(key => key.time).is_sorted()
   expect keys.all(key => 0.0 <= key.slope <= 2.000001)

@@ -26,6 +26,7 @@ pub data Picture {
   forming: List<Growth> = [],
   marks: List<Text> = [],  // the path in each row of the score
   playhead: Text = "",
+  water_opacity: Text? = none,  // of the group that has all the drops and ripples, if there is one
 }
 
 fn between(text: Str, before: Str, after: Str) -> Str {
@@ -79,6 +80,16 @@ fn read_growths(lines: [Str]) -> List<Growth> {
   members(lines[1..]).map(line => Growth { x, y, size: animation(line) })
 }
 
+// The group that opens at this line holds all the drops and ripples, and nothing else.
+fn expect_all_water_in_group(lines: [Str], opens: Int) {
+  var depth = 0
+  for at, line in lines {
+    if at == opens or depth > 0 { depth += line.count("<g") - line.count("</g>") }
+    if at == opens or not line.starts_with("<g") { continue }
+    expect (depth > 0) == (line.contains("class=\"drops\"") or line.contains("class=\"ripples\""))
+  }
+}
+
 pub fn Picture.new(svg: Str) -> Picture {
   var picture = Picture {}
   lines = svg.lines()
@@ -95,6 +106,9 @@ pub fn Picture.new(svg: Str) -> Picture {
       picture.marks.push(between(line, " d=\"", "\""))
     } else if line.starts_with("<path class=\"playhead\"") {
       picture.playhead = animation(line)
+    } else if line.starts_with("<g class=\"falling\"") {
+      expect_all_water_in_group(lines, at)
+      picture.water_opacity = animation(line)
     }
   }
 

@@ -43,7 +43,23 @@ pub fn draw(study: Study, view: View) -> List<Html> {
     shapes.push(draw_forming_drop(study.layout.plan.spouts[index], nozzle, view, study.playback))
   }
 
-  shapes
+  if study.playback.skips.is_empty() { shapes } else { [hide_in_skips(shapes, study.playback)] }
+}
+
+// This hides the water that's seen on one side of a skip, and goes on into it. What's wholly within
+// a skip isn't recorded at all.
+fn hide_in_skips(shapes: [Html], playback: Playback) -> Html {
+  var opacity = Track(1.0)
+  for skip in playback.skips {
+    opacity.jump(skip.start, 0.0)
+    opacity.jump(skip.end, 1.0)
+  }
+
+  """
+    <g class="falling">{opacity.animate(:opacity, playback)}
+    {shapes}</g>
+
+    """
 }
 
 fn record(study: Study, view: View) -> Recording {
@@ -83,7 +99,7 @@ fn Recording.add_event(edit self, at: Int, event: Event, study: Study, view: Vie
   @lingers_ms = max(@lingers_ms, gone_at - at)
   if target is :basin {
     ripple = Move { start: at, end: at + ripple_ms, from: 0.0, to: ripple_radius, ease: :slowing }
-    if ripple.is_seen(@playback) {
+    if not @playback.passes_over(ripple.start, ripple.end) {
       add_to_lane(edit @ripples.get_or_insert(source, Deque()), ripple)
     }
   }
@@ -92,7 +108,7 @@ fn Recording.add_event(edit self, at: Int, event: Event, study: Study, view: Vie
 // Returns when the last drop goes out of sight.
 fn Recording.add_fall(edit self, stream: Stream, start: Int, study: Study, view: View) -> Int {
   fall = free_fall(start, stream.visible_height(study, view) + stream.train_length(), view)
-  if fall.is_seen(@playback) {
+  if not @playback.passes_over(fall.start, fall.end) {
     add_to_lane(edit @streams.get_or_insert(stream, Deque()), fall)
   }
 
@@ -191,7 +207,8 @@ fn draw_forming_drop(spout: Spout, at_start: Nozzle, view: View, playback: Playb
   var size = Track(0.0), nozzle = copy at_start, time = playback.start
   while time < playback.end {
     ms = nozzle.ms_to_drip()
-    size.add(Move { start: time - nozzle.ms_since_drip(), end: time + ms, from: 0.0, to: 1.0 })
+    growth = Move { start: time - nozzle.ms_since_drip(), end: time + ms, from: 0.0, to: 1.0 }
+    if not playback.passes_over(growth.start, growth.end) { size.add(growth) }
     _ = nozzle.wait(ms)
     time += ms
   }
