@@ -17,6 +17,7 @@ data Options {
   from: Start = 0s,      // the time at which the log and the animation begin
   show: Span = 5m,       // the most time to cover, if a whole cycle hasn't passed sooner
   search: Span = 24h,    // how far to look for a cycle
+  skip_waits: Bool,      // play each long wait between swings in a second
   rhythm: Bool,          // list the time between each bucket's tips
 }
 
@@ -91,7 +92,8 @@ fn run(options: Options) {
     fail Failure { problem: :bad_plan, message: "{place}{mistake.message}" }
   }
 
-  study = Study(plan, options.show.ms(), options.search.ms(), options.from.ms())
+  var study = Study(plan, options.show.ms(), options.search.ms(), options.from.ms())
+  if options.skip_waits { study.skip_waits() }
   if options.svg is some(file) { save_picture(picture.draw(study), file.path(), text) }
   io.with_stdout(add => add(tip_log.write(study, options.rhythm))) catch e {
     fail Failure { problem: :cannot_write, message: "the log is incomplete: {e}" }

@@ -8,7 +8,7 @@ import ./playback { Playback }
 import ./score
 import ./study { Study }
 import ./swings { Swing, empty_level }
-import ./track { number }
+import ./track { Track, number }
 import ./units { time_span }
 import ./view { View, page_width }
 import ./water
@@ -49,7 +49,7 @@ pub fn draw(study: Study) -> Text {
     {spouts}
     {buckets}
     {water.draw(study, view)}
-    {score.draw(study, score_top)}
+    {score.draw(study, score_top)}{draw_signs(study.playback, view)}
     </svg>
 
     """
@@ -75,8 +75,22 @@ fn caption(study: Study) -> Text {
     "No cycle in the first {time_span(study.search_ms)}."
   }
 
-  if study.loop_start() is not none { return verdict }
-  "{verdict} This shows {study.span()}, and then starts again."
+  skipping = if study.skips_waits { " Long waits are skipped." } else { "" }
+  if study.loop_start() is not none { return "{verdict}{skipping}" }
+  "{verdict} This shows {study.span()}, and then starts again.{skipping}"
+}
+
+// Each is seen only during its own skip, between the basin and the score.
+fn draw_signs(playback: Playback, view: View) -> List<Html> {
+  playback.skips.map(skip => {
+    var opacity = Track(0.0)
+    opacity.jump(skip.start, 1.0)
+    opacity.jump(skip.end, 0.0)
+    """
+
+      <g opacity="0">{opacity.animate(:opacity, playback)}<text class="sign" x="{page_width / 2.0}" y="{number(view.y(0) + 68.0)}" font-size="18" fill="#f4ead8" style="text-anchor:middle">Skipping {time_span(skip.end - skip.start)}</text></g>
+      """
+  })
 }
 
 // The posts that hold the buckets, and a dotted line under each spout and lip.

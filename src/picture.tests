@@ -560,12 +560,17 @@ fn skipping(take plan: Plan, show_ms: Int, from_ms: Int = 0) -> Study {
   study
 }
 
+fn signs_at(picture: Picture, time: Int) -> List<Text> {
+  picture.signs.filter(sign => value_at(sign.opacity, time) != 0.0).map(sign => sign.text)
+}
+
 // Takes the model through a wait, which the picture plays in the second from `time`.
 fn expect_skip(picture: Picture, edit model: Model, length: Int, time: Int) {
   before = copy model.scene.cups
   model.run_to(model.now + length)
   for ms in [0, 250, 999] {
     expect picture.water_opacity is some(opacity) and value_at(opacity, time + ms) == 0.0
+    expect signs_at(picture, time + ms) == ["Skipping {time_span(length)}"]
     for index, drawn in picture.buckets {
       (from, to) = (before[index].water, model.scene.cups[index].water)
       water = F64(from) + F64(to - from) * F64(ms) / 1000.0
@@ -583,6 +588,7 @@ fn expect_real_time(picture: Picture, edit model: Model, length: Int, time: Int)
     model.run_to(start + ms)
     expect_scene(picture, model, view, time + ms)
     if picture.water_opacity is some(opacity) { expect value_at(opacity, time + ms) == 1.0 }
+    expect signs_at(picture, time + ms) == []
   }
 
   model.tick()
@@ -655,4 +661,13 @@ test "skipped drips take no room" {
 
   expect sizes[0] == sizes[1]
   expect draw(skipping(reader.read_plan(life_size), 7_200_000)).size < 1_000_000
+}
+
+test "the caption says that waits are skipped, and the longest sign is on the page" {
+  expect draw(skipping(one_cup(), 60_000)).contains("from 0.503 s on. Long waits are skipped.<")
+
+  slow = [spout(0, 100, ms: 86_399_999_999), spout(50, 100, ms: 86_399_999_998)]
+  svg = draw(skipping(plan_of(slow, []), 7_199_999_999_999, from_ms: 1))
+  expect svg.contains("and then starts again. Long waits are skipped.<")
+  expect svg.contains(">Skipping 1999999 h 59 min 59.999 s<") and cut_off(svg) == []
 }

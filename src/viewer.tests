@@ -19,6 +19,8 @@ pub data Train { x: F64, y: F64, visible: F64, drops: Int, tops: List<F64>, fall
 // A ripple's radius, or the size of a drop that's forming.
 pub data Growth { x: F64, y: F64, size: Text }
 
+pub data Sign { text: Text, opacity: Text }
+
 pub data Picture {
   buckets: List<DrawnBucket> = [],
   trains: List<Train> = [],
@@ -26,6 +28,7 @@ pub data Picture {
   forming: List<Growth> = [],
   marks: List<Text> = [],  // the path in each row of the score
   playhead: Text = "",
+  signs: List<Sign> = [],
   water_opacity: Text? = none,  // of the group that has all the drops and ripples, if there is one
 }
 
@@ -109,6 +112,9 @@ pub fn Picture.new(svg: Str) -> Picture {
     } else if line.starts_with("<g class=\"falling\"") {
       expect_all_water_in_group(lines, at)
       picture.water_opacity = animation(line)
+    } else if line.contains("<text class=\"sign\"") {
+      text = between(between(line, "<text", "</g>"), ">", "<")
+      picture.signs.push(Sign { text, opacity: animation(line) })
     }
   }
 
