@@ -663,6 +663,14 @@ test "skipped drips take no room" {
   expect draw(skipping(reader.read_plan(life_size), 7_200_000)).size < 1_000_000
 }
 
+test "nor do the drops that are falling as one skip meets another, or as the picture ends" {
+  plan = plan_of([spout(0, 1000, ms: 10), spout(50, 100, ms: 5000)], [])
+  study = skipping(plan, each(3005, 60_000))
+  picture = Picture(draw(study))
+  expect study.playback.play_time(study.end) == 1000 * study.playback.skips.size
+  expect picture.trains == [] and picture.ripples == []
+}
+
 test "the caption says that waits are skipped, and the longest sign is on the page" {
   expect draw(skipping(one_cup(), 60_000)).contains("from 0.503 s on. Long waits are skipped.<")
 

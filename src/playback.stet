@@ -59,12 +59,9 @@ pub fn Playback.stretches(self, from: Int, to: Int) -> List<Stretch> {
   stretches
 }
 
-// Whether the time from `from` to `to` ends before the start, or is shown only within one skip.
+// Whether none of the time from `from` to `to` plays in real time, on the way from start to end.
 pub fn Playback.passes_over(self, from: Int, to: Int) -> Bool {
-  to <= @start
-    or (@skips.get(@skips_passed(max(from, @start))) is some(skip)
-      and skip.start <= max(from, @start)
-      and to <= skip.end)
+  to <= @start or @stretches(max(from, @start), min(to, @end)).all(stretch => stretch.is_skipped)
 }
 
 // The same animation, but with its loop starting later. The skips that are in the loop recur.

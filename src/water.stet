@@ -63,14 +63,19 @@ fn hide_in_skips(shapes: [Html], playback: Playback) -> Html {
 }
 
 fn record(study: Study, view: View) -> Recording {
-  var recording = Recording { playback: study.playback }
-  var run = study.run_at(max(study.start - longest_sight_ms(view), 0))
+  // Until it's known how long water lingers, this keeps all that a later loop might show.
+  (sight_ms, is_cycle) = (longest_sight_ms(view), study.loop_start() is not none)
+  var recording = Recording {
+    playback: study.playback.looping_later(if is_cycle { sight_ms } else { 0 }),
+  }
+
+  var run = study.run_at(max(study.start - sight_ms, 0))
   run.watch_to(study.end, (at, event) => recording.add_event(at, event, study, view))
 
   // Water is still seen after it lands, as a ripple or the end of a spill. So its loop starts later
   // than the cycle, once all that's seen comes from within the cycle. Otherwise each loop would cut
   // off what landed near its end.
-  if study.loop_start() is not none {
+  if is_cycle {
     later = recording.lingers_ms
     recording.playback = study.playback.looping_later(later)
     run.watch_to(study.end + later, (at, event) => recording.add_event(at, event, study, view))
