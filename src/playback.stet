@@ -13,6 +13,22 @@ pub type Playback {
   pub readonly end: Int,
   pub readonly skips: List<Skip>,
 } where 0 <= start <= loop_start < end
+  // The skips are in order, in the sculpture's time and as they're played.
+  claim every later, skip in @skips {
+    every earlier in @skips[..later] {
+      earlier.end <= skip.start and earlier.plays_at + skip_ms <= skip.plays_at
+    }
+  }
+
+  // The time before each one plays in real time.
+  claim every index, skip in @skips {
+    skip.plays_at
+      == if index == 0 {
+        skip.start - @start
+      } else {
+        @skips[index - 1].plays_at + skip_ms + skip.start - @skips[index - 1].end
+      }
+  }
 
 pub fn Playback.new(start: Int, loop_start: Int, end: Int) -> Playback {
   Playback { start, loop_start, end, skips: [] }
@@ -30,6 +46,13 @@ fn Playback.skips_passed(self, time: Int) -> Int {
 
 // How long the animation has played when it first shows a time. Within a skip, it's rounded down.
 pub fn Playback.play_time(self, time: Int) -> Int {
+  claim every skip in @skips {
+    (if time <= skip.start { result <= skip.plays_at })
+      and (if time >= skip.start { result >= skip.plays_at })
+      and (if time <= skip.end { result <= skip.plays_at + skip_ms })
+      and (if time >= skip.end { result >= skip.plays_at + skip_ms })
+  }
+
   passed = @skips_passed(time)
   if @skips.get(passed) is some(skip) and skip.start < time {
     return skip.plays_at + (time - skip.start) * skip_ms / (skip.end - skip.start)
@@ -37,6 +60,22 @@ pub fn Playback.play_time(self, time: Int) -> Int {
 
   last = @skips.get(passed - 1) else return time - @start
   last.plays_at + skip_ms + time - last.end
+}
+
+// Nothing is ever shown out of its order, and all that isn't skipped plays in real time.
+pub proof fn keeps_time(playback: Playback, from: Int, to: Int) {
+  require from <= to
+
+  claim playback.play_time(from) <= playback.play_time(to)
+  claim if every skip in playback.skips { skip.end <= from or to <= skip.start } {
+    playback.play_time(to) - playback.play_time(from) == to - from
+  }
+}
+
+pub proof fn a_skip_takes_a_second(playback: Playback) {
+  claim every skip in playback.skips {
+    playback.play_time(skip.end) - playback.play_time(skip.start) == 1000
+  }
 }
 
 // A part of the sculpture's time that plays at one speed.

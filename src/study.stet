@@ -98,7 +98,7 @@ pub fn Study.run_at(self, time: Int) -> Run {
 }
 
 // A bucket's swing, from when it tips until it's back.
-pub data Tip { bucket: Size, at: Int, back: Int }
+pub data Tip { bucket: Size, at: Int, back: Int } where at < back
 
 // The swings that are under way at `from`, and then those that begin after it, up to `to`.
 pub fn Study.tips(self, from: Int, to: Int) -> List<Tip> {
