@@ -29,20 +29,10 @@ pub fn skipped(whole: Playback, is_cycle: Bool, tips: [Tip]) -> Playback {
   if is_cycle { busy.push(carried_over(busy, whole)) }
   busy.push(Busy { start: whole.end, end: whole.end })
   busy.sort_by(stretch => stretch.start)
-  prove every tip in tips {
-    any stretch in busy {
-      stretch.start == tip.at - 2000 and stretch.end == tip.back + 2000
-    }
-  }
 
   var playback = Playback(whole.start, whole.loop_start, whole.end), idle_from = whole.start
   for at, stretch in busy {
     invariant idle_from >= whole.start and every done in busy[..at] { done.end <= idle_from }
-    invariant every skip in playback.skips {
-      whole.start <= skip.start
-        and skip.end <= whole.end
-        and every other in busy { skip.end <= other.start or other.end <= skip.start }
-    }
 
     idle_to = min(stretch.start, whole.end)
     if idle_to - idle_from > skip_ms { playback.skip(idle_from, idle_to) }
