@@ -14,10 +14,13 @@ The first repeats every 2 min 40 s. The second has two spouts that drift in and 
 |-|-|
 | `PLAN` | The file that describes the sculpture, or `-` for standard input. |
 | `SVG` | Where to save the animation. Leave it out for just the log. |
-| `--show 5m` | The log and the animation end with the first cycle, or after this long if that's sooner. |
-| `--search 24h` | How far to look for a cycle. |
+| `--from 0s` | The log and the animation cover what comes after this time. |
+| `--show 5m` | They end this long after `--from`, or once they have a whole cycle if that's sooner. |
+| `--search 24h` | How far to look for a cycle. It goes at least to the end of `--show`. |
+| `--skip-waits` | Play each long wait between swings in 1 s. |
+| `--rhythm` | Add a table of the time between each bucket's tips. |
 
-If a whole cycle is shown, the animation loops it. Otherwise it starts again from dry, and says so.
+If a whole cycle is shown, the animation loops it. Otherwise it starts again, and says so.
 The exit code is 1 for a mistake in the plan, 2 for a wrong option or a plan that can't be read, and
 3 if output can't be written. If the log's reader goes away, as `| head` does, it's 141.
 
@@ -27,6 +30,46 @@ as it was, and the exit code is 3. A pipe or a device, such as `/dev/stdout`, is
 
 A day's search takes a fraction of a second for the examples. With no cycle, it takes about a minute
 for 20 spouts and 200 buckets, and longer with hundreds of drips a second, so lower `--search` there.
+
+## A life-size sculpture
+The cups in examples/courtyard.txt hold thousands of drops, and its trough first tips after 35
+minutes. Three options help with that, alone or together. None changes what the water does.
+
+**Go straight to the trough's tip.**
+
+    tmp/main examples/courtyard.txt tmp/courtyard.svg --from 35m --show 1m
+
+The sculpture still starts dry at 0, and all times count from then. The picture opens with the water,
+swings and drops as they are at 35 min, and the log lists the `Tips from 35 min to 36 min`. With a
+cycle, a whole period is looped, from `--from` or the cycle's start, whichever is later. The time
+before `--from` is still worked through, at about a second for each 100 hours here.
+
+**Watch two hours in six minutes.**
+
+    tmp/main examples/courtyard.txt tmp/courtyard.svg --show 2h --skip-waits
+
+The picture is 0.5 MB, where it would be 9 MB, and the log ends with:
+
+    With 55 waits skipped, this plays in 6 min 5.94 s.
+
+The sculpture is busy from 2 s before any tip until 2 s after that bucket is back, and that plays in
+real time. The rest is waiting, and a wait of over 1 s plays in exactly 1 s. Meanwhile there are no
+drops or ripples, the water rises evenly, a sign gives the wait's length, and the playhead hurries
+across the chart. Tips outside what's shown count too, and so do those in a loop's other repeats.
+
+**Read off the time between tips.**
+
+    tmp/main examples/courtyard.txt --rhythm
+
+    Rhythm in the first 24 h, timed in seconds:
+    bucket               first tip  shortest gap  mean gap  longest gap
+    cup                    232.771       233.720   233.721      233.721
+    ladle                  277.669       278.497   278.497      278.498
+    pail                   556.795       467.441   508.920      556.995
+    great_copper_trough   2103.308      1431.723  1702.840     2103.489
+
+With no cycle, as here, it covers the whole search, whatever is shown. With one, it has the gaps that
+follow each tip in one cycle. The mean is rounded to a millisecond, and `-` means there's no figure.
 
 ## The plan
 
@@ -86,6 +129,11 @@ The proofs start from the plan's numbers, once they've been read. They stop at a
 the cycle, so they don't cover the log or the picture. They're about runs that finish: that the
 program never panics, or that the search ends, isn't proved.
 
+For `--skip-waits`, it's proved that **no skip comes within 2 s of a swing that was found**, so each
+of those swings is timed to play in real time. A skip is timed to take exactly 1 s, and no moment to
+play before an earlier one. Finding the swings, that every long wait is skipped, and that the picture
+keeps to this timing are only tested.
+
 It's also proved that the program changes files only by saving the picture, and only after its check
 of that path has passed. Which files pass the check is only tested. A file that another program
 writes between the check and the save would be replaced.
@@ -103,6 +151,9 @@ widths, for their first few seconds or their first cycle. That covers:
 - the log's routes, tips, totals and counts of drops
 - the finished picture, played back from its text through several loops: each bucket's place, tilt
   and water, the forming and falling drops, the ripples, and the score's marks and playhead
+- the log and the picture again from a later start, and the table of rhythms
+- in slower sculptures, for up to a minute: which waits are skipped, and the picture with its skips
+  and signs
 
 Other generated tests check that a spill is drawn whole however it's split, that the loop shows the
 same drops as playing straight on would, at any scale, and that a swinging bucket stays on the page.

@@ -16,6 +16,17 @@ grep -qF "begin='0ms' dur='300000ms' repeatCount='indefinite'" drift.svg
 # Their text fits, so none of it is moved or shrunk.
 [ "$(cat cascade.svg drift.svg | cksum)" = '2513913387 568366' ]
 
+# Two hours of a life-size sculpture take under 1 MB once its waits are skipped. The options may
+# come before the files.
+"$PROGRAM" --skip-waits --rhythm --show 2h "$examples/courtyard.txt" courtyard.svg > log
+[ "$(tail -n 1 log)" = 'With 55 waits skipped, this plays in 6 min 5.94 s.' ]
+[ "$(wc -c < courtyard.svg)" -lt 1000000 ]
+
+# Nor does what comes before --from take any room.
+"$PROGRAM" "$examples/courtyard.txt" courtyard.svg --from 100h --show 1m > log
+grep -qxF 'Totals from 100 h to 100 h 1 min:' log
+[ "$(wc -c < courtyard.svg)" -lt 100000 ]
+
 code=0
 "$PROGRAM" missing.txt 2> err || code=$?
 [ "$code" = 2 ]
@@ -45,6 +56,16 @@ PLAN
 "$PROGRAM" limits.txt limits.svg --show 50s --search 10m > log
 grep -q '^Drops so far: 50150 dripped = 59 in buckets' log
 [ "$(tail -n 1 limits.svg)" = '</svg>' ]
+
+# A start and a show of 292 years each.
+cat > glacial.txt <<'PLAN'
+spout a at 0 100 drips 0.001/24h
+spout b at 1 100 drips 0.001/86399.999s
+bucket c at 0 50 holds 3 pours right tip 24h return 24h
+PLAN
+"$PROGRAM" glacial.txt glacial.svg --from 2562047h --show 2562047h --skip-waits --rhythm > log
+grep -q '^With 54 waits skipped' log
+[ "$(grep -c '>Skipping ' glacial.svg)" = 54 ]
 
 # A title and names of a million letters are drawn whole, the bucket's in the score too.
 long=$(head -c 1000000 /dev/zero | tr '\0' W)
