@@ -39,10 +39,10 @@ minutes. Three options help with that, alone or together. None changes what the 
 
     tmp/main examples/courtyard.txt tmp/courtyard.svg --from 35m --show 1m
 
-The sculpture still starts dry at 0, and all times count from then. The picture opens with the water,
-swings and drops as they are at 35 min, and the log lists the `Tips from 35 min to 36 min`. With a
-cycle, a whole period is looped, from `--from` or the cycle's start, whichever is later. The time
-before `--from` is still worked through, at about a second for each 100 hours here.
+The sculpture still starts dry at 0, and all times count from then. The picture opens with the
+water, swings and drops as they are at 35 min, and the log lists the `Tips from 35 min to 36 min`.
+With a cycle, a whole period is looped, from `--from` or the cycle's start, whichever is later. The
+time before `--from` is still worked through, at under a second for each 100 hours here.
 
 **Watch two hours in six minutes.**
 
@@ -68,8 +68,9 @@ across the chart. Tips outside what's shown count too, and so do those in a loop
     pail                   556.795       467.441   508.920      556.995
     great_copper_trough   2103.308      1431.723  1702.840     2103.489
 
-With no cycle, as here, it covers the whole search, whatever is shown. With one, it has the gaps that
-follow each tip in one cycle. The mean is rounded to a millisecond, and `-` means there's no figure.
+With no cycle, as here, it covers the whole search, whatever is shown. With one, it has the gaps
+that follow each tip in one cycle. The mean is rounded to a millisecond, and `-` means there's no
+figure.
 
 ## The plan
 
@@ -131,8 +132,8 @@ program never panics, or that the search ends, isn't proved.
 
 For `--skip-waits`, it's proved that **no skip comes within 2 s of a swing that was found**, so each
 of those swings is timed to play in real time. A skip is timed to take exactly 1 s, and no moment to
-play before an earlier one. Finding the swings, that every long wait is skipped, and that the picture
-keeps to this timing are only tested.
+play before an earlier one. Finding the swings, that every long wait is skipped, and that the
+picture keeps to this timing are only tested.
 
 It's also proved that the program changes files only by saving the picture, and only after its check
 of that path has passed. Which files pass the check is only tested. A file that another program
