@@ -1,9 +1,7 @@
 # Notes
 
 ## Open questions about the spec
-- **Does "busy in any repeat" count the repeats before `--from`?** Here it's the repeats that the
-  loop plays. It matters only if a tip from before the cycle keeps the cycle's first repeat busy,
-  and `--from` is later than that. That tip is then long over, and doesn't shorten a skip.
+None.
 
 ## Rules that must always hold
 1. Every drop that has dripped is in a bucket, in the air or in the basin. None is lost or made up.
@@ -19,11 +17,15 @@
 9. Skipping never hides or hurries a swing. Every swing in what's shown plays in real time, in its
    true order.
 10. `--from`, `--skip-waits` and `--rhythm` change what's seen, and never what the water does.
+11. A spout gives no water before it opens, and keeps exactly to its rate from then on.
+12. A plan in which every spout opens at 0 gives the same log and picture as it did before there was
+    an `opens` setting.
 
 ## Other rules
 - Time is counted in whole milliseconds. A drip or a landing is at the first millisecond at which
   it's due. A spout carries the remainder over, so its rate never drifts.
-- Everything starts dry and upright, and a spout's first drop takes a full interval to form.
+- Everything starts dry and upright at 0, however late the spouts open. A spout's first drop takes a
+  full interval to form, from when it opens. Until then the picture has no drop on it.
 - A missed drip falls on, to the next bucket under it or to the basin. A bucket with too little room
   for a spill takes what fills it and tips, and the rest falls on.
 - Gravity is 9.81 m/s², with no air resistance. Water that misses a bucket isn't slowed by it.
@@ -35,8 +37,9 @@
 - Within one millisecond, buckets swing first, so one that has just come back catches a drop. Water
   lands in the order in which it began to fall. If that ties, spills come before drips, and then
   it's the order in the plan.
-- "The entire state" is every spout's forming drop, every bucket's water and swing, and every drop
-  in the air. The basin's count and the clock aren't part of it.
+- "The entire state" is every spout's forming drop or the time until it opens, every bucket's water
+  and swing, and every drop in the air. The basin's count and the clock aren't part of it. So no
+  cycle starts until every spout is open, even if the others repeat meanwhile.
 - A cycle's start is the earliest millisecond whose state recurs, and its period is the shortest. A
   tip at the very start is counted at the cycle's end instead.
 - "No cycle" means that no state recurs within the search, which goes at least to the end of
@@ -48,6 +51,9 @@
   page.
 - With `--skip-waits`, the caption says so even if no wait is long enough to skip. A skip hides the
   drops that are forming too, and its sign is under the basin.
+- A moment in a loop is busy if it's busy in any repeat that the loop plays. The repeats before
+  `--from` don't count.
+- A spout's opening doesn't make the sculpture busy, so it may fall within a skip.
 - A wait that's cut by a loop's start, or by either end of what's shown, is measured as it's cut.
   Each part that's over 1 s counts as a wait skipped, and has its own sign.
 - With no cycle, `--rhythm` counts a gap only if both its tips are within the search.
