@@ -1,6 +1,6 @@
-import ./jumbles { checked_seeds, jumble }
+import ./jumbles { checked_seeds, jumble, staggered }
 import ./model { Model, Scene }
-import ./plan { Plan }
+import ./plan { Opening, Plan }
 import ./samples { Sketch, bucket, plan_of, spout }
 
 // A cycle's start and period.
@@ -66,4 +66,30 @@ test "a search that's only just long enough finds an irregular sculpture's cycle
   plan = jumble(u32(each(0..checked_seeds)))
   (start, period) = found(plan, 3_600_000) else panic("these jumbles have short cycles")
   expect found(plan, start + period) == (start, period)
+}
+
+test "buckets that repeat aren't a cycle while a spout is still shut" {
+  plan = plan_of([spout(0, 100), spout(90, 100, opens_ms: 3_600_000)], [bucket(0, 50)])
+  expect found(plan, 60_000) is none
+  expect found(plan, 3_604_452) == (3_600_452, 4000)
+}
+
+test "with spouts that open late, the cycle is the model's first recurrence" (
+  seed: u32,
+  tenths: Tenths,
+) {
+  expect_first_recurrence(staggered(seed), 100 * tenths)
+}
+
+test "a search that's only just long enough finds the cycle after a late opening" {
+  plan = staggered(u32(each(0..checked_seeds)))
+  (start, period) = found(plan, 3_600_000) else panic("these jumbles have short cycles")
+  expect found(plan, start + period) == (start, period)
+}
+
+test "opening every spout later only puts the cycle off" (sketch: Sketch, opens_ms: Opening) {
+  var plan = sketch.plan()
+  (start, period) = found(plan, 3_600_000) else panic("a sketch has a short cycle")
+  for edit part in plan.spouts { part.opens_ms = opens_ms }
+  expect found(plan, opens_ms + start + period) == (opens_ms + start, period)
 }

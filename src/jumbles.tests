@@ -28,6 +28,20 @@ pub fn jumble(seed: u32) -> Plan {
   plan
 }
 
+// A jumble in which one spout opens late, and any of the others may.
+pub fn staggered(seed: u32) -> Plan {
+  var rng = random.new(~seed), plan = jumble(seed)
+  grain_ms = [1, 7, 20, 50][rng.below(4)]
+  late = rng.below(plan.spouts.size)
+  for index in 0..plan.spouts.size {
+    if index == late or rng.chance(0.5) {
+      plan.spouts[index].opens_ms = grain_ms * rng.between(1, 24)
+    }
+  }
+
+  plan
+}
+
 // It's among the buckets, or far enough above them for its drops to come fast.
 fn some_spout(edit rng: Rng, grain: Grain, name: Str) -> Spout {
   drops = rng.between(1, 3)

@@ -7,7 +7,8 @@ pub data Drop { source: Int, x: Int, from_height: Int, age: Int }
 // `tipped_for` is how long ago the bucket tipped, if it hasn't swung back yet.
 pub data Cup { water: Int, tipped_for: Int? }
 
-pub data Scene { spout_phases: List<Int>, cups: List<Cup>, drops: List<Drop> }
+// `shut_for` is how much longer each spout stays shut.
+pub data Scene { shut_for: List<Int>, spout_phases: List<Int>, cups: List<Cup>, drops: List<Drop> }
 
 pub data Tip { at: Int, bucket: Int }
 
@@ -26,6 +27,7 @@ pub data Model {
 
 pub fn Model.new(take plan: Plan) -> Model {
   scene = Scene {
+    shut_for: plan.spouts.map(spout => spout.opens_ms),
     spout_phases: plan.spouts.map(_ => 0),
     cups: plan.buckets.map(_ => Cup { water: 0, tipped_for: none }),
     drops: [],
@@ -46,8 +48,14 @@ pub fn Model.tick(edit self) {
 
   @swing_buckets()
   for index, spout in @plan.spouts {
-    @scene.spout_phases[index] = @now * spout.rate.drops % spout.rate.ms
-    if @now * spout.rate.drops / spout.rate.ms > (@now - 1) * spout.rate.drops / spout.rate.ms {
+    if @scene.shut_for[index] > 0 {
+      @scene.shut_for[index] -= 1
+      continue
+    }
+
+    open = @now - spout.opens_ms
+    @scene.spout_phases[index] = open * spout.rate.drops % spout.rate.ms
+    if open * spout.rate.drops / spout.rate.ms > (open - 1) * spout.rate.drops / spout.rate.ms {
       @scene.drops.push(Drop { source: index, x: spout.x, from_height: spout.height, age: 0 })
     }
   }

@@ -13,6 +13,7 @@ pub const max_capacity = 1_000_000_000
 pub type Offset = Int where -max_length <= it <= max_length
 pub type Length = Int where 1 <= it <= max_length
 pub type Delay = Int where 1 <= it <= max_ms
+pub type Opening = Int where 0 <= it <= max_ms
 pub type Capacity = Int where 1 <= it <= max_capacity
 
 pub data Point { x: Int, height: Int }
@@ -21,7 +22,8 @@ pub data Point { x: Int, height: Int }
 // one in each millisecond.
 pub data Rate { drops: Int, ms: Int } where 1 <= drops <= ms <= 1000 * max_ms
 
-pub data Spout { name: Text, x: Offset, height: Length, rate: Rate }
+// A spout is shut until `opens_ms`, and then drips just as it would have from 0.
+pub data Spout { name: Text, x: Offset, height: Length, rate: Rate, opens_ms: Opening = 0 }
 
 pub table Direction | sign: Int {
   left              | -1

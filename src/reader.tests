@@ -37,7 +37,7 @@ fn cm(length: Int) -> Text { (F64(length) / 10_000.0).to_fixed(1) }
 test "a sculpture that's written out is read back the same" (seed: u32) {
   var plan = jumble(seed), text = "title {plan.title}\n"
   for edit part in plan.spouts {
-    Spout { name, x, height, rate } = part
+    Spout { name, x, height, rate, opens_ms: _ } = part
     text += "spout {name} at {cm(x)} {cm(height)} drips {rate.drops}/{rate.ms}ms\n"
     part.rate = Rate { drops: 1000 * part.rate.drops, ms: 1000 * part.rate.ms }
   }

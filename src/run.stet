@@ -36,7 +36,7 @@ pub type Run {
   claim @dripped == held(@state.vessels) + falling(@state.air) + @in_basin
   claim @in_basin >= 0 and @now >= 0
 
-  // Each spout has dripped just what its rate in the plan comes to by now.
+  // Each spout has dripped just what its rate in the plan comes to since it opened.
   claim @dripped == due_by(@now, @layout.plan.spouts)
   claim keep_time(@state.nozzles, @layout.plan.spouts, @now)
 
@@ -64,7 +64,7 @@ pub fn Run.new(take layout: Frozen<Layout>) -> Run {
   claim every vessel in result.state.vessels { vessel.pose is :upright }
 
   state = State {
-    nozzles: layout.plan.spouts.map(spout => Nozzle(spout.rate)),
+    nozzles: layout.plan.spouts.map(spout => Nozzle(spout.rate, spout.opens_ms)),
     vessels: layout.plan.buckets.map(bucket => Vessel(bucket)),
     air: [],
   }
@@ -139,13 +139,13 @@ pub fn Run.step(edit self, deadline: Int) {
 
   // No drip is put off until a later millisecond.
   claim every spout in @layout.plan.spouts {
-    drips_by(@now - 1, spout.rate) == drips_by(old @now, spout.rate)
+    dripped_by(@now - 1, spout) == dripped_by(old @now, spout)
   }
 
   // New water leaves the spout that dripped it, or the lip of the bucket that spilled it.
   claim every index, spout in @layout.plan.spouts {
     falling_from(:spout(index), 0, @state.air)
-      == drips_by(@now, spout.rate) - drips_by(old @now, spout.rate)
+      == dripped_by(@now, spout) - dripped_by(old @now, spout)
   }
 
   claim every index, was in old @state.vessels {
@@ -167,9 +167,9 @@ pub fn Run.step(edit self, deadline: Int) {
   ms = @next_time(deadline) - @now
   if ms < 1 { panic("an event was left undone") }
   prove every index, spout in @layout.plan.spouts {
-    drips_by(@now + ms - 1, spout.rate) == drips_by(@now, spout.rate)
+    dripped_by(@now + ms - 1, spout) == dripped_by(@now, spout)
   } by {
-    drips_add_up(@state.nozzles[index], @now, ms - 1)
+    drips_add_up(@state.nozzles[index], @now - spout.opens_ms, ms - 1)
     prove drips_in(ms - 1, @state.nozzles[index]) == 0
   }
 
@@ -180,9 +180,9 @@ pub fn Run.step(edit self, deadline: Int) {
   @dripped += drip(edit @state.nozzles, edit @state.air, ms)
   prove every index, spout in @layout.plan.spouts {
     falling_from(:spout(index), 0, @state.air)
-      == drips_by(@now, spout.rate) - drips_by(old @now, spout.rate)
+      == dripped_by(@now, spout) - dripped_by(old @now, spout)
   } by {
-    drips_add_up((old @state.nozzles)[index], old @now, ms)
+    drips_add_up((old @state.nozzles)[index], old @now - spout.opens_ms, ms)
   }
 
   prove every index, was in old @state.vessels {
@@ -284,7 +284,7 @@ fn drip(edit nozzles: List<Nozzle>, edit air: List<Parcel>, ms: Int) -> Int {
 
   claim every time: Int {
     every spouts: List<Spout> {
-      if time >= 0 and keep_time(old nozzles, spouts, time) {
+      if keep_time(old nozzles, spouts, time) {
         keep_time(nozzles, spouts, time + ms)
           and result == due_by(time + ms, spouts) - due_by(time, spouts)
       }
@@ -305,7 +305,7 @@ fn drip(edit nozzles: List<Nozzle>, edit air: List<Parcel>, ms: Int) -> Int {
 
     invariant every time: Int {
       every spouts: List<Spout> {
-        if time >= 0 and keep_time(old nozzles, spouts, time) {
+        if keep_time(old nozzles, spouts, time) {
           keep_time(nozzles[..index], spouts[..index], time + ms)
             and dripped == due_by(time + ms, spouts[..index]) - due_by(time, spouts[..index])
         }

@@ -1,5 +1,5 @@
 import ./plan { Plan }
-import ./jumbles { checked_seeds, jumble }
+import ./jumbles { checked_seeds, jumble, staggered }
 import ./model { Cup, Model, Tip }
 import ./reader
 import ./samples { Sketch, bucket, plan_of, spout }
@@ -65,6 +65,14 @@ test "a drop that passes two mouths in one millisecond is offered to the higher 
   expect tips_until(edit run, 3000) == [(1638, 1), (2638, 0)]
 }
 
+test "a spout that opens at 3 s takes a full interval to form its first drop" {
+  var run = run_of(plan_of([spout(0, 100, drops: 2, opens_ms: 3000)], []))
+  for (time, dripped) in [(3000, 0), (3499, 0), (3500, 1), (3999, 1), (4000, 2), (4500, 3)] {
+    run.skip_to(time)
+    expect run.dripped == dripped
+  }
+}
+
 // The model numbers the spouts from 0 up, and the lips from -1 down.
 fn model_number(source: Source) -> Int {
   match source {
@@ -117,4 +125,8 @@ test "stepping matches the model in irregular sculptures" (seed: u32) {
 
 test "stepping matches the model in the sculptures that are known to have oddities" {
   expect_same_as_model(jumble(u32(each(0..checked_seeds))), 1600)
+}
+
+test "stepping matches the model when spouts open late" (seed: u32) {
+  expect_same_as_model(staggered(seed), 2500)
 }

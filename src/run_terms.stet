@@ -4,13 +4,14 @@ part of run
 spec fn held(vessels: [Vessel]) -> Int { vessels.sum(vessel => vessel.water) }
 spec fn falling(air: [Parcel]) -> Int { air.sum(parcel => parcel.drops) }
 
-spec fn due_by(time: Int, spouts: [Spout]) -> Int {
-  spouts.sum(spout => drips_by(time, spout.rate))
-}
+// How many drops a spout's rate comes to, from when it opens until a time.
+spec fn dripped_by(time: Int, spout: Spout) -> Int { drips_by(time - spout.opens_ms, spout.rate) }
+
+spec fn due_by(time: Int, spouts: [Spout]) -> Int { spouts.sum(spout => dripped_by(time, spout)) }
 
 spec fn keep_time(nozzles: [Nozzle], spouts: [Spout], time: Int) -> Bool {
   nozzles.size == spouts.size and every index, nozzle in nozzles {
-    nozzle.rate == spouts[index].rate and is_on_time(nozzle, time)
+    nozzle.rate == spouts[index].rate and is_on_time(nozzle, time - spouts[index].opens_ms)
   }
 }
 

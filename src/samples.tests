@@ -1,12 +1,13 @@
 // Short ways for tests to describe a sculpture. Lengths are in whole centimetres.
 import ./plan { Bucket, Direction, Plan, Rate, Spout, micrometres_per_cm }
 
-pub fn spout(x: Int, height: Int, drops: Int = 1, ms: Int = 1000) -> Spout {
+pub fn spout(x: Int, height: Int, drops: Int = 1, ms: Int = 1000, opens_ms: Int = 0) -> Spout {
   Spout {
     name: "tap",
     x: x * micrometres_per_cm,
     height: height * micrometres_per_cm,
     rate: Rate { drops, ms },
+    opens_ms,
   }
 }
 

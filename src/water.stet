@@ -212,7 +212,7 @@ fn draw_forming_drop(spout: Spout, at_start: Nozzle, view: View, playback: Playb
   var size = Track(0.0), nozzle = copy at_start, time = playback.start
   while time < playback.end {
     ms = nozzle.ms_to_drip()
-    growth = Move { start: time - nozzle.ms_since_drip(), end: time + ms, from: 0.0, to: 1.0 }
+    growth = Move { start: time - nozzle.ms_forming(), end: time + ms, from: 0.0, to: 1.0 }
     if not playback.passes_over(growth.start, growth.end) { size.add(growth) }
     _ = nozzle.wait(ms)
     time += ms
