@@ -532,3 +532,193 @@ test "two hours of a life-size sculpture play in six minutes" with scenarios {
 
     """)
 }
+
+// `east` and `crane` go at the ends of those two lines.
+fn turns(east: Str, crane: Str = "") -> Text {
+  """
+    title Taking turns
+    spout west at -30 100 drips 2/s
+    spout east at 30 100 drips 2/s {east}
+    bucket heron at -30 70 holds 10 pours right
+    bucket crane at 30 70 holds 10 pours left {crane}
+    """
+}
+
+test "two like cups take turns if one tap opens later" with scenarios {
+  expect_log("- turns.svg --rhythm", turns("opens 3s"), """
+    Taking turns
+
+    What lies below, and the time to fall there:
+    spout west    heron (0.226 s), then the basin (0.452 s)
+    spout east    crane (0.226 s), then the basin (0.452 s)
+    lip of heron  the basin (0.365 s)
+    lip of crane  the basin (0.365 s)
+
+    Tips in the first 9.452 s, timed in seconds:
+     tips  spills  is back  bucket  drops
+    5.226   5.626    6.426  heron      10  in the cycle
+    8.226   8.626    9.426  crane      10  in the cycle
+    Drops so far: 30 dripped = 6 in buckets + 0 in the air + 24 in the basin.
+
+    Cycle: from 3.452 s on, everything repeats every 6 s.
+    Each cycle takes 24 drops to the basin.
+
+    Totals in each cycle:
+    bucket  tips  drops missed
+    heron      1             2
+    crane      1             2
+
+    Rhythm in each cycle, timed in seconds:
+    bucket  first tip  shortest gap  mean gap  longest gap
+    heron       5.226         6.000     6.000        6.000
+    crane       8.226         6.000     6.000        6.000
+
+    """)
+}
+
+test "`opens 0s` changes neither the log nor the picture" with scenarios {
+  with_tool(() => {
+    result = run_command("- a.svg", input: turns("opens 0s"))
+    expect result == run_command("- b.svg", input: turns(""))
+    expect read_file("a.svg") == read_file("b.svg")
+    expect result.exit_code == 0 and result.stdout == """
+      Taking turns
+
+      What lies below, and the time to fall there:
+      spout west    heron (0.226 s), then the basin (0.452 s)
+      spout east    crane (0.226 s), then the basin (0.452 s)
+      lip of heron  the basin (0.365 s)
+      lip of crane  the basin (0.365 s)
+
+      Tips in the first 6.452 s, timed in seconds:
+       tips  spills  is back  bucket  drops
+      5.226   5.626    6.426  heron      10  in the cycle
+      5.226   5.626    6.426  crane      10  in the cycle
+      Drops so far: 24 dripped = 0 in buckets + 0 in the air + 24 in the basin.
+
+      Cycle: from 0.452 s on, everything repeats every 6 s.
+      Each cycle takes 24 drops to the basin.
+
+      Totals in each cycle:
+      bucket  tips  drops missed
+      heron      1             2
+      crane      1             2
+
+      """
+  })
+}
+
+test "a late tap has given nothing until its first drop has formed" with scenarios {
+  expect_log("- --show 3.499s", turns("opens 3s"), """
+    Taking turns
+
+    What lies below, and the time to fall there:
+    spout west    heron (0.226 s), then the basin (0.452 s)
+    spout east    crane (0.226 s), then the basin (0.452 s)
+    lip of heron  the basin (0.365 s)
+    lip of crane  the basin (0.365 s)
+
+    Nothing tips in the first 3.499 s.
+    Drops so far: 6 dripped = 6 in buckets + 0 in the air + 0 in the basin.
+
+    Cycle: from 3.452 s on, everything repeats every 6 s.
+    To see all of it, use --show 9.452s.
+    Each cycle takes 24 drops to the basin.
+
+    Totals in each cycle:
+    bucket  tips  drops missed
+    heron      1             2
+    crane      1             2
+
+    """)
+}
+
+test "a late tap keeps to a rate that isn't whole milliseconds" with scenarios {
+  plan = """
+    title Two taps, one cup
+    spout slow at -4 100 drips 1/s
+    spout quick opens 1250ms at 4 100 drips 7/s
+    bucket cup at 0 70 holds 12 pours right
+    """
+  expect_log("-", plan, """
+    Two taps, one cup
+
+    What lies below, and the time to fall there:
+    spout slow   cup (0.226 s), then the basin (0.452 s)
+    spout quick  cup (0.226 s), then the basin (0.452 s)
+    lip of cup   the basin (0.365 s)
+
+    Tips in the first 9.56 s, timed in seconds:
+     tips  spills  is back  bucket  drops
+    2.905   3.305    4.105  cup        12  in the cycle
+    5.476   5.876    6.676  cup        12  in the cycle
+    8.191   8.591    9.391  cup        12  in the cycle
+    Drops so far: 67 dripped = 1 in buckets + 2 in the air + 64 in the basin.
+
+    Cycle: from 1.56 s on, everything repeats every 8 s.
+    Each cycle takes 64 drops to the basin.
+
+    Totals in each cycle:
+    bucket  tips  drops missed
+    cup        3            28
+
+    """)
+}
+
+test "the options count from 0 when a tap opens later" with scenarios {
+  plan = life_size.replace("173/min", "173/min opens 2.5min")
+  expect_log("- courtyard.svg --from 2m --show 10m --search 2h --skip-waits --rhythm", plan, """
+    Courtyard shishi-odoshi
+
+    What lies below, and the time to fall there:
+    spout tap                   cup (0.212 s), then great_copper_trough (0.441 s), then the basin (0.554 s)
+    spout side                  ladle (0.212 s), then the basin (0.554 s)
+    lip of cup                  pail (0.229 s), then great_copper_trough (0.370 s), then the basin (0.499 s)
+    lip of ladle                pail (0.229 s), then the basin (0.499 s)
+    lip of pail                 great_copper_trough (0.242 s), then the basin (0.413 s)
+    lip of great_copper_trough  the basin (0.268 s)
+
+    Tips from 2 min to 12 min, timed in seconds:
+       tips   spills  is back  bucket  drops
+    232.771  233.171  233.971  cup      1000
+    427.669  428.069  428.869  ladle     800
+    466.492  466.892  467.692  cup      1000
+    700.212  700.612  701.412  cup      1000
+    700.841  701.541  702.941  pail     3000
+    706.166  706.566  707.366  ladle     800
+    Drops so far: 4739 dripped = 4731 in buckets + 2 in the air + 6 in the basin.
+
+    No cycle: the whole state doesn't recur in the first 2 h.
+
+    Totals from 2 min to 12 min:
+    bucket               tips  drops missed
+    cup                     3            15
+    ladle                   2             6
+    pail                    1           800
+    great_copper_trough     0             0
+
+    Rhythm in the first 2 h, timed in seconds:
+    bucket               first tip  shortest gap  mean gap  longest gap
+    cup                    232.771       233.720   233.721      233.721
+    ladle                  427.669       278.497   278.497      278.498
+    pail                   700.841       467.441   506.395      556.994
+    great_copper_trough   1636.667      1424.336  1763.512     2102.688
+
+    With 5 waits skipped, this plays in 31.754 s.
+
+    """)
+}
+
+test "a wrong `opens` is a mistake in the plan, with its line" with scenarios {
+  with_tool(() => {
+    expect run_command("-", input: turns(each("opens 25h", "opens 0.0005s"))) == CommandResult {
+      exit_code: 1,
+      stderr: "buckets: line 3: `opens` takes a time such as 3s, in whole milliseconds from 0s to 24h\n",
+    }
+
+    expect run_command("-", input: turns("", crane: "opens 3s")) == CommandResult {
+      exit_code: 1,
+      stderr: "buckets: line 5: expected one of at, holds, pours, width, tip, return, but found opens\n",
+    }
+  })
+}

@@ -1,6 +1,6 @@
 // Reads the file that describes a sculpture. README.md gives its format.
 import ./plan {
-  Bucket, Capacity, Delay, Direction, Length, Offset, Plan, Point, Spout, is_in_box,
+  Bucket, Capacity, Delay, Direction, Length, Offset, Opening, Plan, Point, Spout, is_in_box,
   micrometres_per_cm, share_a_point,
 }
 import ./units
@@ -134,12 +134,21 @@ fn Settings.delay(self, keyword: Str, default: Delay) -> Delay {
   refuse("`{keyword}` takes a time such as 0.4s, in whole milliseconds from 1ms to 24h")
 }
 
+fn Settings.opening(self) -> Opening {
+  if not @has("opens") { return 0 }
+  if units.read_ms(@word("opens")) is some(ms) and Opening.of(ms) is some(opening) {
+    return opening
+  }
+
+  refuse("`opens` takes a time such as 3s, in whole milliseconds from 0s to 24h")
+}
+
 fn read_spout(name: Str, words: [Str]) -> Spout {
-  settings = Settings(words, ["at", "drips"])
+  settings = Settings(words, ["at", "drips", "opens"])
   (x, height) = settings.position()
   rate = units.read_rate(settings.word("drips"))
     else refuse("`drips` takes a rate such as 2.5/s, 90/min or 3/7s, above 0 and up to 1000/s")
-  Spout { name, x, height, rate }
+  Spout { name, x, height, rate, opens_ms: settings.opening() }
 }
 
 fn read_bucket(name: Str, words: [Str]) -> Bucket {

@@ -1,4 +1,4 @@
-import ./jumbles { jumble }
+import ./jumbles { jumble, staggered }
 import ./plan { Rate }
 import ./samples { bucket, spout }
 
@@ -35,10 +35,11 @@ test "a plan is read, with comments, defaults and settings in any order" {
 fn cm(length: Int) -> Text { (F64(length) / 10_000.0).to_fixed(1) }
 
 test "a sculpture that's written out is read back the same" (seed: u32) {
-  var plan = jumble(seed), text = "title {plan.title}\n"
+  var plan = each(jumble(seed), staggered(seed)), text = "title {plan.title}\n"
   for edit part in plan.spouts {
-    Spout { name, x, height, rate, opens_ms: _ } = part
-    text += "spout {name} at {cm(x)} {cm(height)} drips {rate.drops}/{rate.ms}ms\n"
+    Spout { name, x, height, rate, opens_ms } = part
+    text += "spout {name} at {cm(x)} {cm(height)} drips {rate.drops}/{rate.ms}ms"
+    text += if opens_ms == 0 { "\n" } else { " opens {opens_ms}ms\n" }
     part.rate = Rate { drops: 1000 * part.rate.drops, ms: 1000 * part.rate.ms }
   }
 
@@ -73,7 +74,7 @@ test "a line that doesn't parse says why" {
   expect complaint("spout tap at 5 90 drips 1/s") == "the name tap is already taken"
   expect complaint("spout b at 5 90") == "`drips` is missing"
   expect complaint("spout b drips 1/s at 5") == "`at` is missing a value"
-  expect complaint("spout b at 5 90 holds 3") == "expected one of at, drips, but found holds"
+  expect complaint("spout b at 5 90 holds 3") == "expected one of at, drips, opens, but found holds"
   expect complaint("{cup} holds 4") == "`holds` is given twice"
   expect complaint("title \u{1b}[2J") == "there's a control character"
 }
@@ -88,6 +89,26 @@ test "a value that's out of range is refused" {
   expect complaint("{cup} width 0").starts_with("`width` takes")
   expect complaint("{cup} tip 0s").starts_with("`tip` takes")
   expect complaint("{cup} return 25h").starts_with("`return` takes")
+}
+
+test "`opens` may be anywhere among a spout's settings, from 0s to 24h" {
+  (time, opens_ms) =
+    each(("0s", 0), ("1ms", 1), ("1.25s", 1250), ("2.5min", 150_000), ("24h", 86_400_000))
+  settings = each(
+    "opens {time} at 0 100 drips 1/s",
+    "at 0 100 opens {time} drips 1/s",
+    "at 0 100 drips 1/s opens {time}",
+  )
+  expect read_plan("spout tap {settings}").spouts == [spout(0, 100, 1000, 1_000_000, opens_ms)]
+}
+
+test "any other `opens` is refused by name" {
+  second = "spout b at 5 90 drips 1/s opens"
+  expect complaint("{second} {each("-1ms", "86400001ms", "0.0005s", "3", "0", "1m", "soon")}")
+    == "`opens` takes a time such as 3s, in whole milliseconds from 0s to 24h"
+  expect complaint(second) == "`opens` is missing a value"
+  expect complaint("{second} 1s opens 1s") == "`opens` is given twice"
+  expect complaint("{cup} opens 0s").ends_with("but found opens")
 }
 
 test "parts may not touch each other or the basin" {
