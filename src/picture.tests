@@ -1,12 +1,12 @@
 import random { Rng }
 import unicode
-import ./jumbles { jumble }
+import ./jumbles { jumble, staggered }
 import ./model { Cup, Drop, Model, skipped_waits }
 import ./plan { Direction, Plan, Rate }
 import ./player { value_at }
 import ./proofreader { Writing, cut_off, writings }
 import ./reader
-import ./samples { Sketch, SlowSketch, bucket, courtyard, life_size, plan_of, spout }
+import ./samples { LateSketch, Sketch, SlowSketch, bucket, courtyard, life_size, plan_of, spout }
 import ./viewer { DrawnBucket, Picture }
 
 fn one_cup() -> Plan { plan_of([spout(0, 100)], [bucket(0, 50, pours: :left)]) }
@@ -179,17 +179,23 @@ fn expect_ripples(picture: Picture, model: Model, view: View, time: Int) {
   expect unmatched(drawn.filter(ring => ring.y < 45.0), real).is_empty()
 }
 
-// A drop grows steadily from one drip to the next.
+// A drop grows steadily from one drip to the next. There's none on a spout that's still shut.
 fn expect_forming(picture: Picture, model: Model, view: View, time: Int) {
   expect picture.forming.size == model.plan.spouts.size
   for index, spout in model.plan.spouts {
     drawn = picture.forming[index]
     expect is_at(drawn.x, view.x(spout.x)) and is_at(drawn.y, view.y(spout.height))
 
-    count = model.now * spout.rate.drops / spout.rate.ms
+    open = model.now - spout.opens_ms
+    if open < 0 {
+      expect value_at(drawn.size, time) == 0.0
+      continue
+    }
+
+    count = open * spout.rate.drops / spout.rate.ms
     last = (count * spout.rate.ms).ceil_div(spout.rate.drops)
     next = ((count + 1) * spout.rate.ms).ceil_div(spout.rate.drops)
-    expect is_near(value_at(drawn.size, time), F64(model.now - last) / F64(next - last), 0.01)
+    expect is_near(value_at(drawn.size, time), F64(open - last) / F64(next - last), 0.01)
   }
 }
 
@@ -266,6 +272,27 @@ test "a picture that starts later plays what the model does" (sketch: Sketch, fr
 
 test "an irregular sculpture's picture can start later too" (seed: u32, from_ms: Start) {
   expect_picture_of_model(jumble(seed), from_ms)
+}
+
+test "with spouts that open late, the picture plays what the model does" (
+  seed: u32,
+  from_ms: Start?,
+) {
+  expect_picture_of_model(staggered(seed), from_ms else 0)
+}
+
+test "a picture starts or ends while a spout is shut, as it opens, or at its first drip" {
+  plan = plan_of([spout(0, 100, ms: 500, opens_ms: 3000), spout(50, 100)], [bucket(0, 50)])
+  expect_picture_of_model(plan, each(1, 1000, 2500, 3000, 3500) + each(-1, 0, 1))
+}
+
+test "a spout that's shut throughout is drawn and named, with no drop" {
+  (shut, open) = (spout(0, 100, opens_ms: 86_400_000), spout(0, 100))
+  svg = draw(Study(plan_of([shut], []), 60_000, 1))
+  expect svg.contains(draw_spout(open, View(plan_of([open], []))).into_text())
+  picture = Picture(svg)
+  expect picture.trains == [] and picture.ripples == []
+  expect value_at(picture.forming[0].size, each(0, 30_000, 59_999, 61_000)) == 0.0
 }
 
 test "a picture opens in the midst of a drip, a tip, a spill or a return" {
@@ -636,6 +663,21 @@ test "with waits skipped, the rest plays what the model does, in later loops too
   later: Start?,
 ) {
   expect_skipping_picture(slow.plan(), 1000 * seconds, 5 * (later else 0))
+}
+
+test "with waits skipped and spouts that open late, the rest plays what the model does" (
+  late: LateSketch,
+  seconds: Seconds,
+  later: Start?,
+) {
+  expect_skipping_picture(late.plan(), 1000 * seconds, 2 * (later else 0))
+}
+
+test "a spout opens within a skip, at either edge of one, or during a swing" {
+  // The cup tips at 9.303 s, so the sculpture is busy from 7.303 s to 12.503 s.
+  late = spout(50, 100, ms: 3000, opens_ms: each(2000, 6000, 7303, 9500, 12_503, 14_000))
+  plan = plan_of([spout(0, 100, ms: 300), late], [bucket(0, 50, capacity: 30)])
+  expect_skipping_picture(plan, 30_000, 0)
 }
 
 test "a loop is seamless whether it starts in a swing, in a wait or at the edge of one" {

@@ -1,4 +1,4 @@
-import ./jumbles { jumble }
+import ./jumbles { jumble, staggered }
 import ./model { Model }
 import ./plan { Plan }
 import ./samples { Sketch }
@@ -32,6 +32,10 @@ fn expect_model_rhythm(plan: Plan, study: Study) {
 
 test "the rhythm is the model's, however little is shown" (sketch: Sketch, seed: u32) {
   for plan in [sketch.plan(), jumble(seed)] { expect_model_rhythm(plan, Study(plan, 100, 1500)) }
+}
+
+test "with spouts that open late, the rhythm is the model's" (seed: u32) {
+  expect_model_rhythm(staggered(seed), Study(staggered(seed), 100, 1500))
 }
 
 test "a tip at the very start of a cycle is measured once" {

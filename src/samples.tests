@@ -97,3 +97,13 @@ pub fn SlowSketch.plan(self) -> Plan {
   plan.buckets[0].return_ms *= @slow_return * @slow_return
   plan
 }
+
+// The same, with spouts that may be shut for some seconds.
+pub type ShutMs = Int where 0 <= it <= 8000
+pub data LateSketch { slow: SlowSketch, opens_ms: [ShutMs; 2] }
+
+pub fn LateSketch.plan(self) -> Plan {
+  var plan = @slow.plan()
+  for index in 0..plan.spouts.size { plan.spouts[index].opens_ms = @opens_ms[index] }
+  plan
+}

@@ -1,4 +1,4 @@
-import ./jumbles { jumble }
+import ./jumbles { jumble, staggered }
 import ./model { Drop, Model, lip_of }
 import ./plan { Bucket }
 import ./samples { Sketch, bucket, plan_of, spout }
@@ -187,6 +187,10 @@ type Start = Int where 1 <= it <= 3000
 
 test "a log that starts later is the model's" (seed: u32, from_ms: Start) {
   expect_model_log(jumble(seed), from_ms)
+}
+
+test "with spouts that open late, the log is the model's" (seed: u32, from_ms: Start?) {
+  expect_model_log(staggered(seed), from_ms else 0)
 }
 
 test "a log that starts an hour in has one period, and counts from 0" {
