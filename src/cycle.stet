@@ -21,6 +21,11 @@ pub fn Cycle.drops(self) -> Int {
   @again.dripped - @first.dripped
 }
 
+// A sculpture is never said to repeat while one of its spouts has yet to open.
+pub proof fn every_spout_is_open(cycle: Cycle) {
+  claim every spout in cycle.first.layout.plan.spouts { spout.opens_ms <= cycle.start() }
+}
+
 // Nothing calls this. It proves that a State really is the entire state: from the two ends of a
 // cycle, the same things happen after the same times, however long they go on. It would fail if a
 // step came to depend on something that a Run kept outside its State.

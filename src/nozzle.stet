@@ -1,5 +1,5 @@
 // The changing state of one spout: the drop that's forming on it, or the time until it opens.
-import ./plan { Opening, Rate }
+import ./plan { Opening, Rate, max_ms }
 
 // In each millisecond a nozzle gathers `rate.drops` parts of water, and `rate.ms` parts make a
 // drop. What's left over starts the next drop, so a rate such as 7 a second never drifts.
@@ -7,7 +7,7 @@ import ./plan { Opening, Rate }
 // A shut nozzle is short by all the parts that it will gather until it opens. So `gathered` counts
 // up to 0 just as it does, and no state from before then can recur.
 pub type Nozzle { pub readonly rate: Rate, pub readonly gathered: Int }
-  claim @gathered < @rate.ms
+  claim -max_ms * @rate.drops <= @gathered < @rate.ms
 
 pub Nozzle is Equal
 

@@ -152,6 +152,13 @@ pub fn Run.step(edit self, deadline: Int) {
     falling_from(:lip(index), 0, @state.air) == spill_of(was, @now - old @now)
   }
 
+  // A spout gives no water until it has been open for a full interval.
+  claim every index, spout in @layout.plan.spouts {
+    if @now <= spout.opens_ms or (@now - spout.opens_ms) * spout.rate.drops < spout.rate.ms {
+      falling_from(:spout(index), 0, @state.air) == 0
+    }
+  }
+
   // A swing keeps pace with the clock, and the bucket catches nothing until it's over. Then it's
   // upright, unless it's filled at once.
   claim every index, was in old @state.vessels {
