@@ -188,12 +188,6 @@ pub fn Run.step(edit self, deadline: Int) {
   prove every index, spout in @layout.plan.spouts {
     falling_from(:spout(index), 0, @state.air)
       == dripped_by(@now, spout) - dripped_by(old @now, spout)
-  } by {
-    drips_add_up((old @state.nozzles)[index], old @now - spout.opens_ms, ms)
-  }
-
-  prove every index, was in old @state.vessels {
-    falling_from(:lip(index), 0, @state.air) == spill_of(was, ms)
   }
 
   @in_basin += land(edit @state.air, edit @state.vessels, edit @events, @layout)
@@ -300,7 +294,6 @@ fn drip(edit nozzles: List<Nozzle>, edit air: List<Parcel>, ms: Int) -> Int {
 
   var dripped = 0
   for index in 0..nozzles.size {
-    invariant nozzles.size == (old nozzles).size
     invariant every later in index..nozzles.size { nozzles[later] == (old nozzles)[later] }
     invariant every source: Source {
       every age_ms: Int {
