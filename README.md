@@ -83,6 +83,7 @@ figure.
 |-|-|
 | `at X HEIGHT` | Where the nozzle or the pivot is: cm across, and cm above the basin, to one decimal place. |
 | `drips RATE` | Such as `2.5/s`, `90/min` or `3/7s`. |
+| `opens TIME` | How long the spout is shut at first, from `0s`, the default, to `24h`. |
 | `holds DROPS` | The bucket's capacity. |
 | `pours left`, `pours right` | The side that its lip is on. |
 | `width CM` | The width of its mouth, 20 by default. It's half as deep, with the pivot at its centre. |
@@ -91,6 +92,27 @@ figure.
 
 Water falls straight down under gravity. A bucket pours from the edge of its width, level with its
 floor. From when it tips until it's back, water misses it and falls on. NOTES.md has the finer rules.
+
+## Two cups that take turns
+Like cups under like taps tip together. In examples/turns.txt, the second tap opens 3 s later:
+
+    spout west at -30 100 drips 2/s
+    spout east at  30 100 drips 2/s opens 3s
+
+    bucket heron at -30 70 holds 10 pours right
+    bucket crane at  30 70 holds 10 pours left
+
+Its first drop takes a full interval to form, so it drips at 3.5 s, 4 s, 4.5 s and so on. Each cup
+then tips every 6 s, halfway between the other's tips:
+
+    tmp/main examples/turns.txt tmp/turns.svg
+
+     tips  spills  is back  bucket  drops
+    5.226   5.626    6.426  heron      10  in the cycle
+    8.226   8.626    9.426  crane      10  in the cycle
+
+All times still count from 0, those of `--from` and `--search` too. No cycle starts until every
+spout is open, so for one that opens after most of a day, raise `--search`.
 
 ## Long titles and names
 All the picture's text is whole and on the page. Room is made for a name of up to 30 letters at the
@@ -112,7 +134,9 @@ can still run off the page. Text that's drawn narrower may be moved or shrunk so
 ## What's proved
 These hold for every plan, at every step of a run.
 - **No water is lost or made up.** Every drop that has dripped is in a bucket, in the air or in the
-  basin, and each spout has dripped just what its rate comes to by then.
+  basin.
+- **A spout gives no water before it opens,** nor until its first drop has had a full interval to
+  form. From its opening, it has always dripped just what its rate comes to.
 - **A bucket tips at its capacity, and only then.** An upright one always holds less. It spills all
   of it after its `tip` time, is upright again after its `return` time, and catches nothing between.
 - **Water falls straight down.** Each spout and lip has the fall from its own position. That lists
@@ -123,7 +147,8 @@ These hold for every plan, at every step of a run.
   the landings add up to what each bucket and the basin gained.
 - **A reported cycle is real.** It comes with two runs of this plan, stopped at its start and its
   end, whose entire state is the same. From there they go on to have the same events after the same
-  times. As much water reaches the basin in a cycle as drips from the spouts.
+  times. As much water reaches the basin in a cycle as drips from the spouts, and every spout is
+  open by its start.
 - **A plan that's accepted** has a spout, and no bucket that touches another bucket or a nozzle.
 
 The proofs start from the plan's numbers, once they've been read. They stop at a run's events and
@@ -155,6 +180,8 @@ widths, for their first few seconds or their first cycle. That covers:
 - the log and the picture again from a later start, and the table of rhythms
 - in slower sculptures, for up to a minute: which waits are skipped, and the picture with its skips
   and signs
+- the water, the cycle, the log, the rhythms and the picture again with spouts that open late, and
+  that no drop is drawn on a shut spout
 
 Other generated tests check that a spill is drawn whole however it's split, that the loop shows the
 same drops as playing straight on would, at any scale, and that a swinging bucket stays on the page.
@@ -162,4 +189,5 @@ Generated titles and names are measured by the letter widths of the DejaVu and L
 check that they're on the page, at the right size and clear of the score's marks. Generated plans
 are also written out and read back, and the picture is aimed at files with generated contents. The
 plan's other mistakes, the options, the rest of the picture, and saving it through links, pipes and
-devices are tested by examples. No test plays the picture in a real browser.
+devices are tested by examples. So is that a plan whose spouts all open at 0 gives the log and the
+picture that it did before `opens`. No test plays the picture in a real browser.

@@ -16,6 +16,13 @@ grep -qF "begin='0ms' dur='300000ms' repeatCount='indefinite'" drift.svg
 # Their text fits, so none of it is moved or shrunk.
 [ "$(cat cascade.svg drift.svg | cksum)" = '2513913387 568366' ]
 
+# Two cups take turns, even if the second tap opens a day later.
+"$PROGRAM" "$examples/turns.txt" turns.svg > log
+grep -qxF 'Cycle: from 3.452 s on, everything repeats every 6 s.' log
+sed 's/opens 3s/opens 24h/' "$examples/turns.txt" | "$PROGRAM" - --search 25h --rhythm > log
+grep -qxF 'Cycle: from 24 h 0.452 s on, everything repeats every 6 s.' log
+grep -q '^crane  *86405.226 ' log
+
 # Two hours of a life-size sculpture take under 1 MB once its waits are skipped. The options may
 # come before the files.
 "$PROGRAM" --skip-waits --rhythm --show 2h "$examples/courtyard.txt" courtyard.svg > log
@@ -56,6 +63,13 @@ PLAN
 "$PROGRAM" limits.txt limits.svg --show 50s --search 10m > log
 grep -q '^Drops so far: 50150 dripped = 59 in buckets' log
 [ "$(tail -n 1 limits.svg)" = '</svg>' ]
+
+# The latest opening, at the rate that's written with the largest numbers.
+echo 'spout fast at 0 0.1 drips 86400000/24h opens 24h' > latest.txt
+"$PROGRAM" latest.txt latest.svg --from 86399s --search 25h > log
+grep -qxF 'Cycle: from 24 h 0.015 s on, everything repeats every 0.001 s.' log
+grep -qxF 'Drops so far: 16 dripped = 0 in buckets + 15 in the air + 1 in the basin.' log
+[ "$(tail -n 1 latest.svg)" = '</svg>' ]
 
 # A start and a show of 292 years each.
 cat > glacial.txt <<'PLAN'
