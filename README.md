@@ -132,40 +132,39 @@ That's the limit: text that's drawn wider, as in a monospaced font or with a rar
 can still run off the page. Text that's drawn narrower may be moved or shrunk sooner than it needs.
 
 ## What's proved
-These hold for every plan, at every step of a run.
+These hold for every plan, at every moment that the program works out.
 - **No water is lost or made up.** Every drop that has dripped is in a bucket, in the air or in the
   basin.
 - **A spout gives no water before it opens,** nor until its first drop has had a full interval to
-  form. From its opening, it has always dripped just what its rate comes to.
+  form. From its opening, it keeps exactly to its rate, in whole drops.
 - **A bucket tips at its capacity, and only then.** An upright one always holds less. It spills all
-  of it after its `tip` time, is upright again after its `return` time, and catches nothing between.
-- **Water falls straight down.** Each spout and lip has the fall from its own position. That lists
-  just the buckets under it, once each and highest first, with the time to fall to each mouth and to
-  the basin. Water lands only at those places and times, and gets past only a bucket that's swinging
-  or that has just been filled.
-- **The events tell what happened.** Each tip gives exactly one event, in its own millisecond, and
-  the landings add up to what each bucket and the basin gained.
-- **A reported cycle is real.** It comes with two runs of this plan, stopped at its start and its
-  end, whose entire state is the same. From there they go on to have the same events after the same
-  times. As much water reaches the basin in a cycle as drips from the spouts, and every spout is
-  open by its start.
-- **A plan that's accepted** has a spout, and no bucket that touches another bucket or a nozzle.
+  its water after its `tip` time, and is upright again after its `return` time. It catches nothing
+  while it swings.
+- **Water falls straight down** from its spout or lip. It meets just the buckets under it, highest
+  first, and then the basin, each at the time that gravity gives. It gets past a bucket only if that
+  one is swinging or has just been filled.
+- **Every tip and landing is recorded.** Each tip is recorded once, at its own millisecond, and the
+  landings add up to what each bucket and the basin gained.
+- **A reported cycle is real.** The entire state is the same at its start and its end, and the same
+  things go on happening after the same times. Every spout is open by its start, and as much water
+  reaches the basin in a cycle as drips from the spouts. That it's the earliest and shortest cycle,
+  and that "No cycle" is right, are only tested.
+- **A plan that's accepted** has a spout, and no upright bucket touches another or a nozzle. Nothing
+  checks that a bucket has room to swing.
+- **`--skip-waits` skips nothing within 2 s of a swing that it has found,** so those swings are timed
+  to play in real time. A skip is timed to take exactly 1 s, and nothing to play out of order.
+  Finding the swings, skipping every long wait, and keeping the 2 s where a loop starts again are
+  only tested.
+- **The program changes a file only by saving the picture,** and only after it has checked that file.
+  Which files pass the check is only tested. A file that another program writes between the check
+  and the save would be replaced.
 
-The proofs start from the plan's numbers, once they've been read. They stop at a run's events and
-the cycle, so they don't cover the log or the picture. They're about runs that finish: that the
-program never panics, or that the search ends, isn't proved.
-
-For `--skip-waits`, it's proved that **no skip comes within 2 s of a swing that was found**, so each
-of those swings is timed to play in real time. A skip is timed to take exactly 1 s, and no moment to
-play before an earlier one. Finding the swings, that every long wait is skipped, and that the
-picture keeps to this timing are only tested.
-
-It's also proved that the program changes files only by saving the picture, and only after its check
-of that path has passed. Which files pass the check is only tested. A file that another program
-writes between the check and the save would be replaced.
+The proofs cover the working out, and not what comes before or after it. Reading the plan's numbers,
+writing the log and drawing the picture are only tested. It isn't proved that the program always
+finishes, or that it never crashes.
 
 The limits on lengths, times, rates and capacities, and that a bucket is above the basin, are
-checked as the plan is read. The files that it may read and write are checked as it runs.
+checked as the plan is read. That it uses no files but `PLAN` and `SVG` is checked as it runs.
 
 ## What's only tested
 A separate model moves every drop in every millisecond. It's compared with the program on generated
