@@ -37,3 +37,50 @@ README.md or NOTES.md allows each of these, but it could hurt a user. The worst 
 5. **A comment can swallow what she meant to keep.** `title No. #2 fountain` gives the title `No.`.
    In a file whose lines end in CR alone, a comment after the first spout hides every later line, and
    the plan runs with no buckets.
+
+## 2027-01-09, a second look at the same code (35b63d4)
+**One small bug, in how names are drawn.** None was found in the water, the log or the saving.
+
+### The bug: another part of the sculpture is drawn over a name
+Save this plan's picture, and open it in Chromium:
+
+    spout tap at 0 200 drips 2/s
+    bucket cup at 0 150 holds 5 pours right
+    bucket trough at 5 133 holds 100 pours right width 40
+
+- **Right:** `cup · 5` is whole. That's rule 8 in NOTES.md, and README.md says "All the picture's text
+  is whole". NOTES.md lets close neighbours' names overlap, but here no two names touch.
+- **Seen:** the name is behind the trough, and so dark that it can hardly be read. At 50 s the
+  trough's water hides its lower half. With the two bucket lines swapped, it's bright and whole.
+- **Spouts too:** with `spout north_wall at 0 150 drips 2/s` and then
+  `spout east at 15 150 drips 1/s`, east's pipe hides most of the `al` in `north_wall`.
+
+### What was tried
+- 600 random plans, from 3 cm to over 3 km tall, with swings of up to a minute. Each gave the same
+  log when mirrored and moved, and the same tips and cycle, only later, when all its spouts opened
+  later. With `opens 0s`, its log and picture were byte for byte those of bf14874, before `opens`.
+- Their pictures against each other, read from the text at 28,000 moments: from 0 against `--from`,
+  and that against `--skip-waits`, up to 50 repeats on. The buckets, drops and ripples agreed.
+- Pictures looked at in Chromium, and left playing. Seven, of up to 14 MB, kept real time at 50 to 60
+  frames a second. The cascade plays in an `<img>`, and its tilts were the same 1,000 repeats on.
+- Every Unicode character in a title, 35 ways to write a number, 32 to write an option's time, and
+  1,500 values of `--show`. Nothing was misread, and every picture was valid XML.
+- Odd file names, a save that runs out of room or is killed, a file replaced during the run, closed
+  and full streams, and the program piped into itself. No file was spoiled.
+- A chain of 8,000 buckets with `--search 5m` (11 s, 945 MB), and 80,000 skipped waits (1.4 s).
+
+### For the owner to decide
+These are allowed too, and follow on from the five above.
+
+6. **A large spill that's nearly all caught is drawn as if it all fell through.** Below, the pail
+   catches 960 of the cup's 1,000 drops. Yet at 201 s the whole train of 40 goes through the pail
+   to the basin, while the pail fills. Any spill with 40 drops left over looks like that, which is
+   2 ml at the courtyard's size. Should the train be split in proportion?
+
+       spout tap at 0 150 drips 5/s
+       bucket cup at 0 125 holds 1000 pours right width 12
+       bucket pail at 10 70 holds 960 pours right width 26
+
+7. **A picture that's sent to standard output has the log after it.**
+   `main examples/turns.txt /dev/stdout > turns.svg` exits with 0, but Chromium opens the file with
+   an XML error. Should the log be left out then, or go to standard error?
