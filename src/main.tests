@@ -722,3 +722,138 @@ test "a wrong `opens` is a mistake in the plan, with its line" with scenarios {
     }
   })
 }
+
+test "a bucket that swings up around its nozzle gets a warning" with scenarios {
+  plan = """
+    spout s at 0 100 drips 2/s
+    bucket b at 0 70 holds 10 pours right width 100
+    """
+  expect_log("- jam.svg", plan, """
+    Tipping buckets
+
+    What lies below, and the time to fall there:
+    spout s   b (0.101 s), then the basin (0.452 s)
+    lip of b  the basin (0.303 s)
+
+    Tips in the first 6.452 s, timed in seconds:
+     tips  spills  is back  bucket  drops
+    5.101   5.501    6.301  b          10  in the cycle
+    Drops so far: 12 dripped = 0 in buckets + 0 in the air + 12 in the basin.
+
+    Cycle: from 0.452 s on, everything repeats every 6 s.
+    Each cycle takes 12 drops to the basin.
+
+    Totals in each cycle:
+    bucket  tips  drops missed
+    b          1             2
+
+    Warning: b and s may collide in a swing.
+
+    """)
+}
+
+test "a room that's touched just at its edge gets a warning, though nothing tips" with scenarios {
+  plan = """
+    title On the edge
+    # The room of cup runs from -10 to 11.2 across, and from 65 to 81 up.
+    spout corner at 11.2 81 drips 1/s
+    spout higher at 0 81.1 drips 2/s
+    spout wider at 11.3 70 drips 1/s
+    spout behind at -10.1 70 drips 1/s
+    bucket cup at 0 70 holds 4 pours right
+    # The first two rooms just touch, lip to lip. The next two are 1 mm apart.
+    bucket a at 50 70 holds 4 pours right
+    bucket b at 72.4 70 holds 4 pours left
+    bucket c at 150 70 holds 4 pours right
+    bucket d at 172.5 70 holds 4 pours left
+    """
+  expect_log("-", plan, """
+    On the edge
+
+    What lies below, and the time to fall there:
+    spout corner  the basin (0.407 s)
+    spout higher  cup (0.112 s), then the basin (0.407 s)
+    spout wider   the basin (0.378 s)
+    spout behind  the basin (0.378 s)
+    lip of cup    the basin (0.365 s)
+    lip of a      the basin (0.365 s)
+    lip of b      the basin (0.365 s)
+    lip of c      the basin (0.365 s)
+    lip of d      the basin (0.365 s)
+
+    Tips in the first 3.407 s, timed in seconds:
+     tips  spills  is back  bucket  drops
+    2.112   2.512    3.312  cup         4  in the cycle
+    Drops so far: 15 dripped = 0 in buckets + 0 in the air + 15 in the basin.
+
+    Cycle: from 0.407 s on, everything repeats every 3 s.
+    Each cycle takes 15 drops to the basin.
+
+    Totals in each cycle:
+    bucket  tips  drops missed
+    cup        1             2
+    a          0             0
+    b          0             0
+    c          0             0
+    d          0             0
+
+    Warning: cup and corner may collide in a swing.
+    Warning: a and b may collide in a swing.
+
+    """)
+}
+
+test "the warnings come after all else, by bucket, and nozzles first" with scenarios {
+  plan = """
+    title Crowded
+    bucket pail at -8 58 holds 40 pours right
+    spout west at -4 80 drips 1/s
+    bucket cup at 0 70 holds 20 pours left
+    spout east at 4 78 drips 1/s
+    spout low at -17 66 drips 1/2s
+    bucket tray at -8 44 holds 100 pours left
+    """
+  expect_log("- --show 30s --skip-waits --rhythm", plan, """
+    Crowded
+
+    What lies below, and the time to fall there:
+    spout west   cup (0.101 s), then pail (0.187 s), then tray (0.252 s), then the basin (0.404 s)
+    spout east   cup (0.079 s), then the basin (0.399 s)
+    spout low    pail (0.079 s), then tray (0.187 s), then the basin (0.367 s)
+    lip of pail  the basin (0.329 s)
+    lip of cup   pail (0.064 s), then tray (0.181 s), then the basin (0.365 s)
+    lip of tray  the basin (0.282 s)
+
+    Tips in the first 30 s, timed in seconds:
+      tips  spills  is back  bucket  drops
+    10.101  10.501   11.301  cup        20  in the cycle
+    21.101  21.501   22.301  cup        20  in the cycle
+    21.565  21.965   22.765  pail       40  in the cycle
+    Drops so far: 75 dripped = 30 in buckets + 3 in the air + 42 in the basin.
+
+    Cycle: from 0.882 s on, everything repeats every 2 min 56 s.
+    To see all of it, use --show 176.882s.
+    Each cycle takes 440 drops to the basin.
+
+    Totals in each cycle:
+    bucket  tips  drops missed
+    pail       8           104
+    cup       16            32
+    tray       1             4
+
+    Rhythm in each cycle, timed in seconds:
+    bucket  first tip  shortest gap  mean gap  longest gap
+    pail       21.565        22.000    22.000       22.000
+    cup        10.101        11.000    11.000       11.000
+    tray      175.682       176.000   176.000      176.000
+
+    With 3 waits skipped, this plays in 13.864 s.
+
+    Warning: pail and low may collide in a swing.
+    Warning: pail and cup may collide in a swing.
+    Warning: pail and tray may collide in a swing.
+    Warning: cup and west may collide in a swing.
+    Warning: cup and east may collide in a swing.
+
+    """)
+}
