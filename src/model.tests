@@ -155,3 +155,34 @@ pub fn skipped_waits(plan: Plan, start: Int, loop_start: Int?, end: Int) -> List
 
   waits.filter(((from, to)) => to - from > 1000)
 }
+
+// The span of a bucket's room to swing, across and then up, in hundredths of a micrometre.
+fn room_of(bucket: Bucket) -> List<(Int, Int)> {
+  (x, height, width) = (100 * bucket.x, 100 * bucket.height, bucket.width)
+  (left, right, floor, mouth) =
+    (x - 50 * width, x + 50 * width, height - 25 * width, height + 25 * width)
+  across = if bucket.pours is :left { (left - 6 * width, right) } else { (left, right + 6 * width) }
+  [across, (floor, mouth + 30 * width)]
+}
+
+// The names of the parts that may collide in a swing, in the order of the log's warnings.
+pub fn colliding_pairs(plan: Plan) -> List<(Text, Text)> {
+  var pairs = List<(Text, Text)>()
+  for index, bucket in plan.buckets {
+    nozzles = plan.spouts.map(spout => {
+      (spout.name, [spout.x, spout.height].map(at => (100 * at, 100 * at)))
+    })
+
+    rooms = plan.buckets[index + 1..].map(later => (later.name, room_of(later)))
+    for (name, spans) in nozzles + rooms {
+      is_apart = [0, 1].any(axis => {
+        (own, other) = (room_of(bucket)[axis], spans[axis])
+        max(own.0, other.0) > min(own.1, other.1)
+      })
+
+      if not is_apart { pairs.push((bucket.name, name)) }
+    }
+  }
+
+  pairs
+}

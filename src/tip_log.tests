@@ -1,5 +1,5 @@
 import ./jumbles { jumble, staggered }
-import ./model { Drop, Model, lip_of }
+import ./model { Drop, Model, colliding_pairs, lip_of }
 import ./plan { Bucket }
 import ./samples { Sketch, bucket, plan_of, spout }
 
@@ -121,15 +121,25 @@ fn expect_model_routes(log: Str, plan: Plan) {
   expect log.lines()[3..4 + rows.size].map(line => line.words().list().join(" ")) == rows + [""]
 }
 
+// Returns what comes before them.
+fn expect_model_warnings(log: Str, plan: Plan) -> Text {
+  lines = colliding_pairs(plan)
+    .map(((one, other)) => "Warning: {one} and {other} may collide in a swing.\n")
+  warnings = if lines.is_empty() { "" } else { "\n{lines.join("")}" }
+  rest = log.trim_suffix(warnings)
+  expect log.ends_with(warnings) and not rest.contains("Warning") and not rest.ends_with("\n\n")
+  rest
+}
+
 fn expect_model_log(plan: Plan, from_ms: Int = 0) {
   study = Study(plan, 3000, 1, from_ms)
-  log = write(study)
+  log = expect_model_warnings(write(study), plan)
   expect_model_routes(log, plan)
   expect_model_tips(log, study, plan)
   expect_model_totals(log, study, plan)
 }
 
-test "the log has the model's routes, tips and totals" (sketch: Sketch) {
+test "the log has the model's routes, tips, totals and warnings" (sketch: Sketch) {
   var plan = sketch.plan()
   for index in 0..plan.buckets.size { plan.buckets[index].name = "b{index}" }
   expect_model_log(plan)
