@@ -18,8 +18,8 @@ None.
    true order.
 10. `--from`, `--skip-waits` and `--rhythm` change what's seen, and never what the water does.
 11. A spout gives no water before it opens, and keeps exactly to its rate from then on.
-12. A plan in which every spout opens at 0 gives the same log and picture as it did before there was
-    an `opens` setting.
+12. `opens 0s` gives the same log and picture as leaving it out.
+13. If a swing would take a bucket into a nozzle or another bucket, the log warns of it.
 
 ## Other rules
 - Time is counted in whole milliseconds. A drip or a landing is at the first millisecond at which
@@ -60,8 +60,8 @@ None.
 - A plan is refused if it has no spout, if two parts share a name, if a bucket touches another, a
   nozzle or the basin, or if it has a control character other than a tab outside a comment. A line
   ends with LF or CR LF. A name is one word.
-- Only parts that touch at rest are refused, so a swing isn't checked for clearance. A tipped bucket
-  rises 0.3 of its width above its mouth, which the animation shows.
+- Only parts that touch at rest are refused. Those that may collide in a swing get a warning, and
+  the water and the picture go on as if they cleared each other.
 - A number in a plan that's finer than a millimetre, a millisecond or three decimal places is
   refused, and never rounded. `--from`, `--show` and `--search` are rounded down to a millisecond.
 - To keep the arithmetic exact, lengths go up to 10 km, a plan's times to 24 h, capacities to a

@@ -93,6 +93,22 @@ figure.
 Water falls straight down under gravity. A bucket pours from the edge of its width, level with its
 floor. From when it tips until it's back, water misses it and falls on. NOTES.md has the finer rules.
 
+## Room to swing
+A bucket's room to swing is a box, from its floor to 0.3 of its width above its mouth, and from its
+back to 0.06 of its width beyond its lip. If that touches a nozzle or another bucket's room, even
+just at an edge, the log ends with a line for each pair:
+
+    Warning: b and s may collide in a swing.
+
+The buckets are in the plan's order, each paired first with nozzles and then with later buckets. The
+plan still runs, and the exit code is 0.
+
+It's a simple rule, with limits:
+- It may warn of parts that would just clear. A bucket doesn't sweep the whole box, two may never
+  swing at the same time, and one that never tips is warned of too.
+- It ignores pipes and posts, and takes a nozzle to be a point.
+- The box fits the scoop that's in the picture. A bucket with square corners would need more room.
+
 ## Two cups that take turns
 Like cups under like taps tip together. In examples/turns.txt, the second tap opens 3 s later:
 
@@ -149,8 +165,10 @@ These hold for every plan, at every moment that the program works out.
   things go on happening after the same times. Every spout is open by its start, and as much water
   reaches the basin in a cycle as drips from the spouts. That it's the earliest and shortest cycle,
   and that "No cycle" is right, are only tested.
-- **A plan that's accepted** has a spout, and no upright bucket touches another or a nozzle. Nothing
-  checks that a bucket has room to swing.
+- **A plan that's accepted** has a spout, and no upright bucket touches another or a nozzle.
+- **All that touches a bucket's room to swing is found,** whether it's a nozzle or a later bucket's
+  room, and no other part of the plan is. That the room holds the whole swing, and that the log
+  lists each pair once and in order, are only tested.
 - **`--skip-waits` skips nothing within 2 s of a swing that it has found,** so those swings are timed
   to play in real time. A skip is timed to take exactly 1 s, and nothing to play out of order.
   Finding the swings, skipping every long wait, and keeping the 2 s where a loop starts again are
@@ -173,7 +191,7 @@ widths, for their first few seconds or their first cycle. That covers:
 - which water is caught when several lots arrive in one millisecond, and the counts of missed drops
 - the cycle: that it's the earliest and shortest, and that none within the search is overlooked
 - that every event reaches the log and the picture
-- the log's routes, tips, totals and counts of drops
+- the log's routes, tips, totals, counts of drops and warnings
 - the finished picture, played back from its text through several loops: each bucket's place, tilt
   and water, the forming and falling drops, the ripples, and the score's marks and playhead
 - the log and the picture again from a later start, and the table of rhythms
@@ -184,9 +202,10 @@ widths, for their first few seconds or their first cycle. That covers:
 
 Other generated tests check that a spill is drawn whole however it's split, that the loop shows the
 same drops as playing straight on would, at any scale, and that a swinging bucket stays on the page.
+Nozzles and buckets are put in the way of a swing as it's drawn, to check that each gets a warning.
 Generated titles and names are measured by the letter widths of the DejaVu and Liberation fonts, to
 check that they're on the page, at the right size and clear of the score's marks. Generated plans
 are also written out and read back, and the picture is aimed at files with generated contents. The
 plan's other mistakes, the options, the rest of the picture, and saving it through links, pipes and
-devices are tested by examples. So is that a plan whose spouts all open at 0 gives the log and the
-picture that it did before `opens`. No test plays the picture in a real browser.
+devices are tested by examples. So is that `opens 0s` gives the same log and picture as leaving it
+out. No test plays the picture in a real browser.

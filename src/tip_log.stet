@@ -1,5 +1,6 @@
-// Writes the log: what lies under each lip, every tip, and whether there's a cycle.
+// Writes the log: what lies under each lip, every tip, whether there's a cycle, and what may jam.
 import unicode
+import ./clearance
 import ./cycle { Cycle }
 import ./layout { Fall, Layout }
 import ./plan { Plan }
@@ -18,6 +19,8 @@ pub fn write(study: Study, has_rhythm: Bool = false) -> Text {
   ]
   if has_rhythm and not study.layout.plan.buckets.is_empty() { sections.push(rhythms(study)) }
   if study.skips_waits { sections.push(playing_time(study.playback)) }
+  jams = warnings(study.layout.plan)
+  if not jams.is_empty() { sections.push(jams) }
   sections.join("\n")
 }
 
@@ -121,4 +124,18 @@ fn rhythms(study: Study) -> Text {
 fn playing_time(playback: Playback) -> Text {
   waits = playback.skips.size.with_noun("wait", "waits")
   "With {waits} skipped, this plays in {time_span(playback.play_time(playback.end))}.\n"
+}
+
+fn warnings(plan: Plan) -> Text {
+  var lines = ""
+  for index, bucket in plan.buckets {
+    near = clearance.obstacles(plan, index)
+    names =
+      near.spouts.map(at => plan.spouts[at].name) + near.buckets.map(at => plan.buckets[at].name)
+    for name in names {
+      lines += "Warning: {bucket.name} and {name} may collide in a swing.\n"
+    }
+  }
+
+  lines
 }
