@@ -857,3 +857,16 @@ test "the warnings come after all else, by bucket, and nozzles first" with scena
 
     """)
 }
+
+test "a comment that hides a line break is a mistake in the plan, with its line" with scenarios {
+  (tap, cup) =
+    ("spout tap at 0 100 drips 2/s # the north tap", "bucket cup at 0 70 holds 10 pours right")
+  (plan, line) =
+    each(("{tap}\r{cup}\r", 1), ("# My plan\r\n{tap}\r\n# The cup\u{2028}{cup}\r\n", 3))
+  with_tool(() => {
+    expect run_command("-", input: plan) == CommandResult {
+      exit_code: 1,
+      stderr: "buckets: line {line}: there's a control character\n",
+    }
+  })
+}
