@@ -66,6 +66,51 @@ test "a control character is refused even where it could pass for a space" {
   expect complaint("title\tA\t# \u{c}\u{1b}") == "accepted"
 }
 
+// All that Unicode says must end a line.
+const line_ends: List<Text> = [
+  "\n",
+  "\r\n",
+  "\r",
+  "\u{b}",
+  "\u{c}",
+  "\u{85}",
+  "\u{2028}",
+  "\u{2029}",
+]
+
+type LineEnd = Int where 0 <= it < 8
+data Line { comment: Text?, end: LineEnd? }
+
+test "however its lines end, a plan is read whole, or refused at the first odd one" (
+  lines: [Line; 3],
+) {
+  parts = [tap.trim(), cup, "bucket pail at 0 20 holds 9 pours left"]
+  var text = "", odd_line: Int? = none
+  for index, line in lines {
+    text += parts[index]
+    if line.comment is some(comment) {
+      text += "#" + comment.chars.map(char => "{char}").filter(it => not line_ends.has(it)).join("")
+    }
+
+    end = line_ends[line.end else 0]
+    text += end
+    if not end.ends_with("\n") { odd_line = odd_line else (index + 1) }
+  }
+
+  if odd_line is none {
+    expect read_plan(text) == read_plan(parts.join("\n"))
+  } else {
+    expect read_plan(text) fails Mistake { line: odd_line, message: "there's a control character" }
+  }
+}
+
+test "a comment may hold any character but a line break" {
+  char = Char.of(u32(each(0..0x100) + each(0, 0x2000))) else panic("these are all characters")
+  if char == '\n' { return }
+  expect complaint(each("#{char}", "{cup} # a{char}b", "# a{char}\r\n"))
+    == if line_ends.has("{char}") { "there's a control character" } else { "accepted" }
+}
+
 expect read_plan(cup) fails Mistake { line: none, message: "there's no spout" }
 expect read_plan("title A\ntitle B") fails Mistake { line: 2, message: "there's already a title" }
 
