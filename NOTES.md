@@ -58,8 +58,10 @@ None.
   Each part that's over 1 s counts as a wait skipped, and has its own sign.
 - With no cycle, `--rhythm` counts a gap only if both its tips are within the search.
 - A plan is refused if it has no spout, if two parts share a name, if a bucket touches another, a
-  nozzle or the basin, or if it has a control character other than a tab outside a comment. A line
-  ends with LF or CR LF. A name is one word.
+  nozzle or the basin, or if it has a control character other than a tab outside a comment. A name is
+  one word.
+- A line ends with LF or CR LF. Any other line break is refused as a control character, even in a
+  comment: a CR with no LF after it, a vertical tab, a form feed, U+0085, U+2028 or U+2029.
 - Only parts that touch at rest are refused. Those that may collide in a swing get a warning, and
   the water and the picture go on as if they cleared each other.
 - A number in a plan that's finer than a millimetre, a millisecond or three decimal places is

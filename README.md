@@ -205,7 +205,7 @@ same drops as playing straight on would, at any scale, and that a swinging bucke
 Nozzles and buckets are put in the way of a swing as it's drawn, to check that each gets a warning.
 Generated titles and names are measured by the letter widths of the DejaVu and Liberation fonts, to
 check that they're on the page, at the right size and clear of the score's marks. Generated plans
-are also written out and read back, and the picture is aimed at files with generated contents. The
+are also written out and read back, with each kind of line break, and the picture is aimed at files with generated contents. The
 plan's other mistakes, the options, the rest of the picture, and saving it through links, pipes and
 devices are tested by examples. So is that `opens 0s` gives the same log and picture as leaving it
 out. No test plays the picture in a real browser.

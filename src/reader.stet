@@ -61,9 +61,16 @@ pub fn read_plan(text: Str) -> Plan {
   Plan { title: title else "Tipping buckets", spouts, buckets }
 }
 
+// An editor may start a new line at any of these, so a comment with one could hide part of the
+// plan.
+fn is_line_break(char: Char) -> Bool {
+  char is '\r' | '\u{b}' | '\u{c}' | '\u{85}' | '\u{2028}' | '\u{2029}'
+}
+
 fn words_of(line: Str) -> List<Str> {
   (content, _) = line.cut('#')
-  if content.char_list().any(char => char != '\t' and char.is_unsafe_to_print()) {
+  if line.chars.any(char => is_line_break(char))
+      or content.char_list().any(char => char != '\t' and char.is_unsafe_to_print()) {
     refuse("there's a control character")
   }
 

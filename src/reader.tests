@@ -63,7 +63,7 @@ test "a name is taken by a spout or a bucket alike" {
 
 test "a control character is refused even where it could pass for a space" {
   expect complaint("title A{each("\r", "\u{c}", "\u{b}")}{cup}") == "there's a control character"
-  expect complaint("title\tA\t# \u{c}\u{1b}") == "accepted"
+  expect complaint("title\tA\t# \u{1b}") == "accepted"
 }
 
 // All that Unicode says must end a line.
