@@ -6,7 +6,9 @@ import ./plan { Direction, Plan, Point, Rate }
 import ./player { value_at }
 import ./proofreader { Writing, cut_off, writings }
 import ./reader
-import ./samples { LateSketch, Sketch, SlowSketch, bucket, courtyard, life_size, plan_of, spout }
+import ./samples {
+  LateSketch, Sketch, SlowSketch, bucket, courtyard, large_spill, life_size, plan_of, spout,
+}
 import ./tip_log
 import ./viewer { DrawnBucket, Picture }
 
@@ -319,6 +321,16 @@ test "a spill that a bucket will catch half of is drawn whole" {
   plan = plan_of([spout(0, 100, ms: 100)], [bucket(0, 85, 14), bucket(15, 25, 7)])
   picture = Picture(draw(Study(plan, 60_000, 1)))
   expect drops_seen(picture, Spot { x: 395.0, y: 250.0 }, 117.7, 2143) == 14
+}
+
+test "of a large spill that's nearly all caught, just two drops are drawn going on" {
+  // The spill leaves the lip at 200.612 s, and reaches the pail 0.305 s later.
+  plan = reader.read_plan(large_spill)
+  (picture, view) = (Picture(draw(Study(plan, 300_000, 1))), View(plan))
+  lip = Spot { x: view.x(plan.buckets[0].lip().x), y: view.y(plan.buckets[0].lip().height) }
+  expect [200, 450].map(
+    ms => drops_seen(picture, lip, view.size(981 * ms * ms / 200), 200_612 + ms)
+  ) == [40, 2]
 }
 
 type Dozens = Int where 1 <= it <= 100
