@@ -1,7 +1,7 @@
 import random { Rng }
 import unicode
 import ./jumbles { jumble, staggered }
-import ./model { Cup, Drop, Model, skipped_waits }
+import ./model { Cup, Drop, Model, lip_of, skipped_waits }
 import ./plan { Direction, Plan, Point, Rate }
 import ./player { value_at }
 import ./proofreader { Writing, cut_off, writings }
@@ -154,7 +154,12 @@ fn drops_seen(picture: Picture, from: Spot, fallen: F64, time: Int) -> Int {
   Set.of(trains.flat_map(train => train.tops.map(top => top.bits()))).size
 }
 
-// No drop of a spill hides another, so all that are in the air can be counted, up to 40.
+// How many drops should be drawn for the part of a spill that's still falling.
+fn share_drawn(falling: Int, whole: Int) -> Int {
+  if whole <= 40 { falling } else { (40 * falling + whole - 1) / whole }
+}
+
+// No drop of a spill hides another, so all that should be drawn in the air can be counted.
 fn expect_spills_whole(picture: Picture, model: Model, view: View, time: Int) {
   var spills = Map<Drop, Int>()
   for drop in model.scene.drops {
@@ -164,7 +169,8 @@ fn expect_spills_whole(picture: Picture, model: Model, view: View, time: Int) {
   for drop, count in spills {
     from = Spot { x: view.x(drop.x), y: view.y(drop.from_height) }
     fallen = view.size(981 * drop.age * drop.age / 200)
-    expect min(count, 40) <= drops_seen(picture, from, fallen, time) <= 40
+    whole = model.plan.buckets[-1 - drop.source].capacity
+    expect share_drawn(count, whole) <= drops_seen(picture, from, fallen, time) <= 40
   }
 }
 
@@ -343,6 +349,38 @@ test "a spill of any size is drawn whole, however two buckets share it" (holds: 
   for time in 0..2000 by 50 {
     model.run_to(time)
     expect_spills_whole(picture, model, View(plan), time)
+  }
+}
+
+// Wherever a spill's head is in the open, its train has just the share that's still falling.
+fn expect_spills_in_proportion(picture: Picture, model: Model, view: View, time: Int) {
+  for tip in model.tips {
+    cup = model.plan.buckets[tip.bucket]
+    ((x, height), age) = (lip_of(cup), model.now - tip.at - cup.tip_ms)
+    head = height - 981 * age * age / 200
+    is_near_bucket = model.plan.buckets.any(it => it.floor() <= head <= it.mouth() + 5000)
+    if age < 1 or head < 5000 or is_near_bucket { continue }
+
+    falling = model.scene.drops.count(drop => drop.source == -1 - tip.bucket and drop.age == age)
+    lip = Spot { x: view.x(x), y: view.y(height) }
+    expect drops_seen(picture, lip, view.size(height - head), time)
+      == share_drawn(falling, cup.capacity)
+  }
+}
+
+type Scores = Int where 1 <= it <= 160
+
+test "a spill is drawn going where its water went, in proportion" (
+  holds: [Scores; 3],
+  from_ms: Start?,
+) {
+  buckets = [bucket(0, 85, holds[0]), bucket(15, 55, holds[1]), bucket(12, 25, holds[2])]
+  (plan, start) = (plan_of([spout(0, 100, ms: 5)], buckets), from_ms else 0)
+  picture = Picture(draw(Study(plan, 2000, 1, start)))
+  var model = Model(plan)
+  for time in 0..2000 by 40 {
+    model.run_to(start + time)
+    expect_spills_in_proportion(picture, model, View(plan), time)
   }
 }
 
