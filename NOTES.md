@@ -20,6 +20,7 @@ None.
 11. A spout gives no water before it opens, and keeps exactly to its rate from then on.
 12. `opens 0s` gives the same log and picture as leaving it out.
 13. If a swing would take a bucket into a nozzle or another bucket, the log warns of it.
+14. A spill is drawn going where its water went, in proportion.
 
 ## Other rules
 - Time is counted in whole milliseconds. A drip or a landing is at the first millisecond at which
@@ -29,8 +30,11 @@ None.
 - A missed drip falls on, to the next bucket under it or to the basin. A bucket with too little room
   for a spill takes what fills it and tips, and the rest falls on.
 - Gravity is 9.81 m/s², with no air resistance. Water that misses a bucket isn't slowed by it.
-- A spill leaves the lip all at once, and lands all at once. It's drawn as a train of up to 40 drops.
-  A bucket with room for only some takes them from the back of the train.
+- A spill leaves the lip all at once, and lands all at once. It's drawn as a train, and a bucket
+  with room for only some takes them from the back.
+- A spill of up to 40 drops is drawn drop for drop, and a larger one as 40. The number drawn going
+  on past a bucket is then 40 times the fraction of the whole spill that goes on, rounded up. The
+  rest end in that bucket, so one that catches under a fortieth may have none drawn.
 - Water that reaches the basin makes a ripple, which spreads for 1.1 s, and carries on as a cycle
   loops.
 - Water that falls exactly along the edge of a mouth misses it.

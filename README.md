@@ -200,7 +200,7 @@ widths, for their first few seconds or their first cycle. That covers:
 - the water, the cycle, the log, the rhythms and the picture again with spouts that open late, and
   that no drop is drawn on a shut spout
 
-Other generated tests check that a spill is drawn whole however it's split, that the loop shows the
+Other generated tests check that a spill is drawn whole and in proportion however it's split, that the loop shows the
 same drops as playing straight on would, at any scale, and that a swinging bucket stays on the page.
 Nozzles and buckets are put in the way of a swing as it's drawn, to check that each gets a warning.
 Generated titles and names are measured by the letter widths of the DejaVu and Liberation fonts, to

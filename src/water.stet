@@ -2,7 +2,7 @@
 import markup
 import ./layout { Source, gravity }
 import ./nozzle { Nozzle }
-import ./plan { Spout }
+import ./plan { Plan, Spout }
 import ./playback { Playback }
 import ./run { Event, Landing, Target }
 import ./study { Study }
@@ -18,6 +18,7 @@ const ripple_ms = 1100
 
 // Water that takes the same way down and looks the same, so that it can share shapes. A bucket with
 // too little room takes its share from the back of a train, behind the drops that are `ahead`.
+// Both counts are of the drops that are drawn.
 data Stream { source: Source, target: Target, drops: Int, ahead: Int = 0 }
 
 // A stream's lanes say how far its train's head has fallen. A ripple's say how far it has spread.
@@ -83,7 +84,7 @@ fn record(study: Study, view: View) -> Recording {
 
   // What's still in the air is never seen to land, so it may as well be bound for the basin.
   for parcel in run.state.air {
-    stream = Stream(parcel.source, :basin, parcel.drops)
+    stream = Stream(parcel.source, :basin, parcel.drops, left_over: 0, study.layout.plan)
     _ = recording.add_fall(stream, run.now - parcel.age_ms, study, view)
   }
 
@@ -98,7 +99,7 @@ fn longest_sight_ms(view: View) -> Int {
 
 fn Recording.add_event(edit self, at: Int, event: Event, study: Study, view: View) {
   :landed(Landing { source, target, drops, fall_ms, left_over }) = event else return
-  stream = Stream(source, target, drops, ahead: left_over)
+  stream = Stream(source, target, drops, left_over, study.layout.plan)
   if stream.drops == 0 { return }
   gone_at = @add_fall(stream, at - fall_ms, study, view)
   @lingers_ms = max(@lingers_ms, gone_at - at)
@@ -128,9 +129,26 @@ fn free_fall(start: Int, distance: F64, view: View) -> Move {
   Move { start, end, from: 0.0, to: acceleration * ms * ms / 2.0, ease: :speeding }
 }
 
-// This keeps just the drops that are near enough to the head of their train to be drawn.
-fn Stream.new(source: Source, target: Target, drops: Int, ahead: Int = 0) -> Stream {
-  Stream { source, target, drops: min(drops, max(most_drops_drawn - ahead, 0)), ahead }
+// How many drops are drawn for the part of a spill that's still falling.
+fn drops_drawn(falling: Int, whole: Int) -> Int {
+  require 0 <= falling <= whole
+  claim if whole <= 40 {
+    result == falling
+  } else {
+    (result - 1) * whole < 40 * falling <= result * whole
+  }
+
+  // Water that goes on is always seen to, and no more is drawn than there is.
+  claim (result == 0) == (falling == 0) and result <= min(falling, 40)
+
+  if whole <= most_drops_drawn { falling } else { (most_drops_drawn * falling).ceil_div(whole) }
+}
+
+// The stream for so many real drops that end at a target, while those `left_over` go on.
+fn Stream.new(source: Source, target: Target, drops: Int, left_over: Int, plan: Plan) -> Stream {
+  whole = if source is :lip(index) { plan.buckets[index].capacity } else { 1 }
+  ahead = drops_drawn(left_over, whole)
+  Stream { source, target, drops: drops_drawn(left_over + drops, whole) - ahead, ahead }
 }
 
 fn Stream.height(self, study: Study, view: View) -> F64 {
