@@ -4,10 +4,11 @@ import ./jumbles { jumble, staggered }
 import ./model { Cup, Drop, Model, lip_of, skipped_waits }
 import ./plan { Direction, Plan, Point, Rate }
 import ./player { value_at }
-import ./proofreader { Writing, cut_off, writings }
+import ./proofreader { Writing, cut_off, names_in_front, writings }
 import ./reader
 import ./samples {
-  LateSketch, Sketch, SlowSketch, bucket, courtyard, large_spill, life_size, plan_of, spout,
+  LateSketch, Sketch, SlowSketch, bucket, close_spouts, courtyard, large_spill, life_size,
+  over_a_trough, plan_of, spout,
 }
 import ./tip_log
 import ./viewer { DrawnBucket, Picture }
@@ -643,6 +644,13 @@ test "any title and names are whole and on the page, at full size up to 30 lette
     expect writing.size <= drawn_short[index].size
     expect writing.size == drawn_short[index].size or letters > 30
   }
+}
+
+test "a name is in front of the trough below it, and of the next spout's pipe" {
+  expect names_in_front(draw(Study(reader.read_plan(over_a_trough), 300_000, 1)))
+    == ["tap", "cup · 5", "trough · 100"]
+  expect names_in_front(draw(Study(reader.read_plan(close_spouts), 300_000, 1)))
+    == ["north_wall", "east"]
 }
 
 test "the playhead keeps time in a study of a few milliseconds" {

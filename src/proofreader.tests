@@ -80,25 +80,53 @@ fn read_writing(tag: Str, content: Str, origin: (F64, F64)) -> Writing {
   }
 }
 
-// No text is inside a group that's scaled or turned, so only translations are followed.
-pub fn writings(svg: Str) -> List<Writing> {
-  var found = List<Writing>(), origins: List<(F64, F64)> = [(0.0, 0.0)]
+// `origin` is where the groups that it's in have moved it to.
+data Element { name: Text, tag: Text, content: Text, origin: (F64, F64) }
+
+// The shapes and the text, from back to front. No text is inside a group that's scaled or turned,
+// so only translations are followed.
+fn elements(svg: Str) -> List<Element> {
+  var found = List<Element>(), origins: List<(F64, F64)> = [(0.0, 0.0)]
   for element in svg.split('<') {
     (tag, some(content)) = element.cut('>') else continue
     origin = origins[origins.size - 1]
-    match tag.cut(' ').0 {
+    name = tag.cut(' ').0
+    match name {
       "g" => {
         (x, some(y)) =
           (value_in(tag, "translate(", ")") else "0 0").cut(' ') else panic("no pair: {tag}")
         origins.push((origin.0 + number(x), origin.1 + number(y)))
       }
       "/g" => _ = origins.pop()
-      "text" => found.push(read_writing(tag, content, origin))
+      "text" | "path" | "rect" | "circle" | "ellipse" =>
+        found.push(Element { name, tag, content, origin })
       else => {}
     }
   }
 
   found
+}
+
+pub fn writings(svg: Str) -> List<Writing> {
+  elements(svg)
+    .filter(it => it.name == "text")
+    .map(it => read_writing(it.tag, it.content, it.origin))
+}
+
+// All that's drawn from the basin on, but for the score, which is below it, and the signs.
+fn sculpture(svg: Str) -> List<Element> {
+  all = elements(svg)
+  basin = all.find_where(it => attribute(it.tag, "class") == "basin") else panic("no basin")
+  all[basin..].filter(
+    it => it.origin.1 <= all[basin].origin.1 and attribute(it.tag, "class") != "sign"
+  )
+}
+
+// The names in the sculpture that have none of its shapes in front of them.
+pub fn names_in_front(svg: Str) -> List<Text> {
+  parts = sculpture(svg)
+  last_shape = parts.find_last_where(it => it.name != "text") else panic("the basin is a shape")
+  parts[last_shape + 1..].map(it => read_writing(it.tag, it.content, it.origin).text)
 }
 
 // The text that isn't wholly on the page, or has no size.

@@ -114,3 +114,16 @@ pub const large_spill = """
   bucket cup at 0 125 holds 1000 pours right width 12
   bucket pail at 10 70 holds 960 pours right width 26
   """
+
+// The cup's name is where the trough is.
+pub const over_a_trough = """
+  spout tap at 0 200 drips 2/s
+  bucket cup at 0 150 holds 5 pours right
+  bucket trough at 5 133 holds 100 pours right width 40
+  """
+
+// The first spout's name is where the second's pipe is.
+pub const close_spouts = """
+  spout north_wall at 0 150 drips 2/s
+  spout east at 15 150 drips 1/s
+  """
