@@ -4,7 +4,7 @@ import ./jumbles { jumble, staggered }
 import ./model { Cup, Drop, Model, lip_of, skipped_waits }
 import ./plan { Direction, Plan, Point, Rate }
 import ./player { value_at }
-import ./proofreader { Writing, cut_off, names_in_front, writings }
+import ./proofreader { Writing, cut_off, hard_to_read, names_in_front, writings }
 import ./reader
 import ./samples {
   LateSketch, Sketch, SlowSketch, bucket, close_spouts, courtyard, large_spill, life_size,
@@ -651,6 +651,24 @@ test "a name is in front of the trough below it, and of the next spout's pipe" {
     == ["tap", "cup · 5", "trough · 100"]
   expect names_in_front(draw(Study(reader.read_plan(close_spouts), 300_000, 1)))
     == ["north_wall", "east"]
+}
+
+fn expect_names_clear(study: Study) {
+  (svg, plan) = (draw(study), study.layout.plan)
+  expect hard_to_read(svg) == []
+  expect names_in_front(svg)
+    == plan.spouts.map(part => part.name)
+      + plan.buckets.map(part => "{part.name} · {part.capacity}")
+}
+
+test "every name is in front of all buckets, pipes and water, and stands out from them" (
+  seed: u32,
+  slow: SlowSketch,
+) {
+  var rng = random.new(seed)
+  short = spread_jumble(edit rng, seed)
+  expect_names_clear(Study(with_long_names(edit rng, short), 1000, 1))
+  expect_names_clear(skipping(slow.plan(), 10_000))
 }
 
 test "the playhead keeps time in a study of a few milliseconds" {

@@ -80,13 +80,13 @@ fn read_writing(tag: Str, content: Str, origin: (F64, F64)) -> Writing {
   }
 }
 
-// `origin` is where the groups that it's in have moved it to.
-data Element { name: Text, tag: Text, content: Text, origin: (F64, F64) }
+// `origin` is where the groups that it's in have moved it to, and `groups` has their tags.
+data Element { name: Text, tag: Text, content: Text, origin: (F64, F64), groups: List<Text> }
 
 // The shapes and the text, from back to front. No text is inside a group that's scaled or turned,
 // so only translations are followed.
 fn elements(svg: Str) -> List<Element> {
-  var found = List<Element>(), origins: List<(F64, F64)> = [(0.0, 0.0)]
+  var found = List<Element>(), origins: List<(F64, F64)> = [(0.0, 0.0)], groups = List<Text>()
   for element in svg.split('<') {
     (tag, some(content)) = element.cut('>') else continue
     origin = origins[origins.size - 1]
@@ -96,10 +96,11 @@ fn elements(svg: Str) -> List<Element> {
         (x, some(y)) =
           (value_in(tag, "translate(", ")") else "0 0").cut(' ') else panic("no pair: {tag}")
         origins.push((origin.0 + number(x), origin.1 + number(y)))
+        groups.push(tag)
       }
-      "/g" => _ = origins.pop()
+      "/g" => _ = (origins.pop(), groups.pop())
       "text" | "path" | "rect" | "circle" | "ellipse" =>
-        found.push(Element { name, tag, content, origin })
+        found.push(Element { name, tag, content, origin, groups })
       else => {}
     }
   }
@@ -127,6 +128,45 @@ pub fn names_in_front(svg: Str) -> List<Text> {
   parts = sculpture(svg)
   last_shape = parts.find_last_where(it => it.name != "text") else panic("the basin is a shape")
   parts[last_shape + 1..].map(it => read_writing(it.tag, it.content, it.origin).text)
+}
+
+// What the picture's style sheet gives a property, in the rule that has this selector.
+fn styled(svg: Str, selector: Str, property: Str) -> Text? {
+  rule = try value_in(svg, "\n{selector} \{", " }")
+  value_in(rule, " {property}: ", ";")
+}
+
+// This and the ratio of 4.5 for readable text are from the Web Content Accessibility Guidelines.
+fn contrast(light: Str, dark: Str) -> F64 {
+  [high, low] = [light, dark].map(color => {
+    [red, green, blue] = [1, 3, 5].map(at => {
+      level = F64(color[at..at + 2].parse_digits(16) else panic("not a color: {color}")) / 255.0
+      if level <= 0.04045 { level / 12.92 } else { ((level + 0.055) / 1.055).pow(2.4) }
+    }) else panic("three levels")
+
+    0.2126 * red + 0.7152 * green + 0.0722 * blue
+  }) else panic("two colors")
+
+  (high + 0.05) / (low + 0.05)
+}
+
+// Anything may be behind a name, so it needs a dark outline of its own, behind its letters.
+fn stands_out(name: Element, svg: Str) -> Bool {
+  fill = attribute(name.tag, "fill") else styled(svg, "svg", "fill") else panic("no color")
+  name.groups.any(group => {
+    selector = ".{attribute(group, "class") else ""} text"
+    styled(svg, selector, "paint-order") == "stroke"
+      and styled(svg, selector, "stroke-width") is some(width)
+      and width.strip_suffix("em") is some(ems)
+      and number(ems) >= 0.25
+      and styled(svg, selector, "stroke") is some(outline)
+      and contrast(fill, outline) >= 4.5
+  })
+}
+
+// The names in the sculpture that could be lost against a bucket or its water.
+pub fn hard_to_read(svg: Str) -> List<Text> {
+  sculpture(svg).filter(it => it.name == "text" and not stands_out(it, svg)).map(it => it.content)
 }
 
 // The text that isn't wholly on the page, or has no size.
