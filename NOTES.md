@@ -21,6 +21,7 @@ None.
 12. `opens 0s` gives the same log and picture as leaving it out.
 13. If a swing would take a bucket into a nozzle or another bucket, the log warns of it.
 14. A spill is drawn going where its water went, in proportion.
+15. No bucket, pipe or water hides a name.
 
 ## Other rules
 - Time is counted in whole milliseconds. A drip or a landing is at the first millisecond at which
@@ -78,7 +79,8 @@ None.
 - A mistake in the plan is reported before a file is refused. A refusal prints no log.
 - The page's width and the sculpture's scale don't depend on the text. A bucket's name slides inward
   from the page's edge. A spout's name goes above its pipe if there's no room to the right. Names in
-  the sculpture aren't moved apart, so close neighbours' can overlap.
+  the sculpture aren't moved apart, so close neighbours' can overlap. The later one's outline then
+  covers the earlier, with buckets' names after spouts'.
 - The rhythm chart begins after its widest name, and has fewer ticks when it's narrower.
 - A name is shrunk only if it's wider than the page, or in the chart if it's wider than 30 of the
   widest letters at the chart's largest size. A caption that's too long is shrunk, as a title is.

@@ -133,6 +133,7 @@ spout is open, so for one that opens after most of a day, raise `--search`.
 ## Long titles and names
 All the picture's text is whole and on the page. Room is made for a name of up to 30 letters at the
 size that a short one would have. A longer name, or a long title or caption, may be drawn smaller.
+The names in the sculpture are in front of all its buckets, pipes and water, and have a dark outline.
 
 Your browser picks the font, so text is measured by a rule that errs on the wide side:
 
@@ -204,8 +205,8 @@ Other generated tests check that a spill is drawn whole and in proportion howeve
 same drops as playing straight on would, at any scale, and that a swinging bucket stays on the page.
 Nozzles and buckets are put in the way of a swing as it's drawn, to check that each gets a warning.
 Generated titles and names are measured by the letter widths of the DejaVu and Liberation fonts, to
-check that they're on the page, at the right size and clear of the score's marks. Generated plans
-are also written out and read back, with each kind of line break, and the picture is aimed at files with generated contents. The
+check that they're on the page, at the right size, clear of the score's marks, and outlined in
+front of the sculpture. Generated plans are also written out and read back, with each kind of line break, and the picture is aimed at files with generated contents. The
 plan's other mistakes, the options, the rest of the picture, and saving it through links, pipes and
 devices are tested by examples. So is that `opens 0s` gives the same log and picture as leaving it
 out. No test plays the picture in a real browser.

@@ -3,7 +3,7 @@ import markup
 import ./layout { Fall, Layout }
 import ./lettering { line_room, shift_onto_page, size_to_fit }
 import ./palette
-import ./plan { Bucket, Spout }
+import ./plan { Bucket, Plan, Spout }
 import ./playback { Playback }
 import ./score
 import ./study { Study }
@@ -49,6 +49,7 @@ pub fn draw(study: Study) -> Text {
     {spouts}
     {buckets}
     {water.draw(study, view)}
+    {draw_names(plan, view)}
     {score.draw(study, score_top)}{draw_signs(study.playback, view)}
     </svg>
 
@@ -126,7 +127,57 @@ fn draw_spout(spout: Spout, view: View) -> Html {
     <g transform="translate({number(view.x(spout.x))} {number(view.y(spout.height))})">
     <path class="pipe" d="M0 -6v-10q0 -12 -12 -12h-16"/>
     <path class="fitting" d="M-6 -8h12v8h-12zM-32 -36h5v16h-5z"/>
-    {draw_spout_name(spout.name, view.x(spout.x))}
+    </g>
+
+    """
+}
+
+// A bucket that's small on the page has a thinner wall and a smaller name.
+fn detail_at(scale: F64) -> F64 { min(scale / 0.6, 1.0) }
+
+fn draw_bucket(bucket: Bucket, color: Str, swing: Swing, view: View, playback: Playback) -> Html {
+  scale = view.size(bucket.width) / 100.0
+  detail = detail_at(scale)
+  """
+    <g transform="translate({number(view.x(bucket.x))} {number(view.y(bucket.height))})">
+    <g transform="scale({number(scale * F64(bucket.pours.sign), 6)} {number(scale, 6)})">
+    <g>{swing.tilt.animate(:angle, playback)}
+    <path class="hollow" d="{bucket_outline}"/>
+    <g clip-path="url(#inside)"><g>{swing.counter_tilt.animate(:angle, playback)}
+    <rect class="water" x="-60" width="120" height="60" transform="translate(0 {empty_level})">{swing.level.animate(:y, playback)}</rect>
+    </g></g>
+    <path class="wall" stroke="{color}" stroke-width="{number(4.0 * detail)}" d="{bucket_outline}"/>
+    </g>
+    <circle class="pivot" r="3" stroke="{color}" stroke-width="{number(2.0 * detail)}"/>
+    </g>
+    </g>
+
+    """
+}
+
+// These go in front of all the rest of the sculpture, and style.html gives them a dark outline.
+fn draw_names(plan: Plan, view: View) -> Html {
+  var names = List<Html>()
+  for spout in plan.spouts {
+    name = draw_spout_name(spout.name, view.x(spout.x))
+    names.push(placed(name, spout.x, spout.height, view))
+  }
+
+  for index, bucket in plan.buckets {
+    name = draw_bucket_name(bucket, palette.bucket_color(index), view)
+    names.push(placed(name, bucket.x, bucket.height, view))
+  }
+
+  """
+    <g class="names">
+    {names}</g>
+    """
+}
+
+fn placed(name: Html, x: Int, height: Int, view: View) -> Html {
+  """
+    <g transform="translate({number(view.x(x))} {number(view.y(height))})">
+    {name}
     </g>
 
     """
@@ -144,27 +195,12 @@ fn draw_spout_name(name: Str, x: F64) -> Html {
     """
 }
 
-fn draw_bucket(bucket: Bucket, color: Str, swing: Swing, view: View, playback: Playback) -> Html {
+fn draw_bucket_name(bucket: Bucket, color: Str, view: View) -> Html {
   scale = view.size(bucket.width) / 100.0
-
-  // A bucket that's small on the page has a thinner wall and a smaller name.
-  detail = min(scale / 0.6, 1.0)
+  detail = detail_at(scale)
   label = "{bucket.name} · {bucket.capacity}"
   shift = shift_onto_page(label, name_size * detail, view.x(bucket.x))
   """
-    <g transform="translate({number(view.x(bucket.x))} {number(view.y(bucket.height))})">
-    <g transform="scale({number(scale * F64(bucket.pours.sign), 6)} {number(scale, 6)})">
-    <g>{swing.tilt.animate(:angle, playback)}
-    <path class="hollow" d="{bucket_outline}"/>
-    <g clip-path="url(#inside)"><g>{swing.counter_tilt.animate(:angle, playback)}
-    <rect class="water" x="-60" width="120" height="60" transform="translate(0 {empty_level})">{swing.level.animate(:y, playback)}</rect>
-    </g></g>
-    <path class="wall" stroke="{color}" stroke-width="{number(4.0 * detail)}" d="{bucket_outline}"/>
-    </g>
-    <circle class="pivot" r="3" stroke="{color}" stroke-width="{number(2.0 * detail)}"/>
-    </g>
     <text class="name" x="{shift}" y="{number(25.0 * scale + 17.0 * detail)}" font-size="{size_to_fit(label, name_size * detail, line_room)}" fill="{color}">{label}</text>
-    </g>
-
     """
 }

@@ -300,6 +300,7 @@ test "a spout that's shut throughout is drawn and named, with no drop" {
   (shut, open) = (spout(0, 100, opens_ms: 86_400_000), spout(0, 100))
   svg = draw(Study(plan_of([shut], []), 60_000, 1))
   expect svg.contains(draw_spout(open, View(plan_of([open], []))).into_text())
+  expect names_in_front(svg) == ["tap"]
   picture = Picture(svg)
   expect picture.trains == [] and picture.ripples == []
   expect value_at(picture.forming[0].size, each(0, 30_000, 59_999, 61_000)) == 0.0

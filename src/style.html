@@ -3,6 +3,7 @@ svg { font: 12px sans-serif; fill: #b5cbd3; background: #0b1720 }
 .title { font: 26px Georgia, serif; fill: #f4ead8 }
 .caption { font-size: 13px }
 .name { text-anchor: middle }
+.names text { stroke: #0b1720; stroke-width: 0.4em; stroke-linejoin: round; paint-order: stroke }
 .post { stroke: #000; stroke-opacity: 0.2; stroke-width: 4 }
 .guide { stroke: #8fd8ff; stroke-opacity: 0.3; stroke-dasharray: 1 6; stroke-linecap: round }
 .basin { fill: url(#pool); stroke: #7d8b8f; stroke-width: 6 }

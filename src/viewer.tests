@@ -55,6 +55,9 @@ fn members(lines: [Str]) -> [Str] {
 
 fn read_bucket(lines: [Str]) -> DrawnBucket {
   ((x, y), (scale_x, scale_y)) = (pair(lines[0], "translate"), pair(lines[1], "scale"))
+
+  // Its name comes later, in a group that's moved to the same place.
+  name_group = lines[1..].find(lines[0]) else panic("no name at {lines[0]}")
   DrawnBucket {
     x,
     y,
@@ -63,7 +66,7 @@ fn read_bucket(lines: [Str]) -> DrawnBucket {
     tilt: animation(lines[2]),
     counter_tilt: animation(lines[4]),
     level: animation(lines[5]),
-    label: between(lines[11], ">", "<"),
+    label: between(lines[name_group + 2], ">", "<"),
   }
 }
 

@@ -14,7 +14,7 @@ grep -qxF "No cycle: the whole state doesn't recur in the first 24 h." log
 grep -qF "begin='0ms' dur='300000ms' repeatCount='indefinite'" drift.svg
 
 # Their text fits, so none of it is moved or shrunk.
-[ "$(cat cascade.svg drift.svg | cksum)" = '2513913387 568366' ]
+[ "$(cat cascade.svg drift.svg | cksum)" = '856334398 569224' ]
 
 # Two cups take turns, even if the second tap opens a day later.
 "$PROGRAM" "$examples/turns.txt" turns.svg > log
