@@ -45,8 +45,9 @@ for give in by_name by_link by_device by_redirect by_pipe by_piped_device; do
     done
   done
 
-  "$give" /dev/stdout | cat > out
-  cat picture log | cmp - out
+  "$give" /dev/stdout 2> err | cat > out
+  cmp picture out
+  cmp log err
 done
 
 # A link to nothing yet, a device and a named pipe are written.
