@@ -45,10 +45,15 @@ fn read_text(path: Path?) -> Text {
   bytes.into_text() else fail Failure { problem: :bad_plan, message: "the plan isn't UTF-8 text" }
 }
 
+const standard_output: List<Text> = ["/dev/stdout", "/dev/fd/1", "/proc/self/fd/1"]
+const standard_error: List<Text> = ["/dev/stderr", "/dev/fd/2", "/proc/self/fd/2"]
+
 // These are written in order, like a pipe, even if the shell has pointed them at a file.
-const standard_streams: List<Text> = [
-  "/dev/stdout", "/dev/stderr", "/dev/fd/1", "/dev/fd/2", "/proc/self/fd/1", "/proc/self/fd/2",
-]
+const standard_streams = standard_output + standard_error
+
+fn Options.prints_picture(self) -> Bool {
+  @svg is some(file) and standard_output.has(file.path().display())
+}
 
 // A file that can't be read might hold anything.
 fn is_empty_or_a_picture(path: Path) -> Bool {
@@ -85,7 +90,17 @@ fn save_picture(svg: Str, path: Path, plan_text: Str) {
   }
 }
 
+fn print_log(log: Str) {
+  io.with_stdout(add => add(log)) catch e {
+    fail Failure { problem: :cannot_write, message: "the log is incomplete: {e}" }
+  }
+}
+
 fn run(options: Options) {
+  // A picture has standard output to itself.
+  claim if options.prints_picture() { print_log never called }
+  claim never uses Stdout except [save_picture, print_log]
+
   text = read_text(options.plan.path())
   plan = reader.read_plan(text) catch reader.Mistake(mistake) {
     place = if mistake.line is some(line) { "line {line}: " } else { "" }
@@ -95,9 +110,7 @@ fn run(options: Options) {
   var study = Study(plan, options.show.ms(), options.search.ms(), options.from.ms())
   if options.skip_waits { study.skip_waits() }
   if options.svg is some(file) { save_picture(picture.draw(study), file.path(), text) }
-  io.with_stdout(add => add(tip_log.write(study, options.rhythm))) catch e {
-    fail Failure { problem: :cannot_write, message: "the log is incomplete: {e}" }
-  }
+  print_log(tip_log.write(study, options.rhythm))
 }
 
 fn main() -> u8 {
