@@ -28,6 +28,9 @@ The picture replaces a file only if that's empty or begins with `<svg`, as these
 name makes no difference, and a link is judged by the file that it leads to. Any other file is left
 as it was, and the exit code is 3. A pipe or a device, such as `/dev/stdout`, is just written to.
 
+If `SVG` is `/dev/stdout`, `/dev/fd/1` or `/proc/self/fd/1`, standard output holds just the picture,
+and the log goes to standard error. With any other path, the log is on standard output.
+
 A day's search takes a fraction of a second for the examples. With no cycle, it takes about a minute
 for 20 spouts and 200 buckets, and longer with hundreds of drips a second, so lower `--search` there.
 
@@ -177,6 +180,8 @@ These hold for every plan, at every moment that the program works out.
 - **The program changes a file only by saving the picture,** and only after it has checked that file.
   Which files pass the check is only tested. A file that another program writes between the check
   and the save would be replaced.
+- **The log stays off standard output when the picture is sent there.** Which names count as standard
+  output, and that the picture and the log each arrive whole, are only tested.
 
 The proofs cover the working out, and not what comes before or after it. Reading the plan's numbers,
 writing the log and drawing the picture are only tested. It isn't proved that the program always

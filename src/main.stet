@@ -2,6 +2,7 @@
 import cli
 import io
 import system
+import unix { Stderr }
 import ./picture
 import ./reader
 import ./study { Study }
@@ -33,6 +34,7 @@ table Problem  | exit_code: u8 {
   bad_plan     | 1
   cannot_read  | 2
   cannot_write | 3
+  reader_left  | 141
 }
 
 type Failure { problem: Problem, message: Text }
@@ -96,6 +98,13 @@ fn print_log(log: Str) {
   }
 }
 
+// This fails with the exit codes that a log on standard output would.
+fn print_log_to_stderr(log: Str) {
+  :failed(reason) = Stderr.write(log) else return
+  problem: Problem = if reason is :closed { :reader_left } else { :cannot_write }
+  fail Failure { problem, message: "the log is incomplete: {reason}" }
+}
+
 fn run(options: Options) {
   // A picture has standard output to itself.
   claim if options.prints_picture() { print_log never called }
@@ -110,7 +119,8 @@ fn run(options: Options) {
   var study = Study(plan, options.show.ms(), options.search.ms(), options.from.ms())
   if options.skip_waits { study.skip_waits() }
   if options.svg is some(file) { save_picture(picture.draw(study), file.path(), text) }
-  print_log(tip_log.write(study, options.rhythm))
+  log = tip_log.write(study, options.rhythm)
+  if options.prints_picture() { print_log_to_stderr(log) } else { print_log(log) }
 }
 
 fn main() -> u8 {
