@@ -52,6 +52,17 @@ awk 'BEGIN {
 grep -q '^Drops so far: 16650 dripped' log
 [ "$(tail -n 1 wall.svg)" = '</svg>' ]
 
+# A row of 5,000 buckets, each too close to its own nozzle and to the next bucket.
+awk 'BEGIN {
+  for (c = 0; c < 5000; c++) {
+    printf "spout s%d at %d 58 drips 1/s\n", c, 21 * c
+    printf "bucket b%d at %d 50 holds 3 pours right\n", c, 21 * c
+  }
+}' > row.txt
+"$PROGRAM" row.txt row.svg --show 1s --search 1s > log
+[ "$(grep -c '^Warning: ' log)" = 9999 ]
+[ "$(tail -n 1 log)" = 'Warning: b4999 and s4999 may collide in a swing.' ]
+
 # Every number at one of its limits.
 cat > limits.txt <<'PLAN'
 spout slow at -1000000 1000000 drips 0.001/24h
