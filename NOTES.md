@@ -63,8 +63,8 @@ None.
   Each part that's over 1 s counts as a wait skipped, and has its own sign.
 - With no cycle, `--rhythm` counts a gap only if both its tips are within the search.
 - A plan is refused if it has no spout, if two parts share a name, if a bucket touches another, a
-  nozzle or the basin, or if it has a control character other than a tab outside a comment. A name is
-  one word.
+  nozzle or the basin, or if it has a control character other than a tab outside a comment. A name
+  is one word.
 - A line ends with LF or CR LF. Any other line break is refused as a control character, even in a
   comment: a CR with no LF after it, a vertical tab, a form feed, U+0085, U+2028 or U+2029.
 - Only parts that touch at rest are refused. Those that may collide in a swing get a warning, and
@@ -79,8 +79,8 @@ None.
 - A mistake in the plan is reported before a file is refused. A refusal prints no log.
 - The page's width and the sculpture's scale don't depend on the text. A bucket's name slides inward
   from the page's edge. A spout's name goes above its pipe if there's no room to the right. Names in
-  the sculpture aren't moved apart, so close neighbours' can overlap. The later one's outline then
-  covers the earlier, with buckets' names after spouts'.
+  the sculpture aren't moved apart, so close neighbours' can overlap. A bucket's name is then in front
+  of a spout's, and otherwise the later in the plan is in front.
 - The rhythm chart begins after its widest name, and has fewer ticks when it's narrower.
 - A name is shrunk only if it's wider than the page, or in the chart if it's wider than 30 of the
   widest letters at the chart's largest size. A caption that's too long is shrunk, as a title is.

@@ -136,7 +136,7 @@ spout is open, so for one that opens after most of a day, raise `--search`.
 ## Long titles and names
 All the picture's text is whole and on the page. Room is made for a name of up to 30 letters at the
 size that a short one would have. A longer name, or a long title or caption, may be drawn smaller.
-The names in the sculpture are in front of all its buckets, pipes and water, and have a dark outline.
+The sculpture's names are in front of all its buckets, pipes and water, and have a dark outline.
 
 Your browser picks the font, so text is measured by a rule that errs on the wide side:
 
@@ -177,15 +177,17 @@ These hold for every plan, at every moment that the program works out.
   to play in real time. A skip is timed to take exactly 1 s, and nothing to play out of order.
   Finding the swings, skipping every long wait, and keeping the 2 s where a loop starts again are
   only tested.
+- **The number of drops to draw for part of a spill** is its share of 40, rounded up, or the true
+  count if the spill has 40 or fewer. Where those drops are drawn is only tested.
 - **The program changes a file only by saving the picture,** and only after it has checked that file.
   Which files pass the check is only tested. A file that another program writes between the check
   and the save would be replaced.
-- **The log stays off standard output when the picture is sent there.** Which names count as standard
-  output, and that the picture and the log each arrive whole, are only tested.
+- **The log stays off standard output when the picture is sent there.** Which paths count as
+  standard output, and that the picture and the log each arrive whole, are only tested.
 
-The proofs cover the working out, and not what comes before or after it. Reading the plan's numbers,
-writing the log and drawing the picture are only tested. It isn't proved that the program always
-finishes, or that it never crashes.
+The proofs cover the working out, and little that comes before or after it. Reading the plan's
+numbers, writing the log and drawing the picture are only tested. It isn't proved that the program
+always finishes, or that it never crashes.
 
 The limits on lengths, times, rates and capacities, and that a bucket is above the basin, are
 checked as the plan is read. That it uses no files but `PLAN` and `SVG` is checked as it runs.
@@ -206,12 +208,16 @@ widths, for their first few seconds or their first cycle. That covers:
 - the water, the cycle, the log, the rhythms and the picture again with spouts that open late, and
   that no drop is drawn on a shut spout
 
-Other generated tests check that a spill is drawn whole and in proportion however it's split, that the loop shows the
-same drops as playing straight on would, at any scale, and that a swinging bucket stays on the page.
-Nozzles and buckets are put in the way of a swing as it's drawn, to check that each gets a warning.
-Generated titles and names are measured by the letter widths of the DejaVu and Liberation fonts, to
-check that they're on the page, at the right size, clear of the score's marks, and outlined in
-front of the sculpture. Generated plans are also written out and read back, with each kind of line break, and the picture is aimed at files with generated contents. The
-plan's other mistakes, the options, the rest of the picture, and saving it through links, pipes and
-devices are tested by examples. So is that `opens 0s` gives the same log and picture as leaving it
-out. No test plays the picture in a real browser.
+Other generated tests check that:
+- a spill is drawn whole and in proportion, however it's split
+- the loop shows the same drops as playing straight on would, at any scale
+- a swinging bucket stays on the page, and a nozzle or a bucket that's in its way gets a warning
+- titles and names are on the page, at the right size and clear of the score's marks, as measured by
+  the letter widths of the DejaVu and Liberation fonts
+- names are drawn in front of the sculpture, with an outline that contrasts with them
+- a plan that's written out is read back the same, and one with an odd line break is refused
+- the picture replaces only the files that it may, whatever they hold
+
+The plan's other mistakes, the options, the rest of the picture, and saving it through links, pipes
+and devices are tested by examples. So is that `opens 0s` gives the same log and picture as leaving
+it out. No test plays the picture in a real browser.
