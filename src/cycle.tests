@@ -1,7 +1,7 @@
 import ./jumbles { checked_seeds, jumble, staggered }
 import ./model { Model, Scene }
 import ./plan { Opening, Plan }
-import ./samples { Sketch, bucket, plan_of, spout }
+import ./samples { Sketch, bucket, one_cup, out_of_step, plan_of, spout }
 
 // A cycle's start and period.
 fn found(take plan: Plan, search_ms: Int) -> (Int, Int)? {
@@ -24,12 +24,10 @@ test "a lone spout repeats from when a drop would have cleared the air" {
   expect found(plan_of([spout(0, 100)], []), 60_000) == (452, 1000)
 }
 
-test "a missed drip makes the period longer" {
-  expect found(plan_of([spout(0, 100)], [bucket(0, 50)]), 60_000) == (503, 4000)
-}
+test "a missed drip makes the period longer" { expect found(one_cup(), 60_000) == (503, 4000) }
 
 test "buckets that repeat aren't a cycle while a spout that misses them is out of step" {
-  plan = plan_of([spout(0, 100), spout(90, 100, ms: 1001)], [bucket(0, 50)])
+  plan = out_of_step()
   expect found(plan, 3_600_000) is none
   expect found(plan, 4_005_000) == (503, 4_004_000)
 }

@@ -4,12 +4,10 @@ import server/scenarios {
   CommandResult, check_all_or_nothing, main_host, read_file, read_file_bytes, run_command,
   start_command, write_file,
 }
-import ./samples { courtyard, large_spill, life_size, over_a_trough }
-
-const one_cup = "spout tap at 0 100 drips 1/s\nbucket cup at 0 50 holds 3 pours right\n"
+import ./samples { courtyard, plan_text }
 
 fn with_tool(scene: fn()) {
-  scenarios.run(main, autostart: false, files: [("cup.txt", one_cup)], scene)
+  scenarios.run(main, autostart: false, files: [("cup.txt", plan_text("one_cup"))], scene)
 }
 
 test "a plan in a file or on standard input gives the log" with scenarios {
@@ -18,7 +16,7 @@ test "a plan in a file or on standard input gives the log" with scenarios {
     expect result.exit_code == 0 and result.stderr == ""
     expect result.stdout.contains("3.303   3.703    4.503  cup")
     expect result.stdout.contains("Cycle: from 0.503 s on, everything repeats every 4 s.")
-    expect run_command("-", input: one_cup) == result
+    expect run_command("-", input: plan_text("one_cup")) == result
   })
 }
 
@@ -76,15 +74,15 @@ test "the picture is saved, but never over the plan" with scenarios {
       and svg.starts_with("<svg")
       and svg.ends_with("</svg>\n")
     expect run_command("cup.txt ./cup.txt") == refusal("./cup.txt")
-    expect read_file("cup.txt") == one_cup
+    expect read_file("cup.txt") == plan_text("one_cup")
     expect run_command("cup.txt missing/cup.svg").exit_code == 3
   })
 }
 
 test "the picture isn't saved over a plan that came by standard input" with scenarios {
   with_tool(() => {
-    expect run_command("- cup.txt", input: one_cup) == refusal("cup.txt")
-    expect read_file("cup.txt") == one_cup
+    expect run_command("- cup.txt", input: plan_text("one_cup")) == refusal("cup.txt")
+    expect read_file("cup.txt") == plan_text("one_cup")
   })
 }
 
@@ -114,7 +112,7 @@ const openings: List<Text> = [
   " <svg",
   "\u{feff}<svg",
   "<?xml version=\"1.0\"?>\n<svg",
-  one_cup,
+  plan_text("one_cup"),
 ]
 
 test "only an empty file or a picture is replaced, whatever its name" (rest: List<u8>)
@@ -163,7 +161,7 @@ test "one draft's picture replaces another's" with scenarios {
   })
 }
 
-const courtyard_log = """
+const long_names_log = """
   Courtyard shishi-odoshi for the walled garden, third draft with the copper trough
 
   What lies below, and the time to fall there:
@@ -194,8 +192,8 @@ const courtyard_log = """
 
 test "long names are whole in the log too" with scenarios {
   with_tool(() => {
-    expect run_command("- courtyard.svg", input: courtyard)
-      == CommandResult { exit_code: 0, stdout: courtyard_log }
+    expect run_command("- long_names.svg", input: plan_text("long_names"))
+      == CommandResult { exit_code: 0, stdout: long_names_log }
   })
 }
 
@@ -340,7 +338,7 @@ test "the search and the rhythm go to the end of what's shown" with scenarios {
 }
 
 test "a life-size sculpture is shown from just before its trough tips" with scenarios {
-  expect_log("- courtyard.svg --from 35m --show 1m", life_size, """
+  expect_log("- courtyard.svg --from 35m --show 1m", courtyard, """
     Courtyard shishi-odoshi
 
     What lies below, and the time to fall there:
@@ -370,14 +368,8 @@ test "a life-size sculpture is shown from just before its trough tips" with scen
     """)
 }
 
-const slow_cup = """
-  title Slow cup
-  spout tap at 0 100 drips 1/s
-  bucket cup at 0 50 holds 30 pours right
-  """
-
 test "a slow cup's wait is skipped" with scenarios {
-  expect_log("- slow.svg --skip-waits", slow_cup, """
+  expect_log("- slow.svg --skip-waits", plan_text("slow_cup"), """
     Slow cup
 
     What lies below, and the time to fall there:
@@ -402,7 +394,7 @@ test "a slow cup's wait is skipped" with scenarios {
 }
 
 test "a wait of just 1 s isn't skipped" with scenarios {
-  expect_log("- --from 27.303s --show 2s --skip-waits", slow_cup, """
+  expect_log("- --from 27.303s --show 2s --skip-waits", plan_text("slow_cup"), """
     Slow cup
 
     What lies below, and the time to fall there:
@@ -426,7 +418,7 @@ test "a wait of just 1 s isn't skipped" with scenarios {
 }
 
 test "two hours of a life-size sculpture play in six minutes" with scenarios {
-  expect_log("- courtyard.svg --show 2h --skip-waits --rhythm", life_size, """
+  expect_log("- courtyard.svg --show 2h --skip-waits --rhythm", courtyard, """
     Courtyard shishi-odoshi
 
     What lies below, and the time to fall there:
@@ -666,7 +658,7 @@ test "a late tap keeps to a rate that isn't whole milliseconds" with scenarios {
 }
 
 test "the options count from 0 when a tap opens later" with scenarios {
-  plan = life_size.replace("173/min", "173/min opens 2.5min")
+  plan = courtyard.replace("173/min", "173/min opens 2.5min")
   expect_log("- courtyard.svg --from 2m --show 10m --search 2h --skip-waits --rhythm", plan, """
     Courtyard shishi-odoshi
 
@@ -872,7 +864,7 @@ test "a comment that hides a line break is a mistake in the plan, with its line"
 }
 
 test "a large spill that's nearly all caught is in the log" with scenarios {
-  expect_log("- spill.svg", large_spill, """
+  expect_log("- spill.svg", plan_text("large_spill"), """
     Tipping buckets
 
     What lies below, and the time to fall there:
@@ -898,7 +890,7 @@ test "a large spill that's nearly all caught is in the log" with scenarios {
 }
 
 test "a cup just over a trough gets a warning" with scenarios {
-  expect_log("- hidden.svg", over_a_trough, """
+  expect_log("- hidden.svg", plan_text("over_a_trough"), """
     Tipping buckets
 
     What lies below, and the time to fall there:

@@ -7,17 +7,15 @@ import ./player { value_at }
 import ./proofreader { Writing, cut_off, hard_to_read, names_in_front, writings }
 import ./reader
 import ./samples {
-  LateSketch, Sketch, SlowSketch, bucket, close_spouts, courtyard, large_spill, life_size,
-  over_a_trough, plan_of, spout,
+  LateSketch, Sketch, SlowSketch, StartMs, bucket, courtyard, never_repeating, one_cup, plan_of,
+  sample, spout,
 }
 import ./tip_log
 import ./viewer { DrawnBucket, Picture }
 
-fn one_cup() -> Plan { plan_of([spout(0, 100)], [bucket(0, 50, pours: :left)]) }
-
 test "parts are drawn to scale, facing the way that they pour" {
   // A metre is 600 pixels here.
-  svg = draw(Study(one_cup(), 60_000, 60_000))
+  svg = draw(Study(one_cup(pours: :left), 60_000, 60_000))
   expect svg.contains("<g transform=\"translate(380 130)\">\n<path class=\"pipe\"")
   expect svg.contains("<g transform=\"translate(380 430)\">\n<g transform=\"scale(-1.2 1.2)\">")
 }
@@ -31,7 +29,7 @@ test "the caption says whether there's a cycle" {
 }
 
 test "a guide runs from each spout and lip to the first thing under it" {
-  svg = draw(Study(one_cup(), 1000, 1000))
+  svg = draw(Study(one_cup(pours: :left), 1000, 1000))
   expect svg.contains("d='M380 130V400'") and svg.contains("d='M320 460V730'")
 }
 
@@ -274,19 +272,17 @@ test "an irregular sculpture's picture plays what the model does" (seed: u32) {
   expect_picture_of_model(jumble(seed))
 }
 
-type Start = Int where 1 <= it <= 3000
-
-test "a picture that starts later plays what the model does" (sketch: Sketch, from_ms: Start) {
+test "a picture that starts later plays what the model does" (sketch: Sketch, from_ms: StartMs) {
   expect_picture_of_model(sketch.plan(), from_ms)
 }
 
-test "an irregular sculpture's picture can start later too" (seed: u32, from_ms: Start) {
+test "an irregular sculpture's picture can start later too" (seed: u32, from_ms: StartMs) {
   expect_picture_of_model(jumble(seed), from_ms)
 }
 
 test "with spouts that open late, the picture plays what the model does" (
   seed: u32,
-  from_ms: Start?,
+  from_ms: StartMs?,
 ) {
   expect_picture_of_model(staggered(seed), from_ms else 0)
 }
@@ -308,16 +304,17 @@ test "a spout that's shut throughout is drawn and named, with no drop" {
 
 test "a picture opens in the midst of a drip, a tip, a spill or a return" {
   from_ms = each(3000, 3303, 3703, 4006, 4503, 131_303) + each(-1, 0, 1)
-  expect_picture_of_model(one_cup(), from_ms)
+  expect_picture_of_model(one_cup(pours: :left), from_ms)
 }
 
 test "without a whole period, the picture starts again from its own start" {
-  svg = draw(Study(one_cup(), 1000, 60_000, from_ms: 63_500))
+  plan = one_cup(pours: :left)
+  svg = draw(Study(plan, 1000, 60_000, from_ms: 63_500))
   expect svg.contains("on. This shows from 1 min 3.5 s to 1 min 4.5 s, and then starts again.<")
 
-  var model = Model(one_cup())
+  var model = Model(plan)
   model.run_to(63_500)
-  expect_scene(Picture(svg), model, View(one_cup()), time: each(0, 1000, 5000))
+  expect_scene(Picture(svg), model, View(plan), time: each(0, 1000, 5000))
 }
 
 test "a drop that lands as the cycle ends still ripples the basin" {
@@ -333,7 +330,7 @@ test "a spill that a bucket will catch half of is drawn whole" {
 
 test "of a large spill that's nearly all caught, just two drops are drawn going on" {
   // The spill leaves the lip at 200.612 s, and reaches the pail 0.305 s later.
-  plan = reader.read_plan(large_spill)
+  plan = sample("large_spill")
   (picture, view) = (Picture(draw(Study(plan, 300_000, 1))), View(plan))
   lip = Spot { x: view.x(plan.buckets[0].lip().x), y: view.y(plan.buckets[0].lip().height) }
   expect [200, 450].map(
@@ -374,7 +371,7 @@ type Scores = Int where 1 <= it <= 160
 
 test "a spill is drawn going where its water went, in proportion" (
   holds: [Scores; 3],
-  from_ms: Start?,
+  from_ms: StartMs?,
 ) {
   buckets = [bucket(0, 85, holds[0]), bucket(15, 55, holds[1]), bucket(12, 25, holds[2])]
   (plan, start) = (plan_of([spout(0, 100, ms: 5)], buckets), from_ms else 0)
@@ -432,7 +429,7 @@ test "at any scale, the loop shows the drops that playing straight on would" (
 test "at any scale, a later start shows the drops that starting from 0 would" (
   sketch: Sketch,
   doublings: Doublings,
-  from_ms: Start,
+  from_ms: StartMs,
 ) {
   var plan = sketch.plan()
   plan.buckets.push(bucket(100 << doublings, 50))
@@ -582,8 +579,8 @@ test "a drop that's caught is seen down to a wall, or nearly to the floor" {
   expect gaps.all(gap => gap > -0.01) and gaps.any(gap => gap < 0.01)
 }
 
-test "the courtyard's long title and names are on the page" {
-  svg = draw(Study(reader.read_plan(courtyard), 300_000, 1))
+test "a long title and long names are on the page" {
+  svg = draw(Study(sample("long_names"), 300_000, 1))
   expect cut_off(svg) == []
   expect writings(svg).count(writing => writing.text.contains("_left_bamboo_cup")) == 4
 }
@@ -648,10 +645,9 @@ test "any title and names are whole and on the page, at full size up to 30 lette
 }
 
 test "a name is in front of the trough below it, and of the next spout's pipe" {
-  expect names_in_front(draw(Study(reader.read_plan(over_a_trough), 300_000, 1)))
+  expect names_in_front(draw(Study(sample("over_a_trough"), 300_000, 1)))
     == ["tap", "cup · 5", "trough · 100"]
-  expect names_in_front(draw(Study(reader.read_plan(close_spouts), 300_000, 1)))
-    == ["north_wall", "east"]
+  expect names_in_front(draw(Study(sample("close_spouts"), 300_000, 1))) == ["north_wall", "east"]
 }
 
 fn expect_names_clear(study: Study) {
@@ -699,10 +695,8 @@ test "the score's names are clear of its marks, which keep to the axis and the p
 }
 
 test "however long the times, the caption is on the page and the ticks are apart" {
-  // These two spouts never repeat in a time that can be shown.
-  slow = [spout(0, 100, ms: 86_399_999_999), spout(50, 100, ms: 86_399_999_998)]
   name = each("cup", "great_copper_trough_by_the_gate", "水".repeat(30))
-  plan = plan_of(slow, [Bucket { ..bucket(100, 50), name }])
+  plan = never_repeating([Bucket { ..bucket(100, 50), name }])
   svg = draw(Study(plan, each(105_000, 12_599_999, 86_399_999, 3_600_000 * 630_000_000), 1))
   expect cut_off(svg) == []
   ticks = writings(svg).filter(writing => writing.class == "tick")
@@ -712,9 +706,8 @@ test "however long the times, the caption is on the page and the ticks are apart
 
 test "however late the start, the caption is on the page and the ticks are apart" (seed: u32) {
   var rng = random.new(seed)
-  slow = [spout(0, 100, ms: 86_399_999_999), spout(50, 100, ms: 86_399_999_998)]
   name = each("cup", "水".repeat(30))
-  plan = plan_of(slow, [Bucket { ..bucket(100, 50), name }])
+  plan = never_repeating([Bucket { ..bucket(100, 50), name }])
   (from_ms, show_ms) = (1 + rng.below(1 << rng.below(44)), 1 + rng.below(1 << rng.below(30)))
   svg = draw(Study(plan, show_ms, 1, from_ms))
   expect cut_off(svg) == []
@@ -808,7 +801,7 @@ type Seconds = Int where 1 <= it <= 20
 test "with waits skipped, the rest plays what the model does, in later loops too" (
   slow: SlowSketch,
   seconds: Seconds,
-  later: Start?,
+  later: StartMs?,
 ) {
   expect_skipping_picture(slow.plan(), 1000 * seconds, 5 * (later else 0))
 }
@@ -816,7 +809,7 @@ test "with waits skipped, the rest plays what the model does, in later loops too
 test "with waits skipped and spouts that open late, the rest plays what the model does" (
   late: LateSketch,
   seconds: Seconds,
-  later: Start?,
+  later: StartMs?,
 ) {
   expect_skipping_picture(late.plan(), 1000 * seconds, 2 * (later else 0))
 }
@@ -850,7 +843,7 @@ test "skipped drips take no room" {
   })
 
   expect sizes[0] == sizes[1]
-  expect draw(skipping(reader.read_plan(life_size), 7_200_000)).size < 1_000_000
+  expect draw(skipping(reader.read_plan(courtyard), 7_200_000)).size < 1_000_000
 }
 
 test "nor do the drops that are falling as one skip meets another, or as the picture ends" {
@@ -864,8 +857,7 @@ test "nor do the drops that are falling as one skip meets another, or as the pic
 test "the caption says that waits are skipped, and the longest sign is on the page" {
   expect draw(skipping(one_cup(), 60_000)).contains("from 0.503 s on. Long waits are skipped.<")
 
-  slow = [spout(0, 100, ms: 86_399_999_999), spout(50, 100, ms: 86_399_999_998)]
-  svg = draw(skipping(plan_of(slow, []), 7_199_999_999_999, from_ms: 1))
+  svg = draw(skipping(never_repeating([]), 7_199_999_999_999, from_ms: 1))
   expect svg.contains("and then starts again. Long waits are skipped.<")
   expect svg.contains(">Skipping 1999999 h 59 min 59.999 s<") and cut_off(svg) == []
 }

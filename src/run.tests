@@ -2,7 +2,7 @@ import ./plan { Plan }
 import ./jumbles { checked_seeds, jumble, staggered }
 import ./model { Cup, Model, Tip }
 import ./reader
-import ./samples { Sketch, bucket, plan_of, spout }
+import ./samples { Sketch, bucket, one_cup, plan_of, spout }
 
 fn run_of(take plan: Plan) -> Run { Run(Frozen.of(Layout(plan))) }
 
@@ -18,7 +18,7 @@ fn tips_until(edit run: Run, end: Int) -> List<(Int, Size)> {
 
 test "a bucket misses the drip that falls while it swings" {
   // Drops land 303 ms after each second. The fourth and the eighth come during a swing of 1.2 s.
-  var run = run_of(plan_of([spout(0, 100)], [bucket(0, 50)]))
+  var run = run_of(one_cup())
   expect tips_until(edit run, 9000) == [(3303, 0), (7303, 0)]
   expect run.dripped == 9 and run.in_basin == 8
   expect run.state.air == [Parcel { source: :spout(0), drops: 1 }]

@@ -1,5 +1,42 @@
-// Short ways for tests to describe a sculpture. Lengths are in whole centimetres.
+// The sculptures that tests share, and short ways to describe others. Lengths are in whole
+// centimetres.
 import ./plan { Bucket, Direction, Plan, Rate, Spout, micrometres_per_cm }
+import ./reader
+
+const plan_files: [(Str, Str)] = embed "plans/"
+
+// The text of a plan in the folder plans/.
+pub fn plan_text(name: Str) -> Text {
+  file = plan_files.first_where(((path, _)) => path == "{name}.txt") else panic("no plan {name}")
+  file.1
+}
+
+pub fn sample(name: Str) -> Plan {
+  reader.read_plan(plan_text(name)) catch _ { panic("{name} is wrong") }
+}
+
+// It's life-size. Its cups hold thousands of drops, so its tips are minutes apart.
+pub const courtyard: Str = embed "../examples/courtyard.txt"
+
+// It tips at 3.303 s and is back at 4.503 s. It repeats every 4 s from 0.503 s.
+pub fn one_cup(pours: Direction = :right) -> Plan {
+  var plan = sample("one_cup")
+  plan.buckets[0].pours = pours
+  plan
+}
+
+// It tips at 30.303 s and is back at 31.503 s. It repeats every 31 s from 0.503 s.
+pub fn slow_cup() -> Plan { sample("slow_cup") }
+
+// The one cup, and a second spout that misses it. They take over an hour to come back into step.
+pub fn out_of_step() -> Plan {
+  plan_of([spout(0, 100), spout(90, 100, ms: 1001)], [bucket(0, 50)])
+}
+
+// These two spouts never repeat in a time that can be shown.
+pub fn never_repeating(take buckets: List<Bucket>) -> Plan {
+  plan_of([spout(0, 100, ms: 86_399_999_999), spout(50, 100, ms: 86_399_999_998)], buckets)
+}
 
 pub fn spout(x: Int, height: Int, drops: Int = 1, ms: Int = 1000, opens_ms: Int = 0) -> Spout {
   Spout {
@@ -62,27 +99,8 @@ pub fn Sketch.plan(self) -> Plan {
   plan_of(spouts, buckets)
 }
 
-// A plan with a long title and long names.
-pub const courtyard = """
-  title Courtyard shishi-odoshi for the walled garden, third draft with the copper trough
-  spout north_wall_bamboo_pipe at 0 100 drips 2/s
-  spout south_wall_lion_head at 150 100 drips 1/s
-  bucket upper_left_bamboo_cup at 0 70 holds 3 pours right width 12
-  bucket lower_left_bamboo_cup at 8 40 holds 6 pours right width 12
-  bucket great_copper_trough_by_the_gate at 150 60 holds 4 pours left width 20
-  """
-
-// Its cups hold thousands of drops, so its tips are minutes apart.
-pub const life_size = """
-  title Courtyard shishi-odoshi
-  # 20 drops to the ml: cups of 50 ml, 150 ml, 500 ml
-  spout tap at 0 150 drips 4.3/s
-  spout side at 30 150 drips 173/min
-  bucket cup at 0 125 holds 1000 pours right width 12
-  bucket ladle at 30 125 holds 800 pours left width 12
-  bucket pail at 15 90 holds 3000 pours left width 26 tip 0.7s return 1.4s
-  bucket great_copper_trough at -5 45 holds 10000 pours right width 40 tip 1s return 2s
-  """
+// A time for `--from`, in the first few swings of a Sketch or a jumble.
+pub type StartMs = Int where 1 <= it <= 3000
 
 // Sculptures with seconds between their tips, so that there are waits of every length to skip.
 pub data SlowSketch { sketch: Sketch, beat: Few, sizes: [Few; 4], slow_return: Few }
@@ -98,7 +116,10 @@ pub fn SlowSketch.plan(self) -> Plan {
   plan
 }
 
-// The same, with spouts that may be shut for some seconds.
+// A time for `--from`, in the first few swings of a SlowSketch.
+pub type SlowStartMs = Int where 0 <= it <= 20_000
+
+// A SlowSketch with spouts that may be shut for some seconds.
 pub type ShutMs = Int where 0 <= it <= 8000
 pub data LateSketch { slow: SlowSketch, opens_ms: [ShutMs; 2] }
 
@@ -107,23 +128,3 @@ pub fn LateSketch.plan(self) -> Plan {
   for index in 0..plan.spouts.size { plan.spouts[index].opens_ms = @opens_ms[index] }
   plan
 }
-
-// The pail catches 958 of the cup's 1,000 drops.
-pub const large_spill = """
-  spout tap at 0 150 drips 5/s
-  bucket cup at 0 125 holds 1000 pours right width 12
-  bucket pail at 10 70 holds 960 pours right width 26
-  """
-
-// The cup's name is where the trough is.
-pub const over_a_trough = """
-  spout tap at 0 200 drips 2/s
-  bucket cup at 0 150 holds 5 pours right
-  bucket trough at 5 133 holds 100 pours right width 40
-  """
-
-// The first spout's name is where the second's pipe is.
-pub const close_spouts = """
-  spout north_wall at 0 150 drips 2/s
-  spout east at 15 150 drips 1/s
-  """

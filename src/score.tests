@@ -1,15 +1,15 @@
-import ./samples { bucket, plan_of, spout }
+import ./samples { bucket, one_cup, out_of_step, plan_of, spout }
 
 test "each swing is marked where it falls in time" {
-  // A spout that's out of step means that there's no cycle. A second is then 60 pixels.
-  plan = plan_of([spout(0, 100), spout(90, 100, ms: 1001)], [bucket(0, 50)])
+  // With no cycle, a second is 60 pixels.
+  plan = out_of_step()
   score = draw(Study(plan, 10_400, 1), 0.0).into_text()
   expect score.contains("d=\"M198.18 0h72M438.18 0h72\"")
   expect not score.contains("one cycle")
 }
 
 test "a cycle is bracketed from its start" {
-  score = draw(Study(plan_of([spout(0, 100)], [bucket(0, 50)]), 60_000, 1), 0.0).into_text()
+  score = draw(Study(one_cup(), 60_000, 1), 0.0).into_text()
   expect score.contains("<path class=\"bracket\" d=\"M69.7 -3v-5H624v5\"/>")
 }
 
@@ -31,7 +31,7 @@ test "many rows share the height of a few" {
 }
 
 test "a later score spans what's shown, and its axis counts from 0" {
-  plan = plan_of([spout(0, 100), spout(90, 100, ms: 1001)], [bucket(0, 50)])
+  plan = out_of_step()
   score = draw(Study(plan, 10_400, 1, from_ms: 63_500), 0.0).into_text()
   expect score.contains("x=\"30\" y=\"33\">1 min 4 s<")
   expect score.contains("x=\"510\" y=\"33\">1 min 12 s<") and score.count("class=\"tick\"") == 5

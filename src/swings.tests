@@ -1,9 +1,9 @@
 import ./model { Model }
 import ./player { value_at }
-import ./samples { Sketch, bucket, plan_of, spout }
+import ./samples { Sketch, one_cup }
 
 test "a bucket is at full tilt when it spills, however many loops have played" {
-  study = Study(plan_of([spout(0, 100)], [bucket(0, 50)]), 60_000, 60_000)
+  study = Study(one_cup(), 60_000, 60_000)
   tilt = record(study)[0].tilt.animate(:angle, study.playback).into_text()
   later = 4000 * each(0, 1, 1000)
   expect [3303, 3503, 3703, 4503].map(at => value_at(tilt, later + at).round())

@@ -1,13 +1,11 @@
 import ./jumbles { jumble, staggered }
 import ./model { Drop, Model, colliding_pairs, lip_of }
 import ./plan { Bucket }
-import ./samples { Sketch, bucket, plan_of, spout }
+import ./samples { Sketch, StartMs, one_cup, out_of_step, plan_of, slow_cup, spout }
 
-fn one_cup() -> Plan { plan_of([spout(0, 100)], [bucket(0, 50)]) }
-
-test "the log ends with the first cycle" {
+test "the log lists the tips up to the end of the first cycle, and then its totals" {
   expect write(Study(one_cup(), 60_000, 60_000)) == """
-    Sample
+    Tipping buckets
 
     What lies below, and the time to fall there:
     spout tap   cup (0.303 s), then the basin (0.452 s)
@@ -36,7 +34,7 @@ test "a cycle that's too long to show is still noted" {
 }
 
 test "with no cycle, the log says how far it searched" {
-  plan = plan_of([spout(0, 100), spout(90, 100, ms: 1001)], [bucket(0, 50)])
+  plan = out_of_step()
   expect write(Study(plan, 9000, 60_000)).ends_with("""
     No cycle: the whole state doesn't recur in the first 1 min.
 
@@ -178,28 +176,26 @@ test "the rhythm comes after the totals, unless there are no buckets" {
 }
 
 test "with no cycle, a gap that ends after the search isn't counted" {
-  plan = plan_of([spout(0, 100), spout(90, 100, ms: 1001)], [bucket(0, 50)])
+  plan = out_of_step()
   (search_ms, row) =
     each((3302, "cup - - - -"), (7302, "cup 3.303 - - -"), (7303, "cup 3.303 4.000 4.000 4.000"))
   log = write(Study(plan, 1000, search_ms), has_rhythm: true)
   expect rows_under(log, "Rhythm in the first {in_seconds(search_ms)} s,")[0].join(" ") == row
 }
 
-test "the last line gives the time to play, after the rhythm" {
-  var study = Study(plan_of([spout(0, 100)], [bucket(0, 50, capacity: 30)]), 60_000, 60_000)
+test "the time to play comes after the rhythm" {
+  var study = Study(slow_cup(), 60_000, 60_000)
   unskipped = write(study, has_rhythm: true)
   study.skip_waits()
   expect write(study, has_rhythm: true)
     == "{unskipped}\nWith 1 wait skipped, this plays in 6.703 s.\n"
 }
 
-type Start = Int where 1 <= it <= 3000
-
-test "a log that starts later is the model's" (seed: u32, from_ms: Start) {
+test "a log that starts later is the model's" (seed: u32, from_ms: StartMs) {
   expect_model_log(jumble(seed), from_ms)
 }
 
-test "with spouts that open late, the log is the model's" (seed: u32, from_ms: Start?) {
+test "with spouts that open late, the log is the model's" (seed: u32, from_ms: StartMs?) {
   expect_model_log(staggered(seed), from_ms else 0)
 }
 

@@ -1,6 +1,6 @@
 import ./model { skipped_waits }
 import ./plan { Plan }
-import ./samples { SlowSketch, bucket, plan_of, spout }
+import ./samples { SlowSketch, SlowStartMs, bucket, plan_of, slow_cup, spout }
 import ./study { Study }
 
 fn playback_of(take plan: Plan, from_ms: Int, show_ms: Int) -> Playback {
@@ -12,9 +12,6 @@ fn playback_of(take plan: Plan, from_ms: Int, show_ms: Int) -> Playback {
 fn skips(take plan: Plan, from_ms: Int, show_ms: Int) -> List<(Int, Int)> {
   playback_of(plan, from_ms, show_ms).skips.map(skip => (skip.start, skip.end))
 }
-
-// It tips at 30.303 s and is back at 31.503 s. It repeats every 31 s from 0.503 s.
-fn slow_cup() -> Plan { plan_of([spout(0, 100)], [bucket(0, 50, capacity: 30)]) }
 
 test "a loop's start is busy if the repeat before it ends busy" {
   expect skips(slow_cup(), 0, 60_000) == [(2503, 28_303)]
@@ -48,12 +45,11 @@ test "a swing from before the cycle keeps the loop's start busy" {
     == [(6200, 10_200)]
 }
 
-type Start = Int where 0 <= it <= 20_000
 type Length = Int where 1 <= it <= 30
 
 test "the skips are the model's, and each takes a second" (
   slow: SlowSketch,
-  from_ms: Start,
+  from_ms: SlowStartMs,
   seconds: Length,
 ) {
   var study = Study(slow.plan(), 1000 * seconds, 1, from_ms)

@@ -1,10 +1,10 @@
 import ./model { Model }
 import ./plan { Plan }
 import ./player { value_at }
-import ./samples { Sketch, bucket, plan_of, spout }
+import ./samples { Sketch, bucket, one_cup, plan_of, spout }
 
 test "what a bucket catches and what it misses are drawn as separate streams" {
-  plan = plan_of([spout(0, 100)], [bucket(0, 50)])
+  plan = one_cup()
   recording = record(Study(plan, 60_000, 60_000), View(plan))
   expect recording.streams.keys() == [
     Stream { source: :spout(0), target: :bucket(0), drops: 1 },

@@ -13,7 +13,7 @@ grep -qF "begin='2184ms' dur='160000ms' repeatCount='indefinite'" cascade.svg
 grep -qxF "No cycle: the whole state doesn't recur in the first 24 h." log
 grep -qF "begin='0ms' dur='300000ms' repeatCount='indefinite'" drift.svg
 
-# Their text fits, so none of it is moved or shrunk.
+# This pins both pictures, byte for byte. Any change to how they're drawn needs a new checksum.
 [ "$(cat cascade.svg drift.svg | cksum)" = '856334398 569224' ]
 
 # Two cups take turns, even if the second tap opens a day later.

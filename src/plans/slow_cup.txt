@@ -1,0 +1,3 @@
+title Slow cup
+spout tap at 0 100 drips 1/s
+bucket cup at 0 50 holds 30 pours right
