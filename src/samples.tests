@@ -28,6 +28,17 @@ pub fn one_cup(pours: Direction = :right) -> Plan {
 // It tips at 30.303 s and is back at 31.503 s. It repeats every 31 s from 0.503 s.
 pub fn slow_cup() -> Plan { sample("slow_cup") }
 
+// Two like cups under like taps. `east` and `crane` go at the ends of those two lines.
+pub fn turns(east: Str, crane: Str = "") -> Text {
+  """
+    title Taking turns
+    spout west at -30 100 drips 2/s
+    spout east at 30 100 drips 2/s {east}
+    bucket heron at -30 70 holds 10 pours right
+    bucket crane at 30 70 holds 10 pours left {crane}
+    """
+}
+
 // The one cup, and a second spout that misses it. They take over an hour to come back into step.
 pub fn out_of_step() -> Plan {
   plan_of([spout(0, 100), spout(90, 100, ms: 1001)], [bucket(0, 50)])
