@@ -27,6 +27,25 @@ test "a large spill that's nearly all caught is in the log" with scenarios {
   expect_log("- spill.svg", plan_text("large_spill"), "large_spill")
 }
 
+test "a plan that's pasted from an editor is read, and # ends even a title" with scenarios {
+  plan = "\u{feff}# Pasted from an editor\r\ntitle\tNo.   #2 fountain\r\n\r\n"
+    + "bucket cup pours left holds 2 at 0 50\r\nspout\ttap drips 3/7s at 0 100"
+  expect_log("-", plan, "pasted")
+}
+
+test "a drip along a rim misses, and one just inside it is caught" with scenarios {
+  expect_log("-", plan_text("along_the_rim"), "along_the_rim")
+}
+
+test "a bucket that's back just in time tips twice as often as one that's 1 ms late"
+    with scenarios {
+  expect_log("- --rhythm", plan_text("back_in_time"), "back_in_time")
+}
+
+test "of two drops that reach a cup at once, the later to drip falls on" with scenarios {
+  expect_log("-", plan_text("two_at_once"), "two_at_once")
+}
+
 // A later start, and the rhythm.
 
 test "an hour in, one period is shown" with scenarios {
@@ -85,6 +104,10 @@ test "a late tap has given nothing until its first drop has formed" with scenari
 
 test "a late tap keeps to a rate that isn't whole milliseconds" with scenarios {
   expect_log("-", plan_text("two_taps"), "two_taps")
+}
+
+test "there's no cycle while a tap is still shut, and its bucket has no rhythm" with scenarios {
+  expect_log("- --show 9s --search 1m --rhythm", plan_text("still_shut"), "still_shut")
 }
 
 test "the options count from 0 when a tap opens later" with scenarios {

@@ -69,6 +69,20 @@ test "each failure has its message and exit code" with scenarios {
   })
 }
 
+test "buckets that touch, or a width that's too fine, are mistakes in the plan" with scenarios {
+  with_tool(() => {
+    touching = plan_text("one_cup") + "bucket pail at 20 40 holds 9 pours left\n"
+    expect run_command("-", input: touching)
+      == CommandResult { exit_code: 1, stderr: "buckets: line 3: pail touches cup\n" }
+
+    too_fine = plan_text("one_cup").replace("right", "right width 12.25")
+    expect run_command("-", input: too_fine) == CommandResult {
+      exit_code: 1,
+      stderr: "buckets: line 2: `width` takes cm to one decimal place, from 1 mm to 10 km\n",
+    }
+  })
+}
+
 test "the picture is saved, but never over the plan" with scenarios {
   with_tool(() => {
     expect run_command("cup.txt cup.svg") == run_command("cup.txt")
