@@ -2,7 +2,10 @@
 // shares only the plan's types with the real code.
 import ./plan { Bucket, Plan }
 
-pub data Drop { source: Int, x: Int, from_height: Int, age: Int }
+// Where water fell from, by its position in the plan's list of spouts or buckets.
+pub type Origin = spout(Int) | lip(Int)
+
+pub data Drop { source: Origin, x: Int, from_height: Int, age: Int }
 
 // `tipped_for` is how long ago the bucket tipped, if it hasn't swung back yet.
 pub data Cup { water: Int, tipped_for: Int? }
@@ -13,7 +16,7 @@ pub data Scene { shut_for: List<Int>, spout_phases: List<Int>, cups: List<Cup>, 
 pub data Tip { at: Int, bucket: Int }
 
 // Water from one source reaching the basin.
-pub data Splash { at: Int, source: Int, x: Int }
+pub data Splash { at: Int, source: Origin, x: Int }
 
 pub data Model {
   plan: Plan,
@@ -56,7 +59,12 @@ pub fn Model.tick(edit self) {
     open = @now - spout.opens_ms
     @scene.spout_phases[index] = open * spout.rate.drops % spout.rate.ms
     if open * spout.rate.drops / spout.rate.ms > (open - 1) * spout.rate.drops / spout.rate.ms {
-      @scene.drops.push(Drop { source: index, x: spout.x, from_height: spout.height, age: 0 })
+      @scene.drops.push(Drop {
+        source: :spout(index),
+        x: spout.x,
+        from_height: spout.height,
+        age: 0,
+      })
     }
   }
 
@@ -78,7 +86,7 @@ fn Model.swing_buckets(edit self) {
 
     (x, from_height) = lip_of(bucket)
     for _ in 0..replace(edit cup.water, 0) {
-      @scene.drops.push(Drop { source: -1 - index, x, from_height, age: 0 })
+      @scene.drops.push(Drop { source: :lip(index), x, from_height, age: 0 })
     }
   }
 }

@@ -160,15 +160,13 @@ fn share_drawn(falling: Int, whole: Int) -> Int {
 
 // No drop of a spill hides another, so all that should be drawn in the air can be counted.
 fn expect_spills_whole(picture: Picture, model: Model, view: View, time: Int) {
-  var spills = Map<Drop, Int>()
-  for drop in model.scene.drops {
-    if drop.source < 0 { spills.increment(drop) }
-  }
-
-  for drop, count in spills {
+  var counts = Map<Drop, Int>()
+  for drop in model.scene.drops { counts.increment(drop) }
+  for drop, count in counts {
+    :lip(index) = drop.source else continue
     from = Spot { x: view.x(drop.x), y: view.y(drop.from_height) }
     fallen = view.size(981 * drop.age * drop.age / 200)
-    whole = model.plan.buckets[-1 - drop.source].capacity
+    whole = model.plan.buckets[index].capacity
     expect share_drawn(count, whole) <= drops_seen(picture, from, fallen, time) <= 40
   }
 }
@@ -360,7 +358,7 @@ fn expect_spills_in_proportion(picture: Picture, model: Model, view: View, time:
     is_near_bucket = model.plan.buckets.any(it => it.floor() <= head <= it.mouth() + 5000)
     if age < 1 or head < 5000 or is_near_bucket { continue }
 
-    falling = model.scene.drops.count(drop => drop.source == -1 - tip.bucket and drop.age == age)
+    falling = model.scene.drops.count(drop => drop.source == :lip(tip.bucket) and drop.age == age)
     lip = Spot { x: view.x(x), y: view.y(height) }
     expect drops_seen(picture, lip, view.size(height - head), time)
       == share_drawn(falling, cup.capacity)

@@ -1,6 +1,6 @@
 import ./plan { Plan }
 import ./jumbles { checked_seeds, jumble, staggered }
-import ./model { Cup, Model, Tip }
+import ./model { Cup, Model, Origin, Tip }
 import ./reader
 import ./samples { Sketch, bucket, one_cup, plan_of, spout }
 
@@ -73,11 +73,10 @@ test "a spout that opens at 3 s takes a full interval to form its first drop" {
   }
 }
 
-// The model numbers the spouts from 0 up, and the lips from -1 down.
-fn model_number(source: Source) -> Int {
+fn as_origin(source: Source) -> Origin {
   match source {
-    :spout(index) => index
-    :lip(index) => -1 - index
+    :spout(index) => :spout(index)
+    :lip(index) => :lip(index)
   }
 }
 
@@ -101,10 +100,10 @@ fn expect_same_as_model(plan: Plan, until: Int) {
       :landed(_) => {}
     })
 
-    while model.now < end { model.tick() }
+    model.run_to(end)
     expect run.state.vessels.map(vessel => vessel.as_cup()) == model.scene.cups
     expect run.state.air.flat_map(parcel => {
-      List.filled(parcel.drops, (model_number(parcel.source), parcel.age_ms))
+      List.filled(parcel.drops, (as_origin(parcel.source), parcel.age_ms))
     }) == model.scene.drops.map(drop => (drop.source, drop.age))
 
     expect run.in_basin == model.in_basin and missed == model.missed

@@ -17,7 +17,7 @@ test "the buckets in the animation do what the model's do, in later loops too" (
   levels = swings.map(swing => swing.level.animate(:y, study.playback).into_text())
   var model = Model(sketch.plan())
   for time in 0..(if study.loop_start() is none { study.end } else { 3 * study.end }) by 131 {
-    while model.now < time { model.tick() }
+    model.run_to(time)
     for index, cup in model.scene.cups {
       Bucket { capacity, tip_ms, .. } = model.plan.buckets[index]
       tilt = value_at(tilts[index], time)

@@ -98,7 +98,7 @@ fn expect_model_totals(log: Str, study: Study, plan: Plan) {
 
 // What's under a point, found by letting one drop fall past everything.
 fn model_route(x: Int, height: Int, plan: Plan) -> Text {
-  var drop = Drop { source: 0, x, from_height: height, age: 0 }, route = ""
+  var drop = Drop { source: :spout(0), x, from_height: height, age: 0 }, route = ""
   while not drop.has_reached(0, drop.age) {
     drop.age += 1
     for index in drop.mouths_crossed(plan) {

@@ -29,7 +29,7 @@ fn expect_model_drops(plan: Plan) {
 
   var model = Model(plan)
   for time in 0..(if study.loop_start() is none { study.end } else { 3 * study.end }) by 211 {
-    while model.now < time { model.tick() }
+    model.run_to(time)
 
     // Each drop that's drawn in the air, as its line and the height of its train's head.
     var drawn = List<(Int, F64)>()
