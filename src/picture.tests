@@ -36,9 +36,9 @@ test "a guide runs from each spout and lip to the first thing under it" {
 test "a spill is a train of up to 40 drops, which falls until the last has landed" {
   (capacity, drawn) = each((39, 39), (40, 40), (41, 40))
   plan = plan_of([spout(0, 100, ms: 10)], [bucket(0, 50, capacity)])
-  [spill] = Picture(draw(Study(plan, 1800, 1))).trains.filter(train => train.drops > 1)
+  [spill] = Picture(draw(Study(plan, 1800, 1))).trains.filter(train => train.tops.size > 1)
     else panic("one spill is in the air")
-  expect spill.drops == drawn
+  expect spill.tops.size == drawn
   expect value_at(spill.fallen, 1799) - spill.visible >= 12.0 + 9.0 * F64(drawn - 1)
 }
 
@@ -130,8 +130,10 @@ fn expect_drops(picture: Picture, model: Model, view: View, time: Int) {
         and view.y(bucket.mouth()) - 1.0 < head.y < view.y(bucket.floor())
     })
 
-    if fallen < train.visible + 1.0 { drawn.grow_by(train.drops, head) }
-    if fallen < train.visible - 1.0 and not is_in_bucket { in_the_open.grow_by(train.drops, head) }
+    if fallen < train.visible + 1.0 { drawn.grow_by(train.tops.size, head) }
+    if fallen < train.visible - 1.0 and not is_in_bucket {
+      in_the_open.grow_by(train.tops.size, head)
+    }
   }
 
   real = model.scene.drops.map(drop => {

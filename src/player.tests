@@ -1,32 +1,22 @@
 // Plays the animations in a piece of SVG as a browser would, from their text alone.
+import ./svg_parser { Element, numbers, parse }
 
-fn attribute(element: Str, name: Str) -> Str? {
-  (_, rest) = element.cut_text(" {name}='")
-  (try rest).cut('\'').0
-}
-
-fn numbers(text: Str) -> List<F64> {
-  text.words().map(word => word.to_float() else panic("not a number: {word}"))
-}
-
-fn list(element: Str, name: Str) -> List<List<F64>> {
-  text = attribute(element, name) else return []
+fn list(element: Element, name: Str) -> List<List<F64>> {
+  text = element.attribute(name) else return []
   text.split(';').map(item => numbers(item))
 }
 
-fn milliseconds(element: Str, name: Str) -> Int {
-  attribute(element, name)?.trim_suffix("ms").to_int() else panic("no {name} in {element}")
+fn milliseconds(element: Element, name: Str) -> Int {
+  element.attribute(name)?.trim_suffix("ms").to_int() else panic("no {name} in <{element.tag}>")
 }
 
 // The last number in the value that a track's elements give at a time. A later element overrides an
 // earlier one.
 pub fn value_at(source: Str, time: Int) -> F64 {
-  element = source.split('>')
-      .list()
-      .last_where(part => not part.is_empty() and milliseconds(part, "begin") <= time)
+  element = parse(source).last_where(it => milliseconds(it, "begin") <= time)
     else panic("nothing is playing")
   (elapsed, duration) = (time - milliseconds(element, "begin"), milliseconds(element, "dur"))
-  if elapsed >= duration and attribute(element, "repeatCount") != "indefinite" {
+  if elapsed >= duration and element.attribute("repeatCount") != "indefinite" {
     panic("the animation has ended")
   }
 

@@ -1,4 +1,5 @@
 // Finds where each piece of text in a finished picture begins and ends. Positions are in pixels.
+import ./svg_parser { Element, between, number, numbers, parse_page }
 
 // `class` is empty for a spout's name, and `y` is the baseline.
 pub data Writing { text: Text, class: Text, size: F64, left: F64, right: F64, y: F64 }
@@ -24,14 +25,6 @@ fn char_width(char: Char) -> Int {
   }
 }
 
-fn value_in(tag: Str, before: Str, after: Str) -> Str? {
-  (try tag.cut_text(before).1).cut_text(after).0
-}
-
-fn attribute(tag: Str, name: Str) -> Text? { value_in(tag, " {name}=\"", "\"") }
-
-fn number(word: Str) -> F64 { word.to_float() else panic("not a number: {word}") }
-
 // What style.html says of each class.
 table class_size(class: Str) -> Str? {
   "title"   => "26"
@@ -46,28 +39,53 @@ table class_anchor(class: Str) -> Str {
   else             => "start"
 }
 
+// A shape or a piece of text. `origin` is where the groups that it's in have moved it to, and
+// `groups` has their classes.
+data Drawn { element: Element, origin: (F64, F64), groups: List<Str> }
+
+// All that's drawn inside an element, from back to front. No text is inside a group that's scaled
+// or turned, so only translations are followed.
+fn drawn_in(outer: Element, origin: (F64, F64), groups: List<Str>) -> List<Drawn> {
+  var found = List<Drawn>()
+  for element in outer.children {
+    if element.name is "text" | "path" | "rect" | "circle" | "ellipse" {
+      found.push(Drawn { element, origin, groups })
+    } else {
+      (x, y) = element.transform("translate") else (0.0, 0.0)
+      found.append(drawn_in(element, (origin.0 + x, origin.1 + y), groups + [element.class()]))
+    }
+  }
+
+  found
+}
+
+fn all_drawn(svg: Str) -> List<Drawn> { drawn_in(parse_page(svg), (0.0, 0.0), []) }
+
+fn Drawn.is_text(self) -> Bool { @element.name == "text" }
+
 // An element's own style outranks its class, which outranks its attributes.
-fn read_writing(tag: Str, content: Str, origin: (F64, F64)) -> Writing {
-  text = content
+fn read_writing(drawn: Drawn) -> Writing {
+  (element, origin) = (drawn.element, drawn.origin)
+  text = element.text
     .replace("&lt;", "<")
     .replace("&gt;", ">")
     .replace("&quot;", "\"")
     .replace("&#39;", "'")
     .replace("&amp;", "&")
-  class = attribute(tag, "class") else ""
+  class = element.class()
   size = number(
-    value_in(tag, "font-size:", "px")
+    between(element.tag, "font-size:", "px")
       else class_size(class)
-      else attribute(tag, "font-size")
+      else element.attribute("font-size")
       else "12"
   )
   width = size * F64(text.char_list().sum(char => char_width(char))) / 100.0
-  x = origin.0 + number(attribute(tag, "x") else "0")
-  left = match value_in(tag, "text-anchor:", "\"") else class_anchor(class) {
+  x = origin.0 + number(element.attribute("x") else "0")
+  left = match between(element.tag, "text-anchor:", "\"") else class_anchor(class) {
     "start" => x
     "middle" => x - width / 2.0
     "end" => x - width
-    else => panic("an unknown anchor in {tag}")
+    else => panic("an unknown anchor in <{element.tag}>")
   }
 
   Writing {
@@ -76,64 +94,32 @@ fn read_writing(tag: Str, content: Str, origin: (F64, F64)) -> Writing {
     size,
     left,
     right: left + width,
-    y: origin.1 + number(attribute(tag, "y") else "0"),
+    y: origin.1 + number(element.attribute("y") else "0"),
   }
-}
-
-// `origin` is where the groups that it's in have moved it to, and `groups` has their tags.
-data Element { name: Text, tag: Text, content: Text, origin: (F64, F64), groups: List<Text> }
-
-// The shapes and the text, from back to front. No text is inside a group that's scaled or turned,
-// so only translations are followed.
-fn elements(svg: Str) -> List<Element> {
-  var found = List<Element>(), origins: List<(F64, F64)> = [(0.0, 0.0)], groups = List<Text>()
-  for element in svg.split('<') {
-    (tag, some(content)) = element.cut('>') else continue
-    origin = origins[origins.size - 1]
-    name = tag.cut(' ').0
-    match name {
-      "g" => {
-        (x, some(y)) =
-          (value_in(tag, "translate(", ")") else "0 0").cut(' ') else panic("no pair: {tag}")
-        origins.push((origin.0 + number(x), origin.1 + number(y)))
-        groups.push(tag)
-      }
-      "/g" => _ = (origins.pop(), groups.pop())
-      "text" | "path" | "rect" | "circle" | "ellipse" =>
-        found.push(Element { name, tag, content, origin, groups })
-      else => {}
-    }
-  }
-
-  found
 }
 
 pub fn writings(svg: Str) -> List<Writing> {
-  elements(svg)
-    .filter(it => it.name == "text")
-    .map(it => read_writing(it.tag, it.content, it.origin))
+  all_drawn(svg).filter(it => it.is_text()).map(it => read_writing(it))
 }
 
 // All that's drawn from the basin on, but for the score, which is below it, and the signs.
-fn sculpture(svg: Str) -> List<Element> {
-  all = elements(svg)
-  basin = all.find_where(it => attribute(it.tag, "class") == "basin") else panic("no basin")
-  all[basin..].filter(
-    it => it.origin.1 <= all[basin].origin.1 and attribute(it.tag, "class") != "sign"
-  )
+fn sculpture(svg: Str) -> List<Drawn> {
+  all = all_drawn(svg)
+  basin = all.find_where(it => it.element.class() == "basin") else panic("no basin")
+  all[basin..].filter(it => it.origin.1 <= all[basin].origin.1 and it.element.class() != "sign")
 }
 
 // The names in the sculpture that have none of its shapes in front of them.
 pub fn names_in_front(svg: Str) -> List<Text> {
   parts = sculpture(svg)
-  last_shape = parts.find_last_where(it => it.name != "text") else panic("the basin is a shape")
-  parts[last_shape + 1..].map(it => read_writing(it.tag, it.content, it.origin).text)
+  last_shape = parts.find_last_where(it => not it.is_text()) else panic("the basin is a shape")
+  parts[last_shape + 1..].map(it => read_writing(it).text)
 }
 
 // What the picture's style sheet gives a property, in the rule that has this selector.
 fn styled(svg: Str, selector: Str, property: Str) -> Text? {
-  rule = try value_in(svg, "\n{selector} \{", " }")
-  value_in(rule, " {property}: ", ";")
+  rule = try between(svg, "\n{selector} \{", " }")
+  between(rule, " {property}: ", ";")
 }
 
 // This and the ratio of 4.5 for readable text are from the Web Content Accessibility Guidelines.
@@ -151,10 +137,10 @@ fn contrast(light: Str, dark: Str) -> F64 {
 }
 
 // Anything may be behind a name, so it needs a dark outline of its own, behind its letters.
-fn stands_out(name: Element, svg: Str) -> Bool {
-  fill = attribute(name.tag, "fill") else styled(svg, "svg", "fill") else panic("no color")
-  name.groups.any(group => {
-    selector = ".{attribute(group, "class") else ""} text"
+fn stands_out(name: Drawn, svg: Str) -> Bool {
+  fill = name.element.attribute("fill") else styled(svg, "svg", "fill") else panic("no color")
+  name.groups.any(class => {
+    selector = ".{class} text"
     styled(svg, selector, "paint-order") == "stroke"
       and styled(svg, selector, "stroke-width") is some(width)
       and width.strip_suffix("em") is some(ems)
@@ -166,13 +152,13 @@ fn stands_out(name: Element, svg: Str) -> Bool {
 
 // The names in the sculpture that could be lost against a bucket or its water.
 pub fn hard_to_read(svg: Str) -> List<Text> {
-  sculpture(svg).filter(it => it.name == "text" and not stands_out(it, svg)).map(it => it.content)
+  sculpture(svg).filter(it => it.is_text() and not stands_out(it, svg)).map(it => it.element.text)
 }
 
 // The text that isn't wholly on the page, or has no size.
 pub fn cut_off(svg: Str) -> List<Text> {
-  [width, height] =
-    value_in(svg, "viewBox=\"0 0 ", "\"")?.words().map(word => number(word)) else panic("no page")
+  box = parse_page(svg).attribute("viewBox")?.strip_prefix("0 0 ") else panic("no page")
+  [width, height] = numbers(box) else panic("not a size: {box}")
   writings(svg)
     .filter(it => {
       not (0.0 <= it.left < it.right <= width and it.size <= it.y <= height - it.size)
