@@ -1,8 +1,12 @@
 import random { Rng }
 import unicode
-import ./jumbles { jumble, staggered }
-import ./model { Cup, Drop, Model, lip_of, skipped_waits }
-import ./plan { Direction, Plan, Point, Rate }
+import ./inspector {
+  Spot, drops_seen, expect_marks, expect_playhead, expect_scene, expect_spills_whole, is_at,
+  is_near, share_drawn, unmatched,
+}
+import ./jumbles { jumble }
+import ./model { Model, lip_of, skipped_waits }
+import ./plan { Direction, Point, Rate }
 import ./player { value_at }
 import ./proofreader { Writing, cut_off, hard_to_read, names_in_front, writings }
 import ./reader
@@ -71,227 +75,6 @@ test "a moment of a very tall, fast sculpture doesn't wait for its drops to land
   expect draw(Study(plan, 50, 50)).count("attributeName='transform' type='translate'") == 51
 }
 
-fn is_near(one: F64, other: F64, tolerance: F64) -> Bool { (one - other).abs() <= tolerance }
-
-// Positions are written to two decimal places.
-fn is_at(drawn: F64, exact: F64) -> Bool { is_near(drawn, exact, 0.006) }
-
-fn expect_in_place(drawn: DrawnBucket, bucket: Bucket, view: View) {
-  expect drawn.label == "{bucket.name} · {bucket.capacity}"
-  expect is_at(drawn.x, view.x(bucket.x)) and is_at(drawn.y, view.y(bucket.height))
-  expect is_at(100.0 * drawn.scale_y, view.size(bucket.width))
-  expect drawn.scale_x == if bucket.pours is :left { 0.0 - drawn.scale_y } else { drawn.scale_y }
-}
-
-// A bucket speeds up as it tips. It lingers for a third of its return, and then slows to a stop.
-fn expect_bucket(drawn: DrawnBucket, bucket: Bucket, cup: Cup, time: Int) {
-  (tilt, level) = (value_at(drawn.tilt, time), value_at(drawn.level, time))
-  expect is_near(tilt + value_at(drawn.counter_tilt, time), 0.0, 0.01)
-
-  (spills, back) = (bucket.tip_ms, bucket.tip_ms + bucket.return_ms)
-  drained = spills + bucket.return_ms / 3
-  (expected_tilt, expected_level) = match cup.tipped_for {
-    none => (0.0, 26.0 - 45.0 * F64(cup.water) / F64(bucket.capacity))
-    some(ms) if ms < spills => {
-      progress = (F64(ms) / F64(spills)).powi(2)
-      (53.13 * progress, 21.0 * progress - 19.0)
-    }
-    some(ms) if ms < drained => (53.13, 2.0 + 24.0 * F64(ms - spills) / F64(drained - spills))
-    some(ms) => (53.13 * (F64(back - ms) / F64(back - drained)).powi(2), 26.0)
-  }
-
-  // The player looks a microsecond late, which is 0.11 degrees in a return of one millisecond.
-  expect is_near(tilt, expected_tilt, 0.15) and is_near(level, expected_level, 0.05)
-}
-
-data Spot { x: F64, y: F64 }
-
-// The spots that can't each be given one of the others, in the same line and within a pixel.
-fn unmatched(spots: [Spot], others: [Spot]) -> List<Spot> {
-  var free = others.sorted_by(other => other.y), left_over = List<Spot>()
-  for spot in spots.sorted_by(spot => spot.y) {
-    match free.find_where(other => is_at(other.x, spot.x) and is_near(other.y, spot.y, 1.0)) {
-      some(at) => _ = free.remove(at)
-      none => left_over.push(spot)
-    }
-  }
-
-  left_over
-}
-
-// Each of the model's drops is drawn where it is. Any other that's in sight is entering a bucket.
-fn expect_drops(picture: Picture, model: Model, view: View, time: Int) {
-  var drawn = List<Spot>(), in_the_open = List<Spot>()
-  for train in picture.trains {
-    fallen = value_at(train.fallen, time)
-    head = Spot { x: train.x, y: train.y + fallen }
-    is_in_bucket = model.plan.buckets.any(bucket => {
-      view.x(bucket.left()) < head.x < view.x(bucket.right())
-        and view.y(bucket.mouth()) - 1.0 < head.y < view.y(bucket.floor())
-    })
-
-    if fallen < train.visible + 1.0 { drawn.grow_by(train.tops.size, head) }
-    if fallen < train.visible - 1.0 and not is_in_bucket {
-      in_the_open.grow_by(train.tops.size, head)
-    }
-  }
-
-  real = model.scene.drops.map(drop => {
-    Spot { x: view.x(drop.x), y: view.y(drop.from_height - 981 * drop.age * drop.age / 200) }
-  })
-
-  expect unmatched(real, drawn).is_empty() and unmatched(in_the_open, real).is_empty()
-}
-
-// How many drops can be told apart in the trains that have left a point and fallen so far.
-fn drops_seen(picture: Picture, from: Spot, fallen: F64, time: Int) -> Int {
-  trains = picture.trains.filter(train => {
-    is_at(train.x, from.x)
-      and is_at(train.y, from.y)
-      and fallen < train.visible + 1.0
-      and is_near(value_at(train.fallen, time), fallen, 1.0)
-  })
-
-  Set.of(trains.flat_map(train => train.tops.map(top => top.bits()))).size
-}
-
-// How many drops should be drawn for the part of a spill that's still falling.
-fn share_drawn(falling: Int, whole: Int) -> Int {
-  if whole <= 40 { falling } else { (40 * falling + whole - 1) / whole }
-}
-
-// No drop of a spill hides another, so all that should be drawn in the air can be counted.
-fn expect_spills_whole(picture: Picture, model: Model, view: View, time: Int) {
-  var counts = Map<Drop, Int>()
-  for drop in model.scene.drops { counts.increment(drop) }
-  for drop, count in counts {
-    :lip(index) = drop.source else continue
-    from = Spot { x: view.x(drop.x), y: view.y(drop.from_height) }
-    fallen = view.size(981 * drop.age * drop.age / 200)
-    whole = model.plan.buckets[index].capacity
-    expect share_drawn(count, whole) <= drops_seen(picture, from, fallen, time) <= 40
-  }
-}
-
-// Each splash makes one ring, which slows as it spreads for 1.1 s, and has faded by 46 pixels. A
-// spot's y is a ring's radius here.
-fn expect_ripples(picture: Picture, model: Model, view: View, time: Int) {
-  expect picture.ripples.all(ring => is_at(ring.y, view.y(0)))
-  drawn = picture.ripples.map(ring => Spot { x: ring.x, y: value_at(ring.size, time) })
-  real = model.splashes.filter(splash => model.now - splash.at < 1100).map(splash => {
-    time_left = 1.0 - F64(model.now - splash.at) / 1100.0
-    Spot { x: view.x(splash.x), y: 46.0 * (1.0 - time_left * time_left) }
-  })
-
-  expect unmatched(real.filter(ring => ring.y < 45.0), drawn).is_empty()
-  expect unmatched(drawn.filter(ring => ring.y < 45.0), real).is_empty()
-}
-
-// A drop grows steadily from one drip to the next. There's none on a spout that's still shut.
-fn expect_forming(picture: Picture, model: Model, view: View, time: Int) {
-  expect picture.forming.size == model.plan.spouts.size
-  for index, spout in model.plan.spouts {
-    drawn = picture.forming[index]
-    expect is_at(drawn.x, view.x(spout.x)) and is_at(drawn.y, view.y(spout.height))
-
-    open = model.now - spout.opens_ms
-    if open < 0 {
-      expect value_at(drawn.size, time) == 0.0
-      continue
-    }
-
-    count = open * spout.rate.drops / spout.rate.ms
-    last = (count * spout.rate.ms).ceil_div(spout.rate.drops)
-    next = ((count + 1) * spout.rate.ms).ceil_div(spout.rate.drops)
-    expect is_near(value_at(drawn.size, time), F64(open - last) / F64(next - last), 0.01)
-  }
-}
-
-// The playhead is at the time that's being shown, which goes back with each loop.
-fn expect_playhead(picture: Picture, study: Study, time: Int, width: F64 = 624.0) {
-  (now, start) = (study.start + time, study.loop_start() else study.start)
-  shown = if now < start { now } else { start + (now - start) % (study.end - start) }
-
-  // The player looks a microsecond late, which shows if the study is only a few milliseconds long.
-  along = width * (F64(shown - study.start) + 0.001) / F64(study.end - study.start)
-  expect is_near(value_at(picture.playhead, time), along, 0.02)
-}
-
-fn expect_marks(picture: Picture, plan: Plan, study: Study, width: F64 = 624.0) {
-  var model = Model(plan)
-  model.run_to(study.end)
-  length = F64(study.end - study.start)
-  expect picture.marks.size == plan.buckets.size
-  for index, bucket in plan.buckets {
-    swing_ms = bucket.tip_ms + bucket.return_ms
-    expect picture.marks[index]
-      == model.tips
-        .filter(tip => tip.bucket == index and tip.at + swing_ms > study.start)
-        .map(tip => {
-          at = max(tip.at, study.start)
-          ms = min(tip.at + swing_ms, study.end) - at
-          "M{number(width * F64(at - study.start) / length)} 0h{number(max(width * F64(ms) / length, 1.5))}"
-        })
-        .join("")
-  }
-}
-
-// When the picture has played for `time`, it shows the sculpture as the model is now.
-fn expect_scene(picture: Picture, model: Model, view: View, time: Int) {
-  for index, drawn in picture.buckets {
-    expect_bucket(drawn, model.plan.buckets[index], model.scene.cups[index], time)
-  }
-
-  expect_drops(picture, model, view, time)
-  expect_spills_whole(picture, model, view, time)
-  expect_ripples(picture, model, view, time)
-  expect_forming(picture, model, view, time)
-}
-
-fn expect_picture_of_model(plan: Plan, from_ms: Int = 0) {
-  (study, view) = (Study(plan, 2000, 1, from_ms), View(plan))
-  picture = Picture(draw(study))
-  expect picture.buckets.size == plan.buckets.size
-  for index, drawn in picture.buckets { expect_in_place(drawn, plan.buckets[index], view) }
-  expect_marks(picture, plan, study)
-
-  var model = Model(plan)
-  length = study.end - from_ms
-  for time in 0..(if study.loop_start() is none { length } else { 3 * length }) by 173 {
-    model.run_to(from_ms + time)
-    expect_scene(picture, model, view, time)
-    expect_playhead(picture, study, time)
-  }
-}
-
-test "the finished picture plays what the model does, in later loops too" (sketch: Sketch) {
-  expect_picture_of_model(sketch.plan())
-}
-
-test "an irregular sculpture's picture plays what the model does" (seed: u32) {
-  expect_picture_of_model(jumble(seed))
-}
-
-test "a picture that starts later plays what the model does" (sketch: Sketch, from_ms: StartMs) {
-  expect_picture_of_model(sketch.plan(), from_ms)
-}
-
-test "an irregular sculpture's picture can start later too" (seed: u32, from_ms: StartMs) {
-  expect_picture_of_model(jumble(seed), from_ms)
-}
-
-test "with spouts that open late, the picture plays what the model does" (
-  seed: u32,
-  from_ms: StartMs?,
-) {
-  expect_picture_of_model(staggered(seed), from_ms else 0)
-}
-
-test "a picture starts or ends while a spout is shut, as it opens, or at its first drip" {
-  plan = plan_of([spout(0, 100, ms: 500, opens_ms: 3000), spout(50, 100)], [bucket(0, 50)])
-  expect_picture_of_model(plan, each(1, 1000, 2500, 3000, 3500) + each(-1, 0, 1))
-}
-
 test "a spout that's shut throughout is drawn and named, with no drop" {
   (shut, open) = (spout(0, 100, opens_ms: 86_400_000), spout(0, 100))
   svg = draw(Study(plan_of([shut], []), 60_000, 1))
@@ -300,25 +83,6 @@ test "a spout that's shut throughout is drawn and named, with no drop" {
   picture = Picture(svg)
   expect picture.trains == [] and picture.ripples == []
   expect value_at(picture.forming[0].size, each(0, 30_000, 59_999, 61_000)) == 0.0
-}
-
-test "a picture opens in the midst of a drip, a tip, a spill or a return" {
-  from_ms = each(3000, 3303, 3703, 4006, 4503, 131_303) + each(-1, 0, 1)
-  expect_picture_of_model(one_cup(pours: :left), from_ms)
-}
-
-test "without a whole period, the picture starts again from its own start" {
-  plan = one_cup(pours: :left)
-  svg = draw(Study(plan, 1000, 60_000, from_ms: 63_500))
-  expect svg.contains("on. This shows from 1 min 3.5 s to 1 min 4.5 s, and then starts again.<")
-
-  var model = Model(plan)
-  model.run_to(63_500)
-  expect_scene(Picture(svg), model, View(plan), time: each(0, 1000, 5000))
-}
-
-test "a drop that lands as the cycle ends still ripples the basin" {
-  expect_picture_of_model(plan_of([spout(0, 100)], []))
 }
 
 test "a spill that a bucket will catch half of is drawn whole" {
