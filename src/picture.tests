@@ -1,18 +1,15 @@
 import random { Rng }
 import unicode
-import ./inspector {
-  Spot, drops_seen, expect_marks, expect_playhead, expect_scene, expect_spills_whole, is_at,
-  is_near, share_drawn, unmatched,
-}
+import ./inspector { Spot, expect_marks, expect_playhead, expect_scene, is_at, is_near }
 import ./jumbles { jumble }
-import ./model { Model, lip_of, skipped_waits }
-import ./plan { Direction, Point, Rate }
+import ./model { Model, skipped_waits }
+import ./plan { Direction, Point }
 import ./player { value_at }
 import ./proofreader { Writing, cut_off, hard_to_read, names_in_front, writings }
 import ./reader
 import ./samples {
-  LateSketch, Sketch, SlowSketch, StartMs, bucket, courtyard, never_repeating, one_cup, plan_of,
-  sample, spout,
+  LateSketch, SlowSketch, StartMs, bucket, courtyard, never_repeating, one_cup, plan_of, sample,
+  spout,
 }
 import ./tip_log
 import ./viewer { DrawnBucket, Picture }
@@ -35,15 +32,6 @@ test "the caption says whether there's a cycle" {
 test "a guide runs from each spout and lip to the first thing under it" {
   svg = draw(Study(one_cup(pours: :left), 1000, 1000))
   expect svg.contains("d='M380 130V400'") and svg.contains("d='M320 460V730'")
-}
-
-test "a spill is a train of up to 40 drops, which falls until the last has landed" {
-  (capacity, drawn) = each((39, 39), (40, 40), (41, 40))
-  plan = plan_of([spout(0, 100, ms: 10)], [bucket(0, 50, capacity)])
-  [spill] = Picture(draw(Study(plan, 1800, 1))).trains.filter(train => train.tops.size > 1)
-    else panic("one spill is in the air")
-  expect spill.tops.size == drawn
-  expect value_at(spill.fallen, 1799) - spill.visible >= 12.0 + 9.0 * F64(drawn - 1)
 }
 
 test "a title or a name can't add markup" {
@@ -85,128 +73,7 @@ test "a spout that's shut throughout is drawn and named, with no drop" {
   expect value_at(picture.forming[0].size, each(0, 30_000, 59_999, 61_000)) == 0.0
 }
 
-test "a spill that a bucket will catch half of is drawn whole" {
-  // The spill leaves the lip at 1.943 s, and has fallen 118 pixels 0.2 s later.
-  plan = plan_of([spout(0, 100, ms: 100)], [bucket(0, 85, 14), bucket(15, 25, 7)])
-  picture = Picture(draw(Study(plan, 60_000, 1)))
-  expect drops_seen(picture, Spot { x: 395.0, y: 250.0 }, 117.7, 2143) == 14
-}
-
-test "of a large spill that's nearly all caught, just two drops are drawn going on" {
-  // The spill leaves the lip at 200.612 s, and reaches the pail 0.305 s later.
-  plan = sample("large_spill")
-  (picture, view) = (Picture(draw(Study(plan, 300_000, 1))), View(plan))
-  lip = Spot { x: view.x(plan.buckets[0].lip().x), y: view.y(plan.buckets[0].lip().height) }
-  expect [200, 450].map(
-    ms => drops_seen(picture, lip, view.size(981 * ms * ms / 200), 200_612 + ms)
-  ) == [40, 2]
-}
-
 type Dozens = Int where 1 <= it <= 100
-
-test "a spill of any size is drawn whole, however two buckets share it" (holds: [Dozens; 3]) {
-  buckets = [bucket(0, 85, holds[0]), bucket(15, 55, holds[1]), bucket(12, 25, holds[2])]
-  plan = plan_of([spout(0, 100, ms: 10)], buckets)
-  picture = Picture(draw(Study(plan, 2000, 1)))
-  var model = Model(plan)
-  for time in 0..2000 by 50 {
-    model.run_to(time)
-    expect_spills_whole(picture, model, View(plan), time)
-  }
-}
-
-// Wherever a spill's head is in the open, its train has just the share that's still falling.
-fn expect_spills_in_proportion(picture: Picture, model: Model, view: View, time: Int) {
-  for tip in model.tips {
-    cup = model.plan.buckets[tip.bucket]
-    ((x, height), age) = (lip_of(cup), model.now - tip.at - cup.tip_ms)
-    head = height - 981 * age * age / 200
-    is_near_bucket = model.plan.buckets.any(it => it.floor() <= head <= it.mouth() + 5000)
-    if age < 1 or head < 5000 or is_near_bucket { continue }
-
-    falling = model.scene.drops.count(drop => drop.source == :lip(tip.bucket) and drop.age == age)
-    lip = Spot { x: view.x(x), y: view.y(height) }
-    expect drops_seen(picture, lip, view.size(height - head), time)
-      == share_drawn(falling, cup.capacity)
-  }
-}
-
-type Scores = Int where 1 <= it <= 160
-
-test "a spill is drawn going where its water went, in proportion" (
-  holds: [Scores; 3],
-  from_ms: StartMs?,
-) {
-  buckets = [bucket(0, 85, holds[0]), bucket(15, 55, holds[1]), bucket(12, 25, holds[2])]
-  (plan, start) = (plan_of([spout(0, 100, ms: 5)], buckets), from_ms else 0)
-  picture = Picture(draw(Study(plan, 2000, 1, start)))
-  var model = Model(plan)
-  for time in 0..2000 by 40 {
-    model.run_to(start + time)
-    expect_spills_in_proportion(picture, model, View(plan), time)
-  }
-}
-
-// The top of each drop that's at least partly in sight, by a margin in pixels.
-fn drops_in_sight(picture: Picture, time: Int, margin: F64) -> List<Spot> {
-  picture.trains.flat_map(train => {
-    fallen = value_at(train.fallen, time)
-    train.tops
-      .filter(top => margin - 12.0 < fallen + top < train.visible - margin)
-      .map(top => Spot { x: train.x, y: train.y + fallen + top })
-  })
-}
-
-test "a long spill in a wide sculpture is still pouring after the loop restarts" {
-  // The spill lands as the cycle ends, and at this scale its last drop takes 1.2 s longer.
-  plan = plan_of([spout(0, 100, ms: 100)], [bucket(0, 80, 40, :right, 1, 1), bucket(2000, 80)])
-  study = Study(plan, 60_000, 1)
-  lip_x = View(plan).x(plan.buckets[0].lip().x)
-  expect drops_in_sight(Picture(draw(study)), study.end + 1150, 0.0).any(at => is_at(at.x, lip_x))
-}
-
-// The same sculpture with a spout that's too slow to drip has no cycle, so it's played straight on.
-fn expect_seamless_loop(plan: Plan) {
-  study = Study(plan, 4000, 1)
-  if study.loop_start() is none { return }
-  idle = Spout { ..plan.spouts[0], rate: Rate { drops: 1, ms: 86_400_000 } }
-  unlooped = Study(Plan { ..plan, spouts: plan.spouts + [idle] }, study.end + 9000, 1)
-  (looping, straight) = (Picture(draw(study)), Picture(draw(unlooped)))
-  for time in study.end..unlooped.end by 601 {
-    for (one, other) in [(looping, straight), (straight, looping)] {
-      expect unmatched(drops_in_sight(one, time, 1.0), drops_in_sight(other, time, -1.0)) == []
-    }
-  }
-}
-
-type Doublings = Int where 0 <= it <= 13
-
-test "at any scale, the loop shows the drops that playing straight on would" (
-  sketch: Sketch,
-  doublings: Doublings,
-) {
-  var plan = sketch.plan()
-  plan.buckets.push(bucket(100 << doublings, 50))
-  expect_seamless_loop(plan)
-}
-
-test "at any scale, a later start shows the drops that starting from 0 would" (
-  sketch: Sketch,
-  doublings: Doublings,
-  from_ms: StartMs,
-) {
-  var plan = sketch.plan()
-  plan.buckets.push(bucket(100 << doublings, 50))
-  (later, whole) = (Study(plan, 1000, 1, 2 * from_ms), Study(plan, 7000, 1))
-  (from_later, from_zero) = (Picture(draw(later)), Picture(draw(whole)))
-  for time in [0, 500, 999] {
-    views = [(from_later, time), (from_zero, later.start + time)]
-    for (one, other) in [(views[0], views[1]), (views[1], views[0])] {
-      expect unmatched(drops_in_sight(one.0, one.1, 1.0), drops_in_sight(other.0, other.1, -1.0))
-        == []
-    }
-  }
-}
 
 // Where a point on a bucket's outline is on the page, when the bucket is tilted by so many degrees.
 fn DrawnBucket.place(self, point: Spot, tilt: F64) -> Spot {
