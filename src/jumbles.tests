@@ -4,6 +4,7 @@ import random { Rng }
 import ./layout { Layout }
 import ./plan { Bucket, Plan, Point, Rate, Spout }
 import ./run { Run }
+import ./samples
 
 const mm = 1000
 
@@ -84,6 +85,40 @@ fn some_bucket(edit rng: Rng, grain: Grain, plan: Plan) -> Bucket? {
 fn is_clear(bucket: Bucket, plan: Plan) -> Bool {
   not plan.buckets.any(other => bucket.touches(other))
     and not plan.spouts.any(spout => bucket.encloses(spout.nozzle()))
+}
+
+// A spout at one side brings parts to the page's edges. A row of buckets crowds the score.
+pub fn spread_jumble(edit rng: Rng, seed: u32) -> Plan {
+  var plan = jumble(seed)
+  plan.spouts.push(samples.spout(rng.between(-400, 400), 50))
+  for index in 0..[0, 1, 25][rng.below(3)] {
+    plan.buckets.push(samples.bucket(-100 - 30 * index, 20, [1, 1_000_000_000][rng.below(2)]))
+  }
+
+  plan
+}
+
+pub fn with_long_names(edit rng: Rng, take plan: Plan) -> Plan {
+  var named = plan
+  most_letters = [12, 30, 30, 80, 1000][rng.below(5)]
+  named.title = some_name(edit rng, 3 * most_letters)
+  for edit part in named.spouts { part.name = some_name(edit rng, most_letters) }
+  for edit part in named.buckets { part.name = some_name(edit rng, most_letters) }
+  named
+}
+
+// Any letters that the proofreader has measured, or just one of them over and over.
+fn some_name(edit rng: Rng, most_letters: Int) -> Text {
+  var letters: List<Text> = ["é", "e\u{301}", "水", "Ю", "😀"]
+  for code in u8('!')..=u8('~') { letters.push("{Char(code)}") }
+  if rng.chance(0.5) { letters = [letters[rng.below(letters.size)]] }
+
+  var name = ""
+  for _ in 0..[most_letters, rng.between(1, most_letters)][rng.below(2)] {
+    name += letters[rng.below(letters.size)]
+  }
+
+  name
 }
 
 // What the jumbles are for.

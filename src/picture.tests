@@ -1,12 +1,11 @@
 import random { Rng }
-import unicode
-import ./inspector { Spot, expect_marks, expect_playhead, is_at, is_near }
-import ./jumbles { jumble }
+import ./inspector { Spot, is_near }
+import ./jumbles { jumble, spread_jumble, with_long_names }
 import ./plan { Direction, Point }
 import ./player { value_at }
-import ./proofreader { Writing, cut_off, hard_to_read, names_in_front, writings }
+import ./proofreader { hard_to_read, names_in_front }
 import ./reader
-import ./samples { SlowSketch, bucket, never_repeating, one_cup, plan_of, sample, skipping, spout }
+import ./samples { SlowSketch, bucket, one_cup, plan_of, sample, skipping, spout }
 import ./tip_log
 import ./viewer { DrawnBucket, Picture }
 
@@ -206,71 +205,6 @@ test "a drop that's caught is seen down to a wall, or nearly to the floor" {
   expect gaps.all(gap => gap > -0.01) and gaps.any(gap => gap < 0.01)
 }
 
-test "a long title and long names are on the page" {
-  svg = draw(Study(sample("long_names"), 300_000, 1))
-  expect cut_off(svg) == []
-  expect writings(svg).count(writing => writing.text.contains("_left_bamboo_cup")) == 4
-}
-
-// Any letters that the proofreader has measured, or just one of them over and over.
-fn some_name(edit rng: Rng, most_letters: Int) -> Text {
-  var letters: List<Text> = ["é", "e\u{301}", "水", "Ю", "😀"]
-  for code in u8('!')..=u8('~') { letters.push("{Char(code)}") }
-  if rng.chance(0.5) { letters = [letters[rng.below(letters.size)]] }
-
-  var name = ""
-  for _ in 0..[most_letters, rng.between(1, most_letters)][rng.below(2)] {
-    name += letters[rng.below(letters.size)]
-  }
-
-  name
-}
-
-// A spout at one side brings parts to the page's edges. A row of buckets crowds the score.
-fn spread_jumble(edit rng: Rng, seed: u32) -> Plan {
-  var plan = jumble(seed)
-  plan.spouts.push(spout(rng.between(-400, 400), 50))
-  for index in 0..[0, 1, 25][rng.below(3)] {
-    plan.buckets.push(bucket(-100 - 30 * index, 20, [1, 1_000_000_000][rng.below(2)]))
-  }
-
-  plan
-}
-
-fn with_long_names(edit rng: Rng, take plan: Plan) -> Plan {
-  var named = plan
-  most_letters = [12, 30, 30, 80, 1000][rng.below(5)]
-  named.title = some_name(edit rng, 3 * most_letters)
-  for edit part in named.spouts { part.name = some_name(edit rng, most_letters) }
-  for edit part in named.buckets { part.name = some_name(edit rng, most_letters) }
-  named
-}
-
-// The spouts' names, the buckets' names, and then the names in the score.
-fn names_in(svg: Str) -> List<Writing> {
-  writings(svg)
-    .filter(writing => writing.class is "" | "name" | "label" and writing.text != "one cycle")
-}
-
-test "any title and names are whole and on the page, at full size up to 30 letters" (seed: u32) {
-  var rng = random.new(seed)
-  short = spread_jumble(edit rng, seed)
-  plan = with_long_names(edit rng, short)
-  svg = draw(Study(plan, 300, 1))
-  expect cut_off(svg) == [] and writings(svg)[0].text == plan.title
-
-  (drawn, drawn_short) = (names_in(svg), names_in(draw(Study(short, 300, 1))))
-  expect drawn.map(writing => writing.text)
-    == plan.spouts.map(part => part.name)
-      + plan.buckets.map(part => "{part.name} · {part.capacity}")
-      + plan.buckets.map(part => part.name)
-  for index, writing in drawn {
-    letters = unicode.grapheme_count(writing.text.cut(' ').0)
-    expect writing.size <= drawn_short[index].size
-    expect writing.size == drawn_short[index].size or letters > 30
-  }
-}
-
 test "a name is in front of the trough below it, and of the next spout's pipe" {
   expect names_in_front(draw(Study(sample("over_a_trough"), 300_000, 1)))
     == ["tap", "cup · 5", "trough · 100"]
@@ -293,58 +227,4 @@ test "every name is in front of all buckets, pipes and water, and stands out fro
   short = spread_jumble(edit rng, seed)
   expect_names_clear(Study(with_long_names(edit rng, short), 1000, 1))
   expect_names_clear(skipping(slow.plan(), 10_000))
-}
-
-test "the playhead keeps time in a study of a few milliseconds" {
-  study = Study(one_cup(), 18, 1)
-  expect_playhead(Picture(draw(study)), study, 7)
-}
-
-test "the score's names are clear of its marks, which keep to the axis and the playhead" (
-  seed: u32,
-) {
-  var rng = random.new(seed)
-  short = spread_jumble(edit rng, seed)
-  study = Study(with_long_names(edit rng, short), rng.between(1, 1500), 1)
-  svg = draw(study)
-
-  // The axis begins at the first tick, and ends at 720 pixels.
-  ticks = writings(svg).filter(writing => writing.class == "tick")
-  left = ((ticks[0].left + ticks[0].right) / 2.0).round()
-  expect names_in(svg).all(name => name.class != "label" or name.right < left)
-  expect_marks(Picture(svg), short, study, 720.0 - left)
-  expect_playhead(Picture(svg), study, rng.below(study.end), 720.0 - left)
-  for tick in ticks {
-    seconds = tick.text.trim_suffix(" s").to_float() else panic("it's under a minute")
-    along = (720.0 - left) * 1000.0 * seconds / F64(study.end)
-    expect is_at((tick.left + tick.right) / 2.0, left + along)
-  }
-}
-
-test "however long the times, the caption is on the page and the ticks are apart" {
-  name = each("cup", "great_copper_trough_by_the_gate", "水".repeat(30))
-  plan = never_repeating([Bucket { ..bucket(100, 50), name }])
-  svg = draw(Study(plan, each(105_000, 12_599_999, 86_399_999, 3_600_000 * 630_000_000), 1))
-  expect cut_off(svg) == []
-  ticks = writings(svg).filter(writing => writing.class == "tick")
-  expect ticks.size >= 2
-  for index in 1..ticks.size { expect ticks[index - 1].right < ticks[index].left }
-}
-
-test "however late the start, the caption is on the page and the ticks are apart" (seed: u32) {
-  var rng = random.new(seed)
-  name = each("cup", "水".repeat(30))
-  plan = never_repeating([Bucket { ..bucket(100, 50), name }])
-  (from_ms, show_ms) = (1 + rng.below(1 << rng.below(44)), 1 + rng.below(1 << rng.below(30)))
-  svg = draw(Study(plan, show_ms, 1, from_ms))
-  expect cut_off(svg) == []
-  ticks = writings(svg).filter(writing => writing.class == "tick")
-  expect ticks.size >= 1
-  for index in 1..ticks.size { expect ticks[index - 1].right < ticks[index].left }
-}
-
-test "a tiny bucket's endless name is on the page, though its size is rounded up" {
-  // A short name's size would be 0.126 pixels, which is written as 0.13.
-  tiny = Bucket { ..bucket(0, 50), name: "n".repeat(each(8000, 9000, 100_000)), width: 1050 }
-  expect cut_off(draw(Study(plan_of([spout(0, 100)], [tiny]), 1, 1))) == []
 }

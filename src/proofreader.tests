@@ -102,6 +102,17 @@ pub fn writings(svg: Str) -> List<Writing> {
   all_drawn(svg).filter(it => it.is_text()).map(it => read_writing(it))
 }
 
+// The spouts' names, the buckets' names, and then the names in the score.
+pub fn names_in(svg: Str) -> List<Writing> {
+  writings(svg)
+    .filter(writing => writing.class is "" | "name" | "label" and writing.text != "one cycle")
+}
+
+// The times under the score, from left to right.
+pub fn ticks_in(svg: Str) -> List<Writing> {
+  writings(svg).filter(writing => writing.class == "tick")
+}
+
 // All that's drawn from the basin on, but for the score, which is below it, and the signs.
 fn sculpture(svg: Str) -> List<Drawn> {
   all = all_drawn(svg)

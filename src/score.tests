@@ -1,4 +1,10 @@
+import random
+import ./inspector { expect_marks, expect_playhead, is_at }
+import ./jumbles { spread_jumble, with_long_names }
+import ./picture
+import ./proofreader { names_in, ticks_in }
 import ./samples { bucket, one_cup, out_of_step, plan_of, spout }
+import ./viewer { Picture }
 
 test "each swing is marked where it falls in time" {
   // With no cycle, a second is 60 pixels.
@@ -41,4 +47,30 @@ test "a later score spans what's shown, and its axis counts from 0" {
 test "a score with no round time in it has a tick at its start" {
   score = draw(Study(plan_of([spout(0, 100)], []), 50, 1, from_ms: 3010), 0.0).into_text()
   expect score.contains("x=\"0\" y=\"18\">3.01 s<")
+}
+
+test "the playhead keeps time in a study of a few milliseconds" {
+  study = Study(one_cup(), 18, 1)
+  expect_playhead(Picture(picture.draw(study)), study, 7)
+}
+
+test "the score's names are clear of its marks, which keep to the axis and the playhead" (
+  seed: u32,
+) {
+  var rng = random.new(seed)
+  short = spread_jumble(edit rng, seed)
+  study = Study(with_long_names(edit rng, short), rng.between(1, 1500), 1)
+  svg = picture.draw(study)
+
+  // The axis begins at the first tick, and ends at 720 pixels.
+  ticks = ticks_in(svg)
+  left = ((ticks[0].left + ticks[0].right) / 2.0).round()
+  expect names_in(svg).all(name => name.class != "label" or name.right < left)
+  expect_marks(Picture(svg), short, study, 720.0 - left)
+  expect_playhead(Picture(svg), study, rng.below(study.end), 720.0 - left)
+  for tick in ticks {
+    seconds = tick.text.trim_suffix(" s").to_float() else panic("it's under a minute")
+    along = (720.0 - left) * 1000.0 * seconds / F64(study.end)
+    expect is_at((tick.left + tick.right) / 2.0, left + along)
+  }
 }
