@@ -45,6 +45,15 @@ pub data Bucket {
 
 pub data Plan { title: Text, spouts: List<Spout>, buckets: List<Bucket> }
 
+// One swing of the bucket at this position in the plan: when it tips, spills and is back.
+pub data Tip { bucket: Size, at: Int, spills: Int, back: Int } where at < spills < back
+
+pub fn Plan.tip(self, index: Size, at: Int) -> Tip {
+  bucket = @buckets[index]
+  spills = at + bucket.tip_ms
+  Tip { bucket: index, at, spills, back: spills + bucket.return_ms }
+}
+
 pub fn Spout.nozzle(self) -> Point {
   claim result.x == @x and result.height == @height
 

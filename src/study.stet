@@ -1,7 +1,7 @@
 // All that's worked out about a sculpture, for the log and the picture to present.
 import ./cycle { Cycle }
 import ./layout { Layout }
-import ./plan { Plan }
+import ./plan { Plan, Tip }
 import ./playback { Playback }
 import ./run { Run }
 import ./units { time_span }
@@ -97,26 +97,18 @@ pub fn Study.run_at(self, time: Int) -> Run {
   run
 }
 
-// A bucket's swing, from when it tips until it's back.
-pub data Tip { bucket: Size, at: Int, back: Int } where at < back
-
 // The swings that are under way at `from`, and then those that begin after it, up to `to`.
 pub fn Study.tips(self, from: Int, to: Int) -> List<Tip> {
   var run = @run_at(from), tips = List<Tip>()
   for index, vessel in run.state.vessels {
-    if vessel.ms_since_tip() is some(ms) { tips.push(@tip(index, from - ms)) }
+    if vessel.ms_since_tip() is some(ms) { tips.push(@layout.plan.tip(index, from - ms)) }
   }
 
   run.watch_to(to, (at, event) => {
-    if event is :tipped(index) { tips.push(@tip(index, at)) }
+    if event is :tipped(index) { tips.push(@layout.plan.tip(index, at)) }
   })
 
   tips
-}
-
-fn Study.tip(self, index: Size, at: Int) -> Tip {
-  bucket = @layout.plan.buckets[index]
-  Tip { bucket: index, at, back: at + bucket.tip_ms + bucket.return_ms }
 }
 
 // What's shown, for a sentence. `lead` goes before "the first 5 min", but not before "from".

@@ -1,6 +1,6 @@
 // How each bucket moves in the picture. Lengths are for a bucket that's 100 wide and pours to the
 // right, and are measured down from its pivot.
-import ./plan { Bucket }
+import ./plan { Bucket, Tip }
 import ./study { Study }
 import ./track { Move, Track }
 
@@ -27,7 +27,7 @@ pub fn record(study: Study) -> List<Swing> {
   for index, vessel in run.state.vessels {
     swung_ms = vessel.ms_since_tip() else continue
     water[index] = 0
-    swings[index].add_tip(run.now - swung_ms, buckets[index])
+    swings[index].add_tip(study.layout.plan.tip(index, run.now - swung_ms))
   }
 
   for stretch in study.playback.stretches(study.start, study.end) {
@@ -51,7 +51,7 @@ pub fn record(study: Study) -> List<Swing> {
       }
       :tipped(index) => {
         water[index] = 0
-        swings[index].add_tip(at, buckets[index])
+        swings[index].add_tip(study.layout.plan.tip(index, at))
       }
       :missed(_, _) => {}
     })
@@ -65,10 +65,9 @@ fn level_of(water: Int, bucket: Bucket) -> F64 {
 }
 
 // The bucket lingers at full tilt for the first third of its return, while it's seen to drain.
-fn Swing.add_tip(edit self, at: Int, bucket: Bucket) {
-  spills = at + bucket.tip_ms
-  drained = spills + bucket.return_ms / 3
-  back = spills + bucket.return_ms
+fn Swing.add_tip(edit self, tip: Tip) {
+  Tip { at, spills, back, .. } = tip
+  drained = spills + (back - spills) / 3
   @add_turn(Move { start: at, end: spills, from: 0.0, to: full_tilt, ease: :speeding })
   @add_turn(Move { start: drained, end: back, from: full_tilt, to: 0.0, ease: :slowing })
   @level.add(Move { start: at, end: spills, from: full_level, to: spilling_level, ease: :speeding })

@@ -47,13 +47,12 @@ fn tips(study: Study) -> Text {
   var run = study.run_at(study.start), rows = List<List<Text>>()
   run.watch_to(study.end, (at, event) => {
     :tipped(index) = event else return
-    bucket = study.layout.plan.buckets[index]
-    spills_at = at + bucket.tip_ms
+    (tip, bucket) = (study.layout.plan.tip(index, at), study.layout.plan.buckets[index])
     is_repeated = study.cycle is some(cycle) and at > cycle.start()
     rows.push([
-      seconds(at),
-      seconds(spills_at),
-      seconds(spills_at + bucket.return_ms),
+      seconds(tip.at),
+      seconds(tip.spills),
+      seconds(tip.back),
       bucket.name,
       "{bucket.capacity}",
       if is_repeated { "in the cycle" } else { "" },

@@ -1,6 +1,6 @@
 // Finds the waits between swings, for the animation to skip.
+import ./plan { Tip }
 import ./playback { Playback, skip_ms }
-import ./study { Tip }
 
 // The sculpture is busy from this long before a tip until this long after the bucket is back.
 pub const margin_ms = 2000

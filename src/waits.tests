@@ -40,7 +40,7 @@ test "a loop's start cuts a wait in two" {
 }
 
 test "a swing from before the cycle keeps the loop's start busy" {
-  once = [Tip { bucket: 0, at: 3000, back: 4200 }]
+  once = [Tip { bucket: 0, at: 3000, spills: 3400, back: 4200 }]
   expect skipped(Playback(0, 4200, 10_200), true, once).skips.map(skip => (skip.start, skip.end))
     == [(6200, 10_200)]
 }
