@@ -2,7 +2,7 @@
 import ./model { Cup, Drop, Model }
 import ./plan { Bucket, Plan }
 import ./player { value_at }
-import ./study { Study }
+import ./playback { Playback }
 import ./track { number }
 import ./view { View }
 import ./viewer { DrawnBucket, Picture }
@@ -149,29 +149,31 @@ fn expect_forming(picture: Picture, model: Model, view: View, time: Int) {
 }
 
 // The playhead is at the time that's being shown, which goes back with each loop.
-pub fn expect_playhead(picture: Picture, study: Study, time: Int, width: F64 = 624.0) {
-  (now, start) = (study.start + time, study.loop_start() else study.start)
-  shown = if now < start { now } else { start + (now - start) % (study.end - start) }
+pub fn expect_playhead(picture: Picture, playback: Playback, time: Int, width: F64 = 624.0) {
+  Playback { start, loop_start, end, .. } = playback
+  now = start + time
+  shown = if now < loop_start { now } else { loop_start + (now - loop_start) % (end - loop_start) }
 
   // The player looks a microsecond late, which shows if the study is only a few milliseconds long.
-  along = width * (F64(shown - study.start) + 0.001) / F64(study.end - study.start)
+  along = width * (F64(shown - start) + 0.001) / F64(end - start)
   expect is_near(value_at(picture.playhead, time), along, 0.02)
 }
 
-pub fn expect_marks(picture: Picture, plan: Plan, study: Study, width: F64 = 624.0) {
+pub fn expect_marks(picture: Picture, plan: Plan, playback: Playback, width: F64 = 624.0) {
+  Playback { start, end, .. } = playback
   var model = Model(plan)
-  model.run_to(study.end)
-  length = F64(study.end - study.start)
+  model.run_to(end)
+  length = F64(end - start)
   expect picture.marks.size == plan.buckets.size
   for index, bucket in plan.buckets {
     swing_ms = bucket.tip_ms + bucket.return_ms
     expect picture.marks[index]
       == model.tips
-        .filter(tip => tip.bucket == index and tip.at + swing_ms > study.start)
+        .filter(tip => tip.bucket == index and tip.at + swing_ms > start)
         .map(tip => {
-          at = max(tip.at, study.start)
-          ms = min(tip.at + swing_ms, study.end) - at
-          "M{number(width * F64(at - study.start) / length)} 0h{number(max(width * F64(ms) / length, 1.5))}"
+          at = max(tip.at, start)
+          ms = min(tip.at + swing_ms, end) - at
+          "M{number(width * F64(at - start) / length)} 0h{number(max(width * F64(ms) / length, 1.5))}"
         })
         .join("")
   }

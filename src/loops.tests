@@ -31,11 +31,11 @@ fn drops_in_sight(picture: Picture, time: Int, margin: F64) -> List<Spot> {
 // The same sculpture with a spout that's too slow to drip has no cycle, so it's played straight on.
 fn expect_seamless_loop(plan: Plan) {
   study = Study(plan, 4000, 1)
-  if study.loop_start() is none { return }
+  if not study.playback.loops_cycle { return }
   idle = Spout { ..plan.spouts[0], rate: Rate { drops: 1, ms: 86_400_000 } }
-  unlooped = Study(Plan { ..plan, spouts: plan.spouts + [idle] }, study.end + 9000, 1)
+  unlooped = Study(Plan { ..plan, spouts: plan.spouts + [idle] }, study.playback.end + 9000, 1)
   (looping, straight) = (Picture(draw(study)), Picture(draw(unlooped)))
-  for time in study.end..unlooped.end by 601 {
+  for time in study.playback.end..unlooped.playback.end by 601 {
     for (one, other) in [(looping, straight), (straight, looping)] {
       expect unmatched(drops_in_sight(one, time, 1.0), drops_in_sight(other, time, -1.0)) == []
     }
@@ -47,7 +47,8 @@ test "a long spill in a wide sculpture is still pouring after the loop restarts"
   plan = plan_of([spout(0, 100, ms: 100)], [bucket(0, 80, 40, :right, 1, 1), bucket(2000, 80)])
   study = Study(plan, 60_000, 1)
   lip_x = View(plan).x(plan.buckets[0].lip().x)
-  expect drops_in_sight(Picture(draw(study)), study.end + 1150, 0.0).any(at => is_at(at.x, lip_x))
+  expect drops_in_sight(Picture(draw(study)), study.playback.end + 1150, 0.0)
+    .any(at => is_at(at.x, lip_x))
 }
 
 test "at any scale, the loop shows the drops that playing straight on would" (
@@ -66,7 +67,7 @@ test "at any scale, a later start shows the drops that starting from 0 would" (
   (later, whole) = (Study(plan, 1000, 1, 2 * from_ms), Study(plan, 7000, 1))
   (from_later, from_zero) = (Picture(draw(later)), Picture(draw(whole)))
   for time in [0, 500, 999] {
-    views = [(from_later, time), (from_zero, later.start + time)]
+    views = [(from_later, time), (from_zero, later.playback.start + time)]
     for (one, other) in [(views[0], views[1]), (views[1], views[0])] {
       expect unmatched(drops_in_sight(one.0, one.1, 1.0), drops_in_sight(other.0, other.1, -1.0))
         == []

@@ -116,8 +116,7 @@ fn run(options: Options) {
     fail Failure { problem: :bad_plan, message: "{place}{mistake.message}" }
   }
 
-  var study = Study(plan, options.show.ms(), options.search.ms(), options.from.ms())
-  if options.skip_waits { study.skip_waits() }
+  study = Study(plan, options.show.ms(), options.search.ms(), options.from.ms(), options.skip_waits)
   if options.svg is some(file) { save_picture(picture.draw(study), file.path(), text) }
   log = tip_log.write(study, options.rhythm)
   if options.prints_picture() { print_log_to_stderr(log) } else { print_log(log) }

@@ -137,10 +137,10 @@ fn Model.has_landed(edit self, drop: Drop) -> Bool {
 }
 
 // The waits that are skipped between two times, found by asking of each millisecond whether it's
-// busy. If a cycle is looped, it runs from `loop_start` to `end`.
-pub fn skipped_waits(plan: Plan, start: Int, loop_start: Int?, end: Int) -> List<(Int, Int)> {
+// busy. If a cycle is looped, it runs from `cycle_start` to `end`.
+pub fn skipped_waits(plan: Plan, start: Int, cycle_start: Int?, end: Int) -> List<(Int, Int)> {
   // No swing here lasts for as long as 5 s, so repeats that are later than this add nothing.
-  period = end - (loop_start else end)
+  period = end - (cycle_start else end)
   horizon = end + period + 7000
   var model = Model(plan), is_busy = List.filled(horizon, false)
   model.run_to(horizon + 2000)
@@ -148,7 +148,7 @@ pub fn skipped_waits(plan: Plan, start: Int, loop_start: Int?, end: Int) -> List
     back = tip.at + plan.buckets[tip.bucket].tip_ms + plan.buckets[tip.bucket].return_ms
     for time in max(tip.at - 2000, start)..min(back + 2000, horizon) {
       is_busy[
-        if time >= end and loop_start is some(from) { from + (time - from) % period } else { time }
+        if time >= end and cycle_start is some(from) { from + (time - from) % period } else { time }
       ] = true
     }
   }
@@ -156,7 +156,7 @@ pub fn skipped_waits(plan: Plan, start: Int, loop_start: Int?, end: Int) -> List
   var waits = List<(Int, Int)>()
   for time in start..end {
     if is_busy[time] { continue }
-    is_new = time == start or time == loop_start or is_busy[time - 1]
+    is_new = time == start or time == cycle_start or is_busy[time - 1]
     if is_new { waits.push((time, time)) }
     waits[waits.size - 1].1 += 1
   }

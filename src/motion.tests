@@ -21,14 +21,14 @@ fn expect_picture_of_model(plan: Plan, from_ms: Int = 0) {
   picture = Picture(draw(study))
   expect picture.buckets.size == plan.buckets.size
   for index, drawn in picture.buckets { expect_in_place(drawn, plan.buckets[index], view) }
-  expect_marks(picture, plan, study)
+  expect_marks(picture, plan, study.playback)
 
   var model = Model(plan)
-  length = study.end - from_ms
-  for time in 0..(if study.loop_start() is none { length } else { 3 * length }) by 173 {
+  length = study.playback.end - from_ms
+  for time in 0..(if study.playback.loops_cycle { 3 * length } else { length }) by 173 {
     model.run_to(from_ms + time)
     expect_scene(picture, model, view, time)
-    expect_playhead(picture, study, time)
+    expect_playhead(picture, study.playback, time)
   }
 }
 

@@ -76,8 +76,8 @@ fn caption(study: Study) -> Text {
     "No cycle in the first {time_span(study.search_ms)}."
   }
 
-  skipping = if study.skips_waits { " Long waits are skipped." } else { "" }
-  if study.loop_start() is not none { return "{verdict}{skipping}" }
+  skipping = if study.playback.skips_waits { " Long waits are skipped." } else { "" }
+  if study.playback.loops_cycle { return "{verdict}{skipping}" }
   "{verdict} This shows {study.span()}, and then starts again.{skipping}"
 }
 

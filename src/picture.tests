@@ -5,7 +5,7 @@ import ./plan { Direction, Point }
 import ./player { value_at }
 import ./proofreader { hard_to_read, names_in_front }
 import ./reader
-import ./samples { SlowSketch, bucket, one_cup, plan_of, sample, skipping, spout }
+import ./samples { SlowSketch, bucket, one_cup, plan_of, sample, spout }
 import ./tip_log
 import ./viewer { DrawnBucket, Picture }
 
@@ -92,7 +92,7 @@ const corners = [(-50.0, -25.0), (50.0, -25.0), (-46.0, 25.0), (0.0, 25.0)]
 fn expect_swings_in_sight(plan: Plan) {
   study = Study(plan, 1000, 1)
   for drawn in Picture(draw(study)).buckets {
-    for time in 0..study.end by 47 {
+    for time in 0..study.playback.end by 47 {
       tilt = value_at(drawn.tilt, time)
       for (x, y) in corners {
         corner = drawn.place(Spot { x, y }, tilt)
@@ -226,5 +226,5 @@ test "every name is in front of all buckets, pipes and water, and stands out fro
   var rng = random.new(seed)
   short = spread_jumble(edit rng, seed)
   expect_names_clear(Study(with_long_names(edit rng, short), 1000, 1))
-  expect_names_clear(skipping(slow.plan(), 10_000))
+  expect_names_clear(Study(slow.plan(), 10_000, 1, skips_waits: true))
 }

@@ -1,4 +1,5 @@
-// Says when the animation shows each moment of the sculpture's time. Times are in milliseconds.
+// Says which part of the sculpture's time is shown, and when the animation comes to each moment of
+// it. Times are in milliseconds.
 
 // How long a skipped wait takes to play. A wait that's no longer than this isn't skipped.
 pub const skip_ms = 1000
@@ -6,13 +7,19 @@ pub const skip_ms = 1000
 // A wait in the sculpture's time, and when the animation comes to it.
 pub data Skip { start: Int, end: Int, plays_at: Int } where end - start > skip_ms
 
-// The animation plays from `start` to `end` once, and then from `loop_start` to `end` forever.
+// The log and the picture cover the times after `start`, up to and including `end`. The animation
+// plays all of that once, and then from `loop_start` to `end` forever.
 pub type Playback {
   pub readonly start: Int,
   pub readonly loop_start: Int,
   pub readonly end: Int,
-  pub readonly skips: List<Skip>,
+  pub readonly loops_cycle: Bool,          // whether the loop is a whole period of a cycle
+  pub readonly skips_waits: Bool = false,  // even if none is long enough to skip
+  pub readonly skips: List<Skip> = [],
 } where 0 <= start <= loop_start < end
+  // Without a whole period to loop, all of the animation starts again.
+  claim @loops_cycle or @loop_start == @start
+
   // The skips are in order, in the sculpture's time and as they're played.
   claim every later, skip in @skips {
     every earlier in @skips[..later] {
@@ -30,8 +37,23 @@ pub type Playback {
       }
   }
 
-pub fn Playback.new(start: Int, loop_start: Int, end: Int) -> Playback {
-  Playback { start, loop_start, end, skips: [] }
+// Whether two playbacks differ only in the waits that they skip.
+pub spec fn show_the_same(one: Playback, other: Playback) -> Bool {
+  identical(one, Playback { ..other, skips_waits: one.skips_waits, skips: one.skips })
+}
+
+// The state at `loop_start` is the one that comes back at `end`.
+pub fn Playback.looping(start: Int, loop_start: Int, end: Int) -> Playback {
+  Playback { start, loop_start, end, loops_cycle: true }
+}
+
+pub fn Playback.starting_again(start: Int, end: Int) -> Playback {
+  Playback { start, loop_start: start, end, loops_cycle: false }
+}
+
+// The same times and the same loop, for `skip` to add the waits to.
+pub fn Playback.skipping_waits(self) -> Playback {
+  Playback { ..self, skips_waits: true, skips: [] }
 }
 
 pub fn Playback.skip(edit self, start: Int, end: Int) {
@@ -103,8 +125,11 @@ pub fn Playback.passes_over(self, from: Int, to: Int) -> Bool {
   to <= @start or @stretches(max(from, @start), min(to, @end)).all(stretch => stretch.is_skipped)
 }
 
-// The same animation, but with its loop starting later. The skips that are in the loop recur.
+// The same animation, but with its loop starting later. The skips that are in the loop recur. Only
+// a cycle can be looped from another point, so one that starts again is left as it is.
 pub fn Playback.looping_later(self, ms: Int) -> Playback {
+  if not @loops_cycle { return self }
+
   var later = Playback { ..self, loop_start: @loop_start + ms, end: @end + ms }
   var recurs = @skips_passed(@loop_start)
   period = @end - @loop_start

@@ -2,7 +2,6 @@
 // centimetres.
 import ./plan { Bucket, Direction, Plan, Rate, Spout, micrometres_per_cm }
 import ./reader
-import ./study { Study }
 
 const plan_files: [(Str, Str)] = embed "plans/"
 
@@ -83,12 +82,6 @@ pub fn bucket(
 
 pub fn plan_of(take spouts: List<Spout>, take buckets: List<Bucket>) -> Plan {
   Plan { title: "Sample", spouts, buckets }
-}
-
-pub fn skipping(take plan: Plan, show_ms: Int, from_ms: Int = 0) -> Study {
-  var study = Study(plan, show_ms, 1, from_ms)
-  study.skip_waits()
-  study
 }
 
 // Small choices for a generated sculpture, so that its water often meets its buckets, and events

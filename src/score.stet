@@ -3,6 +3,7 @@
 import markup
 import ./lettering { margin, size_to_fit, widest_letter }
 import ./palette
+import ./playback { Playback }
 import ./study { Study }
 import ./track { Move, Track, number }
 import ./units { time_span }
@@ -44,18 +45,20 @@ fn rows_left(study: Study) -> F64 {
 }
 
 // How much of the rows a length of time takes up.
-fn extent(ms: Int, study: Study, width: F64) -> F64 {
-  width * F64(ms) / F64(study.end - study.start)
+fn extent(ms: Int, playback: Playback, width: F64) -> F64 {
+  width * F64(ms) / F64(playback.end - playback.start)
 }
 
 // How far along the rows a time is.
-fn x(time: Int, study: Study, width: F64) -> F64 { extent(time - study.start, study, width) }
+fn x(time: Int, playback: Playback, width: F64) -> F64 {
+  extent(time - playback.start, playback, width)
+}
 
 pub fn draw(study: Study, top: F64) -> Html {
   left = rows_left(study)
   width = right - left
   var playhead = Track(0.0)
-  playhead.add(Move { start: study.start, end: study.end, from: 0.0, to: width })
+  playhead.add(Move { start: study.playback.start, end: study.playback.end, from: 0.0, to: width })
   """
     <g transform="translate({left} {number(top + 16.0)})">
     {draw_cycle(study, width)}
@@ -67,7 +70,8 @@ pub fn draw(study: Study, top: F64) -> Html {
 }
 
 fn draw_cycle(study: Study, width: F64) -> Html {
-  start = x(study.loop_start() else return "", study, width)
+  if not study.playback.loops_cycle { return "" }
+  start = x(study.playback.loop_start, study.playback, width)
   """
     <rect class="cycle" x="{number(start)}" width="{number(width - start)}" height="{number(rows_height(study))}"/>
     <path class="bracket" d="M{number(start)} -3v-5H{width}v5"/>
@@ -87,19 +91,19 @@ fn axis_step(length_ms: Int, width: F64) -> Int {
 }
 
 // A short study may have hardly any round times in it, and then its start is marked too.
-fn tick_times(study: Study, width: F64) -> List<Int> {
-  step = axis_step(study.end - study.start, width)
+fn tick_times(playback: Playback, width: F64) -> List<Int> {
+  step = axis_step(playback.end - playback.start, width)
   var times = List<Int>()
-  for time in study.start.round_up(step)..=study.end by step { times.push(time) }
-  if times.size < 2 and not times.has(study.start) { times.insert(0, study.start) }
+  for time in playback.start.round_up(step)..=playback.end by step { times.push(time) }
+  if times.size < 2 and not times.has(playback.start) { times.insert(0, playback.start) }
   times
 }
 
 // Late times have long labels, so one is left out if it would touch the last or leave the page.
 fn draw_axis(study: Study, width: F64) -> List<Html> {
   var ticks = List<Html>(), clear_from = width - right
-  for time in tick_times(study, width) {
-    (along, label) = (x(time, study, width), time_span(time))
+  for time in tick_times(study.playback, width) {
+    (along, label) = (x(time, study.playback, width), time_span(time))
     ticks.push("""
       <path class="grid" d="M{number(along)} 0v{rows_height(study) + 4.0}"/>
 
@@ -120,10 +124,10 @@ fn draw_axis(study: Study, width: F64) -> List<Html> {
 fn draw_rows(study: Study, width: F64) -> List<Html> {
   buckets = study.layout.plan.buckets
   var marks = List.filled(buckets.size, Text())
-  for tip in study.tips(study.start, study.end) {
-    (at, back) = (max(tip.at, study.start), min(tip.back, study.end))
-    length = max(extent(back - at, study, width), thinnest_mark)
-    marks[tip.bucket] += "M{number(x(at, study, width))} 0h{number(length)}"
+  for tip in study.tips() {
+    (at, back) = (max(tip.at, study.playback.start), min(tip.back, study.playback.end))
+    length = max(extent(back - at, study.playback, width), thinnest_mark)
+    marks[tip.bucket] += "M{number(x(at, study.playback, width))} 0h{number(length)}"
   }
 
   var rows = List<Html>()

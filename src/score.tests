@@ -51,7 +51,7 @@ test "a score with no round time in it has a tick at its start" {
 
 test "the playhead keeps time in a study of a few milliseconds" {
   study = Study(one_cup(), 18, 1)
-  expect_playhead(Picture(picture.draw(study)), study, 7)
+  expect_playhead(Picture(picture.draw(study)), study.playback, 7)
 }
 
 test "the score's names are clear of its marks, which keep to the axis and the playhead" (
@@ -66,11 +66,11 @@ test "the score's names are clear of its marks, which keep to the axis and the p
   ticks = ticks_in(svg)
   left = ((ticks[0].left + ticks[0].right) / 2.0).round()
   expect names_in(svg).all(name => name.class != "label" or name.right < left)
-  expect_marks(Picture(svg), short, study, 720.0 - left)
-  expect_playhead(Picture(svg), study, rng.below(study.end), 720.0 - left)
+  expect_marks(Picture(svg), short, study.playback, 720.0 - left)
+  expect_playhead(Picture(svg), study.playback, rng.below(study.playback.end), 720.0 - left)
   for tick in ticks {
     seconds = tick.text.trim_suffix(" s").to_float() else panic("it's under a minute")
-    along = (720.0 - left) * 1000.0 * seconds / F64(study.end)
+    along = (720.0 - left) * 1000.0 * seconds / F64(study.playback.end)
     expect is_at((tick.left + tick.right) / 2.0, left + along)
   }
 }

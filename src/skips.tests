@@ -4,13 +4,14 @@ import ./inspector { expect_marks, expect_scene, is_near }
 import ./model { Model, skipped_waits }
 import ./picture { draw }
 import ./plan { Plan }
+import ./playback { Playback }
 import ./player { value_at }
 import ./proofreader { cut_off }
 import ./reader
 import ./samples {
-  LateSketch, SlowSketch, StartMs, bucket, courtyard, never_repeating, one_cup, plan_of, skipping,
-  spout,
+  LateSketch, SlowSketch, StartMs, bucket, courtyard, never_repeating, one_cup, plan_of, spout,
 }
+import ./study { Study }
 import ./units { time_span }
 import ./view { View }
 import ./viewer { Picture }
@@ -54,20 +55,20 @@ fn expect_real_time(picture: Picture, edit model: Model, length: Int, time: Int)
 // Plays the picture once through, and then its loop twice more, with the skips that the model
 // finds.
 fn expect_skipping_picture(plan: Plan, show_ms: Int, from_ms: Int) {
-  study = skipping(plan, show_ms, from_ms)
+  study = Study(plan, show_ms, 1, from_ms, skips_waits: true)
   picture = Picture(draw(study))
-  expect_marks(picture, plan, study)
+  expect_marks(picture, plan, study.playback)
 
-  waits = skipped_waits(plan, from_ms, study.loop_start(), study.end)
-  loop_start = study.loop_start() else from_ms
+  Playback { loop_start, end, loops_cycle, .. } = study.playback
+  waits = skipped_waits(plan, from_ms, if loops_cycle { loop_start } else { none }, end)
   var model = Model(plan), time = 0
   for start in [from_ms, loop_start, loop_start] {
-    if study.loop_start() is none { model = Model(plan) }
+    if not loops_cycle { model = Model(plan) }
     model.run_to(from_ms)
 
     var shown = start
-    while shown < study.end {
-      (from, to) = waits.first_where(wait => wait.0 >= shown) else (study.end, study.end)
+    while shown < end {
+      (from, to) = waits.first_where(wait => wait.0 >= shown) else (end, end)
       (length, ms) = if from == shown { (to - from, 1000) } else { (from - shown, from - shown) }
       if from == shown {
         expect_skip(picture, edit model, length, time)
@@ -77,7 +78,7 @@ fn expect_skipping_picture(plan: Plan, show_ms: Int, from_ms: Int) {
 
       // The playhead moves evenly across either. The player looks a microsecond late.
       passed = F64(shown - from_ms) + F64(length) * (F64(ms / 2) + 0.001) / F64(ms)
-      along = 624.0 * passed / F64(study.end - from_ms)
+      along = 624.0 * passed / F64(end - from_ms)
       expect is_near(value_at(picture.playhead, time + ms / 2), along, 0.02)
       shown += length
       time += ms
@@ -126,25 +127,28 @@ test "a drop that falls for longer than a skip is where it should be afterward" 
 test "skipped drips take no room" {
   sizes = [10, 1000].map(drops => {
     plan = plan_of([spout(0, 100)], [bucket(0, 50, capacity: 100 * drops)])
-    Picture(draw(skipping(plan, 200_000_000))).trains.map(train => train.fallen.count(";"))
+    Picture(draw(Study(plan, 200_000_000, 1, skips_waits: true))).trains
+      .map(train => train.fallen.count(";"))
   })
 
   expect sizes[0] == sizes[1]
-  expect draw(skipping(reader.read_plan(courtyard), 7_200_000)).size < 1_000_000
+  two_hours = Study(reader.read_plan(courtyard), 7_200_000, 1, skips_waits: true)
+  expect draw(two_hours).size < 1_000_000
 }
 
 test "nor do the drops that are falling as one skip meets another, or as the picture ends" {
   plan = plan_of([spout(0, 1000, ms: 10), spout(50, 100, ms: 5000)], [])
-  study = skipping(plan, each(3005, 60_000))
+  study = Study(plan, each(3005, 60_000), 1, skips_waits: true)
   picture = Picture(draw(study))
-  expect study.playback.play_time(study.end) == 1000 * study.playback.skips.size
+  expect study.playback.play_time(study.playback.end) == 1000 * study.playback.skips.size
   expect picture.trains == [] and picture.ripples == []
 }
 
 test "the caption says that waits are skipped, and the longest sign is on the page" {
-  expect draw(skipping(one_cup(), 60_000)).contains("from 0.503 s on. Long waits are skipped.<")
+  expect draw(Study(one_cup(), 60_000, 1, skips_waits: true))
+    .contains("from 0.503 s on. Long waits are skipped.<")
 
-  svg = draw(skipping(never_repeating([]), 7_199_999_999_999, from_ms: 1))
+  svg = draw(Study(never_repeating([]), 7_199_999_999_999, 1, from_ms: 1, skips_waits: true))
   expect svg.contains("and then starts again. Long waits are skipped.<")
   expect svg.contains(">Skipping 1999999 h 59 min 59.999 s<") and cut_off(svg) == []
 }

@@ -16,7 +16,7 @@ pub data Swing { tilt: Track, counter_tilt: Track, level: Track }
 
 pub fn record(study: Study) -> List<Swing> {
   buckets = study.layout.plan.buckets
-  var run = study.run_at(study.start)
+  var run = study.run_at(study.playback.start)
   var water = run.state.vessels.map(vessel => vessel.water)
   var swings = List.filled_by(buckets.size, index => Swing {
     tilt: Track(0.0),
@@ -30,7 +30,7 @@ pub fn record(study: Study) -> List<Swing> {
     swings[index].add_tip(study.layout.plan.tip(index, run.now - swung_ms))
   }
 
-  for stretch in study.playback.stretches(study.start, study.end) {
+  for stretch in study.playback.stretches(study.playback.start, study.playback.end) {
     if stretch.is_skipped {
       run.skip_to(stretch.end)
       for index, vessel in run.state.vessels {

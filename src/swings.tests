@@ -1,4 +1,5 @@
 import ./model { Model }
+import ./playback { Playback }
 import ./player { value_at }
 import ./samples { Sketch, one_cup }
 
@@ -16,7 +17,8 @@ test "the buckets in the animation do what the model's do, in later loops too" (
   tilts = swings.map(swing => swing.tilt.animate(:angle, study.playback).into_text())
   levels = swings.map(swing => swing.level.animate(:y, study.playback).into_text())
   var model = Model(sketch.plan())
-  for time in 0..(if study.loop_start() is none { study.end } else { 3 * study.end }) by 131 {
+  Playback { end, loops_cycle, .. } = study.playback
+  for time in 0..(if loops_cycle { 3 * end } else { end }) by 131 {
     model.run_to(time)
     for index, cup in model.scene.cups {
       Bucket { capacity, tip_ms, .. } = model.plan.buckets[index]

@@ -18,7 +18,7 @@ pub fn write(study: Study, has_rhythm: Bool = false) -> Text {
     if study.cycle is some(cycle) { cycle_note(study, cycle) } else { no_cycle_note(study) },
   ]
   if has_rhythm and not study.layout.plan.buckets.is_empty() { sections.push(rhythms(study)) }
-  if study.skips_waits { sections.push(playing_time(study.playback)) }
+  if study.playback.skips_waits { sections.push(playing_time(study.playback)) }
   jams = warnings(study.layout.plan)
   if not jams.is_empty() { sections.push(jams) }
   sections.join("\n")
@@ -44,8 +44,8 @@ fn route(fall: Fall, plan: Plan) -> Text {
 }
 
 fn tips(study: Study) -> Text {
-  var run = study.run_at(study.start), rows = List<List<Text>>()
-  run.watch_to(study.end, (at, event) => {
+  var run = study.run_at(study.playback.start), rows = List<List<Text>>()
+  run.watch_to(study.playback.end, (at, event) => {
     :tipped(index) = event else return
     (tip, bucket) = (study.layout.plan.tip(index, at), study.layout.plan.buckets[index])
     is_repeated = study.cycle is some(cycle) and at > cycle.start()
@@ -74,8 +74,8 @@ fn whereabouts(run: Run) -> Text {
 
 fn cycle_note(study: Study, cycle: Cycle) -> Text {
   var note = "Cycle: from {time_span(cycle.start())} on, everything repeats every {time_span(cycle.period())}.\n"
-  if study.loop_start() is none {
-    show_ms = cycle.period_ends_after(study.start) - study.start
+  if not study.playback.loops_cycle {
+    show_ms = cycle.period_ends_after(study.playback.start) - study.playback.start
     note += "To see all of it, use --show {seconds(show_ms).without_trailing_zeros()}s.\n"
   }
 
@@ -85,7 +85,7 @@ fn cycle_note(study: Study, cycle: Cycle) -> Text {
 
 fn no_cycle_note(study: Study) -> Text {
   "No cycle: the whole state doesn't recur in the first {time_span(study.search_ms)}.\n"
-    + tallies(study.run_at(study.start), study.end, study.span(lead: "in "))
+    + tallies(study.run_at(study.playback.start), study.playback.end, study.span(lead: "in "))
 }
 
 data Tally { tips: Int = 0, missed: Int = 0 }

@@ -60,8 +60,8 @@ fn in_seconds(ms: Int) -> Text { "{ms / 1000}.{(ms % 1000).zero_pad(3)}" }
 
 fn expect_model_tips(log: Str, study: Study, plan: Plan) {
   var model = Model(plan)
-  model.run_to(study.end)
-  shown = model.tips.filter(tip => tip.at > study.start)
+  model.run_to(study.playback.end)
+  shown = model.tips.filter(tip => tip.at > study.playback.start)
   expect rows_under(log, "Tips ").map(row => row.join(" ")) == shown.map(tip => {
     Bucket { name, tip_ms, return_ms, capacity, .. } = plan.buckets[tip.bucket]
     times = [tip.at, tip.at + tip_ms, tip.at + tip_ms + return_ms].map(ms => in_seconds(ms))
@@ -78,7 +78,7 @@ fn expect_model_totals(log: Str, study: Study, plan: Plan) {
   (from, to) = if study.cycle is some(cycle) {
     (cycle.start(), cycle.end())
   } else {
-    (study.start, study.start + 3000)
+    (study.playback.start, study.playback.start + 3000)
   }
 
   var model = Model(plan)
@@ -184,10 +184,8 @@ test "with no cycle, a gap that ends after the search isn't counted" {
 }
 
 test "the time to play comes after the rhythm" {
-  var study = Study(slow_cup(), 60_000, 60_000)
-  unskipped = write(study, has_rhythm: true)
-  study.skip_waits()
-  expect write(study, has_rhythm: true)
+  unskipped = write(Study(slow_cup(), 60_000, 60_000), has_rhythm: true)
+  expect write(Study(slow_cup(), 60_000, 60_000, skips_waits: true), has_rhythm: true)
     == "{unskipped}\nWith 1 wait skipped, this plays in 6.703 s.\n"
 }
 
@@ -221,5 +219,6 @@ test "the --show that the log suggests is the least that loops" {
   (from_ms, show_ms) = each((3, 4500), (503, 4000), (9000, 4000))
   expect write(Study(one_cup(), show_ms - 1, 60_000, from_ms))
     .contains("use --show {F64(show_ms) / 1000.0}s.")
-  expect Study(one_cup(), show_ms, 60_000, from_ms).loop_start() == max(from_ms, 503)
+  playback = Study(one_cup(), show_ms, 60_000, from_ms).playback
+  expect playback.loops_cycle and playback.loop_start == max(from_ms, 503)
 }

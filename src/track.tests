@@ -5,7 +5,7 @@ fn track_of(moves: [Move]) -> Track {
 }
 
 const fall = Move { start: 100, end: 500, from: 0.0, to: 16.0, ease: :speeding }
-const plain = Playback(0, 0, 1000)
+const plain = Playback.starting_again(0, 1000)
 
 test "a value holds between moves, and a jump is two keys at one time" {
   var track = track_of([fall])
@@ -16,7 +16,7 @@ test "a value holds between moves, and a jump is two keys at one time" {
 }
 
 test "a fall that's cut by the start of the loop carries on along the same curve" {
-  expect track_of([fall]).animate(:y, Playback(0, 300, 700)).text()
+  expect track_of([fall]).animate(:y, Playback.looping(0, 300, 700)).text()
     == [
       "<animateTransform attributeName='transform' type='translate'",
       " begin='0ms' dur='300ms' repeatCount='1' values='0 0;0 0;0 4' keyTimes='0;0.333333333;1'",
@@ -28,7 +28,7 @@ test "a fall that's cut by the start of the loop carries on along the same curve
 }
 
 test "a move keeps its speed on either side of a skip" {
-  var playback = Playback(0, 0, 10_000)
+  var playback = Playback.starting_again(0, 10_000).skipping_waits()
   playback.skip(1000, 9000)
   keys = track_of([Move { start: 0, end: 10_000, from: 0.0, to: 10.0 }]).keys(0, 10_000, playback)
   expect keys.map(key => (key.time, key.value))

@@ -1,6 +1,6 @@
 // Finds the waits between swings, for the animation to skip.
 import ./plan { Tip }
-import ./playback { Playback, skip_ms }
+import ./playback { Playback, show_the_same, skip_ms }
 
 // The sculpture is busy from this long before a tip until this long after the bucket is back.
 pub const margin_ms = 2000
@@ -16,21 +16,17 @@ pub spec fn keeps_clear(playback: Playback, tips: [Tip]) -> Bool {
   }
 }
 
-// `tips` has every swing that comes within the margin of what's shown. `is_cycle` is false if the
-// animation only starts again.
-pub fn skipped(whole: Playback, is_cycle: Bool, tips: [Tip]) -> Playback {
-  claim result.start == whole.start
-    and result.loop_start == whole.loop_start
-    and result.end == whole.end
-
+// `tips` has every swing that comes within the margin of what's shown.
+pub fn skipped(whole: Playback, tips: [Tip]) -> Playback {
+  claim result.skips_waits and show_the_same(result, whole)
   claim keeps_clear(result, tips)
 
   var busy = tips.map(tip => Busy { start: tip.at - margin_ms, end: tip.back + margin_ms })
-  if is_cycle { busy.push(carried_over(busy, whole)) }
+  if whole.loops_cycle { busy.push(carried_over(busy, whole)) }
   busy.push(Busy { start: whole.end, end: whole.end })
   busy.sort_by(stretch => stretch.start)
 
-  var playback = Playback(whole.start, whole.loop_start, whole.end), idle_from = whole.start
+  var playback = whole.skipping_waits(), idle_from = whole.start
   for at, stretch in busy {
     invariant idle_from >= whole.start and every done in busy[..at] { done.end <= idle_from }
 

@@ -4,9 +4,7 @@ import ./samples { SlowSketch, SlowStartMs, bucket, plan_of, slow_cup, spout }
 import ./study { Study }
 
 fn playback_of(take plan: Plan, from_ms: Int, show_ms: Int) -> Playback {
-  var study = Study(plan, show_ms, 1, from_ms)
-  study.skip_waits()
-  study.playback
+  Study(plan, show_ms, 1, from_ms, skips_waits: true).playback
 }
 
 fn skips(take plan: Plan, from_ms: Int, show_ms: Int) -> List<(Int, Int)> {
@@ -41,7 +39,7 @@ test "a loop's start cuts a wait in two" {
 
 test "a swing from before the cycle keeps the loop's start busy" {
   once = [Tip { bucket: 0, at: 3000, spills: 3400, back: 4200 }]
-  expect skipped(Playback(0, 4200, 10_200), true, once).skips.map(skip => (skip.start, skip.end))
+  expect skipped(Playback.looping(0, 4200, 10_200), once).skips.map(skip => (skip.start, skip.end))
     == [(6200, 10_200)]
 }
 
@@ -52,10 +50,9 @@ test "the skips are the model's, and each takes a second" (
   from_ms: SlowStartMs,
   seconds: Length,
 ) {
-  var study = Study(slow.plan(), 1000 * seconds, 1, from_ms)
-  study.skip_waits()
-  waits = skipped_waits(slow.plan(), from_ms, study.loop_start(), study.end)
-  expect study.playback.skips.map(skip => (skip.start, skip.end)) == waits
-  expect study.playback.play_time(study.end)
-    == study.end - from_ms - waits.sum(((from, to)) => to - from - 1000)
+  playback = playback_of(slow.plan(), from_ms, 1000 * seconds)
+  Playback { loop_start, end, loops_cycle, .. } = playback
+  waits = skipped_waits(slow.plan(), from_ms, if loops_cycle { loop_start } else { none }, end)
+  expect playback.skips.map(skip => (skip.start, skip.end)) == waits
+  expect playback.play_time(end) == end - from_ms - waits.sum(((from, to)) => to - from - 1000)
 }

@@ -40,7 +40,7 @@ pub fn draw(study: Study, view: View) -> List<Html> {
     shapes.push(draw_stream(stream, id: shapes.size, lanes, recording.playback, study, view))
   }
 
-  for index, nozzle in study.run_at(study.start).state.nozzles {
+  for index, nozzle in study.run_at(study.playback.start).state.nozzles {
     shapes.push(draw_forming_drop(study.layout.plan.spouts[index], nozzle, view, study.playback))
   }
 
@@ -65,13 +65,11 @@ fn hide_in_skips(shapes: [Html], playback: Playback) -> Html {
 
 fn record(study: Study, view: View) -> Recording {
   // Until it's known how long water lingers, this keeps all that a later loop might show.
-  (sight_ms, is_cycle) = (longest_sight_ms(view), study.loop_start() is not none)
-  var recording = Recording {
-    playback: study.playback.looping_later(if is_cycle { sight_ms } else { 0 }),
-  }
+  (sight_ms, is_cycle) = (longest_sight_ms(view), study.playback.loops_cycle)
+  var recording = Recording { playback: study.playback.looping_later(sight_ms) }
 
-  var run = study.run_at(max(study.start - sight_ms, 0))
-  run.watch_to(study.end, (at, event) => recording.add_event(at, event, study, view))
+  var run = study.run_at(max(study.playback.start - sight_ms, 0))
+  run.watch_to(study.playback.end, (at, event) => recording.add_event(at, event, study, view))
 
   // Water is still seen after it lands, as a ripple or the end of a spill. So its loop starts later
   // than the cycle, once all that's seen comes from within the cycle. Otherwise each loop would cut
@@ -79,7 +77,10 @@ fn record(study: Study, view: View) -> Recording {
   if is_cycle {
     later = recording.lingers_ms
     recording.playback = study.playback.looping_later(later)
-    run.watch_to(study.end + later, (at, event) => recording.add_event(at, event, study, view))
+    run.watch_to(
+      study.playback.end + later,
+      (at, event) => recording.add_event(at, event, study, view),
+    )
   }
 
   // What's still in the air is never seen to land, so it may as well be bound for the basin.

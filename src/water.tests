@@ -28,7 +28,8 @@ fn expect_model_drops(plan: Plan) {
   }
 
   var model = Model(plan)
-  for time in 0..(if study.loop_start() is none { study.end } else { 3 * study.end }) by 211 {
+  Playback { end, loops_cycle, .. } = study.playback
+  for time in 0..(if loops_cycle { 3 * end } else { end }) by 211 {
     model.run_to(time)
 
     // Each drop that's drawn in the air, as its line and the height of its train's head.
