@@ -1,6 +1,6 @@
 // Draws the water that isn't in a bucket: drops that form, fall and ripple the basin.
 import markup
-import ./layout { Source, gravity }
+import ./layout { Layout, Source, gravity }
 import ./nozzle { Nozzle }
 import ./plan { Plan, Spout }
 import ./playback { Playback }
@@ -23,21 +23,20 @@ data Stream { source: Source, target: Target, drops: Int, ahead: Int = 0 }
 
 // A stream's lanes say how far its train's head has fallen. A ripple's say how far it has spread.
 data Recording {
-  playback: Playback,
   streams: Map<Stream, Deque<Track>> = Map(),
   ripples: Map<Source, Deque<Track>> = Map(),
   lingers_ms: Int = ripple_ms,  // the longest that any water is seen after it lands
 }
 
 pub fn draw(study: Study, view: View) -> List<Html> {
-  recording = record(study, view)
+  (recording, delayed) = record(study, view)
   var shapes = List<Html>()
   for source, lanes in recording.ripples {
-    shapes.push(draw_ripples(source, lanes, recording.playback, study, view))
+    shapes.push(draw_ripples(source, lanes, delayed, study.layout, view))
   }
 
   for stream, lanes in recording.streams {
-    shapes.push(draw_stream(stream, id: shapes.size, lanes, recording.playback, study, view))
+    shapes.push(draw_stream(stream, id: shapes.size, lanes, delayed, study.layout, view))
   }
 
   for index, nozzle in study.run_at(study.playback.start).state.nozzles {
@@ -63,33 +62,32 @@ fn hide_in_skips(shapes: [Html], playback: Playback) -> Html {
     """
 }
 
-fn record(study: Study, view: View) -> Recording {
-  // Until it's known how long water lingers, this keeps all that a later loop might show.
-  (sight_ms, is_cycle) = (longest_sight_ms(view), study.playback.loops_cycle)
-  var recording = Recording { playback: study.playback.looping_later(sight_ms) }
+// Records the water that falls, and returns it with the playback to animate it by.
+//
+// Water is still seen after it lands, as a ripple or the end of a spill. So its loop starts later
+// than the cycle, once all that's seen comes from within the cycle. Otherwise each loop would cut
+// off what landed near its end.
+fn record(study: Study, view: View) -> (Recording, Playback) {
+  (layout, sight_ms) = (study.layout, longest_sight_ms(view))
+  var recording = Recording {}, run = study.run_at(max(study.playback.start - sight_ms, 0))
 
-  var run = study.run_at(max(study.playback.start - sight_ms, 0))
-  run.watch_to(study.playback.end, (at, event) => recording.add_event(at, event, study, view))
+  // Until it's known how long water lingers, this keeps all that the longest delay might show.
+  most_delayed = study.playback.looping_later(sight_ms)
+  run.watch_to(
+    study.playback.end,
+    (at, event) => recording.add_event(at, event, most_delayed, layout, view),
+  )
 
-  // Water is still seen after it lands, as a ripple or the end of a spill. So its loop starts later
-  // than the cycle, once all that's seen comes from within the cycle. Otherwise each loop would cut
-  // off what landed near its end.
-  if is_cycle {
-    later = recording.lingers_ms
-    recording.playback = study.playback.looping_later(later)
-    run.watch_to(
-      study.playback.end + later,
-      (at, event) => recording.add_event(at, event, study, view),
-    )
-  }
+  delayed = study.playback.looping_later(recording.lingers_ms)
+  run.watch_to(delayed.end, (at, event) => recording.add_event(at, event, delayed, layout, view))
 
   // What's still in the air is never seen to land, so it may as well be bound for the basin.
   for parcel in run.state.air {
-    stream = Stream(parcel.source, :basin, parcel.drops, left_over: 0, study.layout.plan)
-    _ = recording.add_fall(stream, run.now - parcel.age_ms, study, view)
+    stream = Stream(parcel.source, :basin, parcel.drops, left_over: 0, layout.plan)
+    _ = recording.add_fall(stream, run.now - parcel.age_ms, delayed, layout, view)
   }
 
-  recording
+  (recording, delayed)
 }
 
 // No water is seen for longer than this after it lands.
@@ -98,24 +96,39 @@ fn longest_sight_ms(view: View) -> Int {
   max(free_fall(0, view.y(0) + longest_train, view).end, ripple_ms)
 }
 
-fn Recording.add_event(edit self, at: Int, event: Event, study: Study, view: View) {
+// What `playback` wouldn't show is left out.
+fn Recording.add_event(
+  edit self,
+  at: Int,
+  event: Event,
+  playback: Playback,
+  layout: Layout,
+  view: View,
+) {
   :landed(Landing { source, target, drops, fall_ms, left_over }) = event else return
-  stream = Stream(source, target, drops, left_over, study.layout.plan)
+  stream = Stream(source, target, drops, left_over, layout.plan)
   if stream.drops == 0 { return }
-  gone_at = @add_fall(stream, at - fall_ms, study, view)
+  gone_at = @add_fall(stream, at - fall_ms, playback, layout, view)
   @lingers_ms = max(@lingers_ms, gone_at - at)
   if target is :basin {
     ripple = Move { start: at, end: at + ripple_ms, from: 0.0, to: ripple_radius, ease: :slowing }
-    if not @playback.passes_over(ripple.start, ripple.end) {
+    if not playback.passes_over(ripple.start, ripple.end) {
       add_to_lane(edit @ripples.get_or_insert(source, Deque()), ripple)
     }
   }
 }
 
 // Returns when the last drop goes out of sight.
-fn Recording.add_fall(edit self, stream: Stream, start: Int, study: Study, view: View) -> Int {
-  fall = free_fall(start, stream.visible_height(study, view) + stream.train_length(), view)
-  if not @playback.passes_over(fall.start, fall.end) {
+fn Recording.add_fall(
+  edit self,
+  stream: Stream,
+  start: Int,
+  playback: Playback,
+  layout: Layout,
+  view: View,
+) -> Int {
+  fall = free_fall(start, stream.visible_height(layout, view) + stream.train_length(), view)
+  if not playback.passes_over(fall.start, fall.end) {
     add_to_lane(edit @streams.get_or_insert(stream, Deque()), fall)
   }
 
@@ -152,19 +165,19 @@ fn Stream.new(source: Source, target: Target, drops: Int, left_over: Int, plan: 
   Stream { source, target, drops: drops_drawn(left_over + drops, whole) - ahead, ahead }
 }
 
-fn Stream.height(self, study: Study, view: View) -> F64 {
-  bottom = if @target is :bucket(index) { study.layout.plan.buckets[index].mouth() } else { 0 }
-  view.size(study.layout.fall(@source).from.height - bottom)
+fn Stream.height(self, layout: Layout, view: View) -> F64 {
+  bottom = if @target is :bucket(index) { layout.plan.buckets[index].mouth() } else { 0 }
+  view.size(layout.fall(@source).from.height - bottom)
 }
 
 // Drops are seen to go on past a bucket's mouth, as far as a wall or nearly to its floor. The wall
 // under the lip falls 1 for each 1 across, and the back wall falls 10.
-fn Stream.visible_height(self, study: Study, view: View) -> F64 {
-  :bucket(index) = @target else return @height(study, view)
-  bucket = study.layout.plan.buckets[index]
-  from_lip = (bucket.lip().x - study.layout.fall(@source).from.x).abs()
+fn Stream.visible_height(self, layout: Layout, view: View) -> F64 {
+  :bucket(index) = @target else return @height(layout, view)
+  bucket = layout.plan.buckets[index]
+  from_lip = (bucket.lip().x - layout.fall(@source).from.x).abs()
   to_wall = min(from_lip, 10 * (bucket.width - from_lip))
-  @height(study, view) + view.size(min(to_wall, bucket.width * 2 / 5))
+  @height(layout, view) + view.size(min(to_wall, bucket.width * 2 / 5))
 }
 
 fn Stream.train_length(self) -> F64 { drop_length + drop_spacing * F64(@ahead + @drops - 1) }
@@ -176,10 +189,10 @@ fn draw_stream(
   id: Int,
   lanes: Deque<Track>,
   playback: Playback,
-  study: Study,
+  layout: Layout,
   view: View,
 ) -> Html {
-  from = study.layout.fall(stream.source).from
+  from = layout.fall(stream.source).from
   train = stream.outline()
   var trains = List<Html>()
   for lane in lanes {
@@ -187,7 +200,7 @@ fn draw_stream(
   }
 
   """
-    <clipPath id="stream{id}"><rect x="-12" width="24" height="{number(stream.visible_height(study, view))}"/></clipPath>
+    <clipPath id="stream{id}"><rect x="-12" width="24" height="{number(stream.visible_height(layout, view))}"/></clipPath>
     <g class="drops" transform="translate({number(view.x(from.x))} {number(view.y(from.height))})" clip-path="url(#stream{id})">
     {trains}</g>
 
@@ -211,10 +224,10 @@ fn draw_ripples(
   source: Source,
   lanes: Deque<Track>,
   playback: Playback,
-  study: Study,
+  layout: Layout,
   view: View,
 ) -> Html {
-  x = number(view.x(study.layout.fall(source).from.x))
+  x = number(view.x(layout.fall(source).from.x))
   var rings = List<Html>()
   for lane in lanes {
     rings.push("<circle>{lane.animate(:radius, playback)}</circle>\n")

@@ -5,7 +5,7 @@ import ./samples { Sketch, bucket, one_cup, plan_of, spout }
 
 test "what a bucket catches and what it misses are drawn as separate streams" {
   plan = one_cup()
-  recording = record(Study(plan, 60_000, 60_000), View(plan))
+  (recording, _) = record(Study(plan, 60_000, 60_000), View(plan))
   expect recording.streams.keys() == [
     Stream { source: :spout(0), target: :bucket(0), drops: 1 },
     Stream { source: :lip(0), target: :basin, drops: 3 },
@@ -20,11 +20,9 @@ fn expect_model_drops(plan: Plan) {
 
   // Each lane's stream and animation.
   var lanes = List<(Stream, Text)>()
-  recording = record(study, view)
+  (recording, delayed) = record(study, view)
   for stream, tracks in recording.streams {
-    for track in tracks {
-      lanes.push((stream, track.animate(:y, recording.playback).into_text()))
-    }
+    for track in tracks { lanes.push((stream, track.animate(:y, delayed).into_text())) }
   }
 
   var model = Model(plan)
@@ -38,7 +36,7 @@ fn expect_model_drops(plan: Plan) {
       from = study.layout.fall(stream.source).from
       fallen = value_at(source, time)
       for _ in 0..stream.drops {
-        if fallen < stream.height(study, view) {
+        if fallen < stream.height(study.layout, view) {
           drawn.push((from.x, view.y(from.height) + fallen))
         }
       }
