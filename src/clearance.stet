@@ -1,8 +1,5 @@
 // Finds the parts of a sculpture that may collide when a bucket swings.
-import ./plan { Bucket, Plan, Point }
-
-// The box that a bucket needs to be clear for its swing.
-data Room { left: Int, right: Int, floor: Int, top: Int }
+import ./plan { Bounds, Bucket, Plan, Point, corner_of_overlap }
 
 // Whether a point is in a bucket's room, or on its edge. That's from its back to 0.06 of its width
 // beyond its lip, and from its floor to 0.3 of its width above its mouth.
@@ -19,9 +16,10 @@ spec fn rooms_share_a_point(one: Bucket, other: Bucket) -> Bool {
   }
 }
 
-fn Room.new(bucket: Bucket) -> Room {
+// The box that a bucket needs to be clear for its swing.
+fn room_to_swing(bucket: Bucket) -> Bounds {
   reach = bucket.width * 56 / 100
-  Room {
+  Bounds {
     left: if bucket.pours is :left { bucket.x - reach } else { bucket.left() },
     right: if bucket.pours is :left { bucket.right() } else { bucket.x + reach },
     floor: bucket.floor(),
@@ -32,20 +30,18 @@ fn Room.new(bucket: Bucket) -> Room {
 fn may_hit_nozzle(bucket: Bucket, nozzle: Point) -> Bool {
   claim result == is_in_room(bucket, nozzle.x, nozzle.height)
 
-  room = Room(bucket)
-  room.left <= nozzle.x <= room.right and room.floor <= nozzle.height <= room.top
+  room_to_swing(bucket).encloses(nozzle)
 }
 
 fn may_hit_bucket(bucket: Bucket, other: Bucket) -> Bool {
   claim result == rooms_share_a_point(bucket, other)
 
-  (a, b) = (Room(bucket), Room(other))
-  spec corner = Point { x: max(a.left, b.left), height: max(a.floor, b.floor) }
+  spec corner = corner_of_overlap(room_to_swing(bucket), room_to_swing(other))
   prove if may_hit_nozzle(bucket, corner) and may_hit_nozzle(other, corner) {
     rooms_share_a_point(bucket, other)
   }
 
-  a.left <= b.right and b.left <= a.right and a.floor <= b.top and b.floor <= a.top
+  room_to_swing(bucket).touches(room_to_swing(other))
 }
 
 // The positions in the plan of the spouts and the later buckets that a bucket may collide with.

@@ -18,6 +18,22 @@ pub type Capacity = Int where 1 <= it <= max_capacity
 
 pub data Point { x: Int, height: Int }
 
+// An upright rectangle, with its edges.
+pub data Bounds { left: Int, right: Int, floor: Int, top: Int }
+
+pub fn Bounds.encloses(self, point: Point) -> Bool {
+  @left <= point.x <= @right and @floor <= point.height <= @top
+}
+
+pub fn Bounds.touches(self, other: Bounds) -> Bool {
+  @left <= other.right and other.left <= @right and @floor <= other.top and other.floor <= @top
+}
+
+// If two rectangles touch, this point is in both.
+pub spec fn corner_of_overlap(one: Bounds, other: Bounds) -> Point {
+  Point { x: max(one.left, other.left), height: max(one.floor, other.floor) }
+}
+
 // So many drops in so many milliseconds. The clock can't tell apart drips that come any faster than
 // one in each millisecond.
 pub data Rate { drops: Int, ms: Int } where 1 <= drops <= ms <= 1000 * max_ms
@@ -84,6 +100,10 @@ pub fn Bucket.lip(self) -> Point {
   Point { x: @x + @pours.sign * (@width / 2), height: @floor() }
 }
 
+fn Bucket.box(self) -> Bounds {
+  Bounds { left: @left(), right: @right(), floor: @floor(), top: @mouth() }
+}
+
 // Whether a point is in the bucket's box, or on its edge.
 pub spec fn is_in_box(bucket: Bucket, x: Int, height: Int) -> Bool {
   2 * (x - bucket.x).abs() <= bucket.width and 4 * (height - bucket.height).abs() <= bucket.width
@@ -92,7 +112,7 @@ pub spec fn is_in_box(bucket: Bucket, x: Int, height: Int) -> Bool {
 pub fn Bucket.encloses(self, point: Point) -> Bool {
   claim result == is_in_box(self, point.x, point.height)
 
-  @left() <= point.x <= @right() and @floor() <= point.height <= @mouth()
+  @box().encloses(point)
 }
 
 pub spec fn share_a_point(one: Bucket, other: Bucket) -> Bool {
@@ -105,10 +125,7 @@ pub spec fn share_a_point(one: Bucket, other: Bucket) -> Bool {
 pub fn Bucket.touches(self, other: Bucket) -> Bool {
   claim result == share_a_point(self, other)
 
-  spec corner = Point { x: max(@left(), other.left()), height: max(@floor(), other.floor()) }
+  spec corner = corner_of_overlap(@box(), other.box())
   prove if @encloses(corner) and other.encloses(corner) { share_a_point(self, other) }
-  @left() <= other.right()
-    and other.left() <= @right()
-    and @floor() <= other.mouth()
-    and other.floor() <= @mouth()
+  @box().touches(other.box())
 }
