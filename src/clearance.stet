@@ -1,5 +1,6 @@
 // Finds the parts of a sculpture that may collide when a bucket swings.
-import ./plan { Bounds, Bucket, Plan, Point, corner_of_overlap }
+import ./plan { Bucket, Plan, Point, corner_of_overlap }
+import ./scoop { room_to_swing }
 
 // Whether a point is in a bucket's room, or on its edge. That's from its back to 0.06 of its width
 // beyond its lip, and from its floor to 0.3 of its width above its mouth.
@@ -13,17 +14,6 @@ spec fn rooms_share_a_point(one: Bucket, other: Bucket) -> Bool {
   opaque
   any point: Point {
     is_in_room(one, point.x, point.height) and is_in_room(other, point.x, point.height)
-  }
-}
-
-// The box that a bucket needs to be clear for its swing.
-fn room_to_swing(bucket: Bucket) -> Bounds {
-  reach = bucket.width * 56 / 100
-  Bounds {
-    left: if bucket.pours is :left { bucket.x - reach } else { bucket.left() },
-    right: if bucket.pours is :left { bucket.right() } else { bucket.x + reach },
-    floor: bucket.floor(),
-    top: bucket.height + bucket.width * 55 / 100,
   }
 }
 

@@ -5,9 +5,10 @@ import ./lettering { line_room, shift_onto_page, size_to_fit }
 import ./palette
 import ./plan { Bucket, Plan, Spout }
 import ./playback { Playback }
+import ./scoop
 import ./score
 import ./study { Study }
-import ./swings { Swing, empty_level }
+import ./swings { Swing }
 import ./track { Track, number }
 import ./units { time_span }
 import ./view { View, page_width }
@@ -19,9 +20,6 @@ const style: Html = embed "style.html"
 const title_size = 26.0
 const caption_size = 13.0
 const name_size = 12.0
-
-// A bucket that pours to the right, 100 wide, around its pivot.
-const bucket_outline = "M-50 -25L-46 15Q-45 25 -35 25H-8Q0 25 6 19L50 -25"
 
 pub fn draw(study: Study) -> Text {
   plan = study.layout.plan
@@ -40,7 +38,7 @@ pub fn draw(study: Study) -> Text {
     <svg xmlns="http://www.w3.org/2000/svg" viewBox="0 0 {page_width} {height}">
     <title>{plan.title}</title>
     {style}
-    <clipPath id="inside"><path d="{bucket_outline}"/></clipPath>
+    <clipPath id="inside"><path d="{scoop.outline}"/></clipPath>
     <rect width="{page_width}" height="{height}" fill="url(#dusk)"/>
     {draw_heading(plan.title, "title", title_size, y: 44)}
     {draw_heading(caption(study), "caption", caption_size, y: 67)}
@@ -136,17 +134,17 @@ fn draw_spout(spout: Spout, view: View) -> Html {
 fn detail_at(scale: F64) -> F64 { min(scale / 0.6, 1.0) }
 
 fn draw_bucket(bucket: Bucket, color: Str, swing: Swing, view: View, playback: Playback) -> Html {
-  scale = view.size(bucket.width) / 100.0
+  scale = view.size(bucket.width) / scoop.drawn_width
   detail = detail_at(scale)
   """
     <g transform="translate({number(view.x(bucket.x))} {number(view.y(bucket.height))})">
     <g transform="scale({number(scale * F64(bucket.pours.sign), 6)} {number(scale, 6)})">
     <g>{swing.tilt.animate(:angle, playback)}
-    <path class="hollow" d="{bucket_outline}"/>
+    <path class="hollow" d="{scoop.outline}"/>
     <g clip-path="url(#inside)"><g>{swing.counter_tilt.animate(:angle, playback)}
-    <rect class="water" x="-60" width="120" height="60" transform="translate(0 {empty_level})">{swing.level.animate(:y, playback)}</rect>
+    <rect class="water" x="-60" width="120" height="60" transform="translate(0 {scoop.empty_level})">{swing.level.animate(:y, playback)}</rect>
     </g></g>
-    <path class="wall" stroke="{color}" stroke-width="{number(4.0 * detail)}" d="{bucket_outline}"/>
+    <path class="wall" stroke="{color}" stroke-width="{number(4.0 * detail)}" d="{scoop.outline}"/>
     </g>
     <circle class="pivot" r="3" stroke="{color}" stroke-width="{number(2.0 * detail)}"/>
     </g>
@@ -196,11 +194,11 @@ fn draw_spout_name(name: Str, x: F64) -> Html {
 }
 
 fn draw_bucket_name(bucket: Bucket, color: Str, view: View) -> Html {
-  scale = view.size(bucket.width) / 100.0
+  scale = view.size(bucket.width) / scoop.drawn_width
   detail = detail_at(scale)
   label = "{bucket.name} · {bucket.capacity}"
   shift = shift_onto_page(label, name_size * detail, view.x(bucket.x))
   """
-    <text class="name" x="{shift}" y="{number(25.0 * scale + 17.0 * detail)}" font-size="{size_to_fit(label, name_size * detail, line_room)}" fill="{color}">{label}</text>
+    <text class="name" x="{shift}" y="{number(scoop.floor_level * scale + 17.0 * detail)}" font-size="{size_to_fit(label, name_size * detail, line_room)}" fill="{color}">{label}</text>
     """
 }

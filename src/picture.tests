@@ -113,7 +113,7 @@ test "all through its swing, a bucket is on the page and below the caption" (
   expect_swings_in_sight(jumble(seed))
 }
 
-// The pieces of `bucket_outline`, each as a curve's start, control point and end.
+// The pieces of the scoop's outline, each as a curve's start, control point and end.
 const outline_pieces = [
   [(-50.0, -25.0), (-48.0, -5.0), (-46.0, 15.0)],
   [(-46.0, 15.0), (-45.0, 25.0), (-35.0, 25.0)],
@@ -122,7 +122,7 @@ const outline_pieces = [
   [(6.0, 19.0), (28.0, -3.0), (50.0, -25.0)],
 ]
 
-expect bucket_outline == "M-50 -25L-46 15Q-45 25 -35 25H-8Q0 25 6 19L50 -25"
+expect scoop.outline == "M-50 -25L-46 15Q-45 25 -35 25H-8Q0 25 6 19L50 -25"
 
 // Points that the picture takes a bucket's wall through as it tips, measured from its pivot.
 fn swept_points(cup: Bucket) -> List<Point> {
@@ -196,7 +196,7 @@ test "a drop just inside a bucket's back wall stops at that wall" {
   expect is_near(vanishes_at(-49, :right), -15.0, 0.01)
 }
 
-// The straight walls of `bucket_outline` run from (-50, -25) to (-46, 15), and from (50, -25) to
+// The straight walls of the scoop's outline run from (-50, -25) to (-46, 15), and from (50, -25) to
 // (6, 19).
 test "a drop that's caught is seen down to a wall, or nearly to the floor" {
   (across, pours) = (each(-49..=49), each(Direction.all))

@@ -1,15 +1,8 @@
-// How each bucket moves in the picture. Lengths are for a bucket that's 100 wide and pours to the
-// right, and are measured down from its pivot.
-import ./plan { Bucket, Tip }
+// How each bucket moves in the picture. Its tilts and levels are those of scoop.stet.
+import ./plan { Tip }
+import ./scoop { empty_level, full_level, full_tilt, level_of, spilling_level }
 import ./study { Study }
 import ./track { Move, Track }
-
-// This many degrees takes the lip from (50, -25) to (50, 25), where the layout has it pour from.
-const full_tilt = 53.13
-
-pub const empty_level = 26.0
-const full_level = -19.0
-const spilling_level = 2.0
 
 // `counter_tilt` turns the water back, so that its surface stays level.
 pub data Swing { tilt: Track, counter_tilt: Track, level: Track }
@@ -58,10 +51,6 @@ pub fn record(study: Study) -> List<Swing> {
   }
 
   swings
-}
-
-fn level_of(water: Int, bucket: Bucket) -> F64 {
-  empty_level + F64(water) / F64(bucket.capacity) * (full_level - empty_level)
 }
 
 // The bucket lingers at full tilt for the first third of its return, while it's seen to drain.

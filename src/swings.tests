@@ -1,4 +1,5 @@
 import ./model { Model }
+import ./plan { Bucket }
 import ./playback { Playback }
 import ./player { value_at }
 import ./samples { Sketch, one_cup }

@@ -1,5 +1,6 @@
 // Fits a sculpture into the picture, with the same scale across and up.
 import ./plan { Plan, micrometres_per_cm }
+import ./scoop
 
 // In pixels.
 pub const page_width = 760.0
@@ -18,7 +19,7 @@ pub fn View.new(plan: Plan) -> View {
 
   for bucket in plan.buckets {
     xs.extend([bucket.left(), bucket.right()])
-    heights.push(bucket.mouth() + bucket.width * 3 / 10)  // Its back rises this high as it tips.
+    heights.push(scoop.room_to_swing(bucket).top)
   }
 
   (some(left), some(right), some(top)) =

@@ -5,6 +5,7 @@ import ./nozzle { Nozzle }
 import ./plan { Plan, Spout }
 import ./playback { Playback }
 import ./run { Event, Landing, Target }
+import ./scoop
 import ./study { Study }
 import ./track { Move, Track, add_to_lane, number }
 import ./view { View }
@@ -170,14 +171,11 @@ fn Stream.height(self, layout: Layout, view: View) -> F64 {
   view.size(layout.fall(@source).from.height - bottom)
 }
 
-// Drops are seen to go on past a bucket's mouth, as far as a wall or nearly to its floor. The wall
-// under the lip falls 1 for each 1 across, and the back wall falls 10.
+// Drops are seen to go on past a bucket's mouth, as far as a wall or nearly to its floor.
 fn Stream.visible_height(self, layout: Layout, view: View) -> F64 {
   :bucket(index) = @target else return @height(layout, view)
-  bucket = layout.plan.buckets[index]
-  from_lip = (bucket.lip().x - layout.fall(@source).from.x).abs()
-  to_wall = min(from_lip, 10 * (bucket.width - from_lip))
-  @height(layout, view) + view.size(min(to_wall, bucket.width * 2 / 5))
+  depth = scoop.depth_at(layout.plan.buckets[index], layout.fall(@source).from.x)
+  @height(layout, view) + view.size(depth)
 }
 
 fn Stream.train_length(self) -> F64 { drop_length + drop_spacing * F64(@ahead + @drops - 1) }
