@@ -1,13 +1,11 @@
 // Checks that a finished picture, when it has played for some time, shows what the model is doing.
 import ./model { Cup, Drop, Model }
 import ./plan { Bucket, Plan }
-import ./player { value_at }
 import ./playback { Playback }
+import ./player { value_at }
 import ./track { number }
 import ./view { View }
-import ./viewer { DrawnBucket, Picture }
-
-pub data Spot { x: F64, y: F64 }
+import ./viewer { DrawnBucket, Picture, Spot }
 
 pub fn is_near(one: F64, other: F64, tolerance: F64) -> Bool { (one - other).abs() <= tolerance }
 

@@ -1,13 +1,13 @@
 // Checks that a picture that loops, or starts late, shows the drops that playing straight on from 0
 // would. A spill's last drops are seen for longer when the sculpture is small on the page.
-import ./inspector { Spot, is_at, unmatched }
+import ./inspector { is_at, unmatched }
 import ./picture { draw }
 import ./plan { Plan, Rate, Spout }
 import ./player { value_at }
 import ./samples { Sketch, StartMs, bucket, plan_of, spout }
 import ./study { Study }
 import ./view { View }
-import ./viewer { Picture }
+import ./viewer { Picture, Spot }
 
 type Doublings = Int where 0 <= it <= 13
 

@@ -1,5 +1,5 @@
 // Checks that a spill is drawn as a train of drops, which is split as its water was.
-import ./inspector { Spot, drops_seen, expect_spills_whole, share_drawn }
+import ./inspector { drops_seen, expect_spills_whole, share_drawn }
 import ./model { Model, lip_of }
 import ./picture { draw }
 import ./plan { Plan }
@@ -7,7 +7,7 @@ import ./player { value_at }
 import ./samples { StartMs, bucket, plan_of, sample, spout }
 import ./study { Study }
 import ./view { View }
-import ./viewer { Picture }
+import ./viewer { Picture, Spot }
 
 type Holds = Int where 1 <= it <= 160
 

@@ -2,6 +2,8 @@
 // text that player.tests can play. Positions are in pixels.
 import ./svg_parser { Element, between, number, parse_page }
 
+pub data Spot { x: F64, y: F64 }
+
 pub data DrawnBucket {
   x: F64,
   y: F64,
@@ -11,6 +13,15 @@ pub data DrawnBucket {
   counter_tilt: Text,
   level: Text,
   label: Text,
+}
+
+// Where a point on a bucket's outline is on the page, when the bucket is tilted by so many degrees.
+pub fn DrawnBucket.place(self, point: Spot, tilt: F64) -> Spot {
+  (sin, cos) = (tilt.to_radians().sin(), tilt.to_radians().cos())
+  Spot {
+    x: @x + @scale_x * (point.x * cos - point.y * sin),
+    y: @y + @scale_y * (point.x * sin + point.y * cos),
+  }
 }
 
 // A train of drops, which is hidden once it has fallen further than `visible`. `tops` has the top
