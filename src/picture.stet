@@ -3,7 +3,7 @@ import markup
 import ./layout { Fall, Layout }
 import ./lettering { line_room, shift_onto_page, size_to_fit }
 import ./palette
-import ./plan { Bucket, Plan, Spout }
+import ./plan { Bucket, Plan, Point, Spout }
 import ./playback { Playback }
 import ./scoop
 import ./score
@@ -122,7 +122,7 @@ fn draw_basin(view: View) -> Html {
 
 fn draw_spout(spout: Spout, view: View) -> Html {
   """
-    <g transform="translate({number(view.x(spout.x))} {number(view.y(spout.height))})">
+    <g transform="{view.move_to(spout.nozzle())}">
     <path class="pipe" d="M0 -6v-10q0 -12 -12 -12h-16"/>
     <path class="fitting" d="M-6 -8h12v8h-12zM-32 -36h5v16h-5z"/>
     </g>
@@ -130,14 +130,10 @@ fn draw_spout(spout: Spout, view: View) -> Html {
     """
 }
 
-// A bucket that's small on the page has a thinner wall and a smaller name.
-fn detail_at(scale: F64) -> F64 { min(scale / 0.6, 1.0) }
-
 fn draw_bucket(bucket: Bucket, color: Str, swing: Swing, view: View, playback: Playback) -> Html {
-  scale = view.size(bucket.width) / scoop.drawn_width
-  detail = detail_at(scale)
+  (scale, detail) = (view.scale_of(bucket), view.detail_of(bucket))
   """
-    <g transform="translate({number(view.x(bucket.x))} {number(view.y(bucket.height))})">
+    <g transform="{view.move_to(bucket.pivot())}">
     <g transform="scale({number(scale * F64(bucket.pours.sign), 6)} {number(scale, 6)})">
     <g>{swing.tilt.animate(:angle, playback)}
     <path class="hollow" d="{scoop.outline}"/>
@@ -158,12 +154,12 @@ fn draw_names(plan: Plan, view: View) -> Html {
   var names = List<Html>()
   for spout in plan.spouts {
     name = draw_spout_name(spout.name, view.x(spout.x))
-    names.push(placed(name, spout.x, spout.height, view))
+    names.push(placed(name, spout.nozzle(), view))
   }
 
   for index, bucket in plan.buckets {
     name = draw_bucket_name(bucket, palette.bucket_color(index), view)
-    names.push(placed(name, bucket.x, bucket.height, view))
+    names.push(placed(name, bucket.pivot(), view))
   }
 
   """
@@ -172,9 +168,9 @@ fn draw_names(plan: Plan, view: View) -> Html {
     """
 }
 
-fn placed(name: Html, x: Int, height: Int, view: View) -> Html {
+fn placed(name: Html, at: Point, view: View) -> Html {
   """
-    <g transform="translate({number(view.x(x))} {number(view.y(height))})">
+    <g transform="{view.move_to(at)}">
     {name}
     </g>
 
@@ -194,8 +190,7 @@ fn draw_spout_name(name: Str, x: F64) -> Html {
 }
 
 fn draw_bucket_name(bucket: Bucket, color: Str, view: View) -> Html {
-  scale = view.size(bucket.width) / scoop.drawn_width
-  detail = detail_at(scale)
+  (scale, detail) = (view.scale_of(bucket), view.detail_of(bucket))
   label = "{bucket.name} · {bucket.capacity}"
   shift = shift_onto_page(label, name_size * detail, view.x(bucket.x))
   """

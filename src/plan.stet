@@ -76,6 +76,8 @@ pub fn Spout.nozzle(self) -> Point {
   Point { x: @x, height: @height }
 }
 
+pub fn Bucket.pivot(self) -> Point { Point { x: @x, height: @height } }
+
 pub fn Bucket.left(self) -> Int { @x - @width / 2 }
 pub fn Bucket.right(self) -> Int { @x + @width / 2 }
 pub fn Bucket.mouth(self) -> Int { @height + @width / 4 }

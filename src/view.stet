@@ -1,6 +1,7 @@
 // Fits a sculpture into the picture, with the same scale across and up.
-import ./plan { Plan, micrometres_per_cm }
+import ./plan { Bucket, Plan, Point, micrometres_per_cm }
 import ./scoop
+import ./track { number }
 
 // In pixels.
 pub const page_width = 760.0
@@ -35,3 +36,14 @@ pub fn View.y(self, height: Int) -> F64 { space_above + @size(@top - height) }
 
 // How far the sculpture reaches to each side of the page's centre.
 pub fn View.reach(self) -> F64 { @size(@right - @left) / 2.0 }
+
+// The SVG transform that moves a group to a point in the sculpture.
+pub fn View.move_to(self, point: Point) -> Text {
+  "translate({number(@x(point.x))} {number(@y(point.height))})"
+}
+
+// How much the scoop is enlarged, to be this bucket's size on the page.
+pub fn View.scale_of(self, bucket: Bucket) -> F64 { @size(bucket.width) / scoop.drawn_width }
+
+// A bucket that's small on the page has a thinner wall and a smaller name, by this much.
+pub fn View.detail_of(self, bucket: Bucket) -> F64 { min(@scale_of(bucket) / 0.6, 1.0) }

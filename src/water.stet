@@ -2,7 +2,7 @@
 import markup
 import ./layout { Layout, Source, gravity }
 import ./nozzle { Nozzle }
-import ./plan { Plan, Spout }
+import ./plan { Plan, Point, Spout }
 import ./playback { Playback }
 import ./run { Event, Landing, Target }
 import ./scoop
@@ -199,7 +199,7 @@ fn draw_stream(
 
   """
     <clipPath id="stream{id}"><rect x="-12" width="24" height="{number(stream.visible_height(layout, view))}"/></clipPath>
-    <g class="drops" transform="translate({number(view.x(from.x))} {number(view.y(from.height))})" clip-path="url(#stream{id})">
+    <g class="drops" transform="{view.move_to(from)}" clip-path="url(#stream{id})">
     {trains}</g>
 
     """
@@ -225,14 +225,14 @@ fn draw_ripples(
   layout: Layout,
   view: View,
 ) -> Html {
-  x = number(view.x(layout.fall(source).from.x))
+  splash = Point { x: layout.fall(source).from.x, height: 0 }
   var rings = List<Html>()
   for lane in lanes {
     rings.push("<circle>{lane.animate(:radius, playback)}</circle>\n")
   }
 
   """
-    <g class="ripples" transform="translate({x} {number(view.y(0))}) scale(1 0.22)">
+    <g class="ripples" transform="{view.move_to(splash)} scale(1 0.22)">
     {rings}</g>
 
     """
@@ -249,7 +249,7 @@ fn draw_forming_drop(spout: Spout, at_start: Nozzle, view: View, playback: Playb
   }
 
   """
-    <g class="drops" transform="translate({number(view.x(spout.x))} {number(view.y(spout.height))})">
+    <g class="drops" transform="{view.move_to(spout.nozzle())}">
     <path d="M-4 0v2a4 4 0 0 0 8 0v-2z">{size.animate(:scale, playback)}</path>
     </g>
 
