@@ -88,7 +88,10 @@ pub fn Playback.play_time(self, time: Int) -> Int {
 pub proof fn keeps_time(playback: Playback, from: Int, to: Int) {
   require from <= to
 
-  claim playback.play_time(from) <= playback.play_time(to)
+  claim playback.play_time(from) <= playback.play_time(to) by {
+    cases playback.skips_passed(from) == playback.skips_passed(to)
+  }
+
   claim if every skip in playback.skips { skip.end <= from or to <= skip.start } {
     playback.play_time(to) - playback.play_time(from) == to - from
   }

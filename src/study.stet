@@ -57,19 +57,22 @@ pub fn Study.new(
   Study { layout: laid_out, search_ms: searched_ms, cycle: found, playback, lead_in }
 }
 
-// Skipping waits changes only the way that a study is played.
-pub proof fn skipping_changes_only_the_playback(
+// Nothing calls this. It proves that skipping waits changes only the way that a study is played.
+pub fn skipping_changes_only_the_playback(
   plan: Plan,
   show_ms: Int,
   search_ms: Int,
   from_ms: Int,
-) {
+) -> ProofOnly<Bool> {
   require show_ms >= 1, from_ms >= 0
+  claim result
 
-  spec plain = Study(plan, show_ms, search_ms, from_ms)
-  spec skipping = Study(plan, show_ms, search_ms, from_ms, skips_waits: true)
-  claim identical(skipping, Study { ..plain, playback: skipping.playback })
-  claim show_the_same(skipping.playback, plain.playback)
+  plain = Study(plan, show_ms, search_ms, from_ms)
+  skipping = Study(plan, show_ms, search_ms, from_ms, skips_waits: true)
+  proof_only(
+    identical(skipping, Study { ..plain, playback: skipping.playback })
+      and show_the_same(skipping.playback, plain.playback)
+  )
 }
 
 // What's shown ends once it has a whole period of the cycle, or at `latest` if that's sooner.
