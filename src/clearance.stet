@@ -30,10 +30,6 @@ fn may_hit_bucket(bucket: Bucket, other: Bucket) -> Bool {
     may_hit_nozzle(bucket, point) == is_in_room(bucket, point.x, point.height)
   }
 
-  prove every point: Point {
-    may_hit_nozzle(other, point) == is_in_room(other, point.x, point.height)
-  }
-
   spec corner = corner_of_overlap(room_to_swing(bucket), room_to_swing(other))
   prove if may_hit_nozzle(bucket, corner) and may_hit_nozzle(other, corner) {
     rooms_share_a_point(bucket, other)
