@@ -15,25 +15,7 @@ pub fn scoop_clip() -> Html {
   "<clipPath id=\"inside\"><path d=\"{scoop.outline}\"/></clipPath>"
 }
 
-pub fn draw(study: Study, view: View) -> Html {
-  plan = study.layout.plan
-  spouts = plan.spouts.map(spout => draw_spout(spout, view))
-  var buckets = List<Html>()
-  for index, swing in swings.record(study) {
-    buckets.push(
-      draw_bucket(plan.buckets[index], palette.bucket_color(index), swing, view, study.playback)
-    )
-  }
-
-  """
-    {draw_basin(view)}
-    {draw_supports(study.layout, view)}
-    {spouts}
-    {buckets}
-    """
-}
-
-fn draw_basin(view: View) -> Html {
+pub fn draw_basin(view: View) -> Html {
   reach = number(view.reach() + 56.0)
   """
     <g transform="translate({page_width / 2.0} {number(view.y(0))})">
@@ -44,7 +26,7 @@ fn draw_basin(view: View) -> Html {
 }
 
 // The posts that hold the buckets, and a dotted line under each spout and lip.
-fn draw_supports(layout: Layout, view: View) -> List<Html> {
+pub fn draw_supports(layout: Layout, view: View) -> List<Html> {
   var shapes = List<Html>()
   for bucket in layout.plan.buckets {
     (x, y) = (number(view.x(bucket.x)), number(view.y(bucket.height)))
@@ -61,7 +43,7 @@ fn draw_guide(fall: Fall, layout: Layout, view: View) -> Html {
   "<path class='guide' d='M{x} {y}V{number(view.y(end))}'/>\n"
 }
 
-fn draw_spout(spout: Spout, view: View) -> Html {
+pub fn draw_spout(spout: Spout, view: View) -> Html {
   """
     <g transform="{view.move_to(spout.nozzle())}">
     <path class="pipe" d="M0 -6v-10q0 -12 -12 -12h-16"/>
@@ -69,6 +51,16 @@ fn draw_spout(spout: Spout, view: View) -> Html {
     </g>
 
     """
+}
+
+pub fn draw_buckets(study: Study, view: View) -> List<Html> {
+  var shapes = List<Html>()
+  for index, swing in swings.record(study) {
+    bucket = study.layout.plan.buckets[index]
+    shapes.push(draw_bucket(bucket, palette.bucket_color(index), swing, view, study.playback))
+  }
+
+  shapes
 }
 
 fn draw_bucket(bucket: Bucket, color: Str, swing: Swing, view: View, playback: Playback) -> Html {

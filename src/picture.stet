@@ -30,7 +30,10 @@ pub fn draw(study: Study) -> Text {
     <rect width="{page_width}" height="{height}" fill="url(#dusk)"/>
     {draw_heading(plan.title, "title", title_size, y: 44)}
     {draw_heading(caption(study), "caption", caption_size, y: 67)}
-    {parts.draw(study, view)}
+    {parts.draw_basin(view)}
+    {parts.draw_supports(study.layout, view)}
+    {plan.spouts.map(spout => parts.draw_spout(spout, view))}
+    {parts.draw_buckets(study, view)}
     {water.draw(study, view)}
     {names.draw(plan, view)}
     {score.draw(study, score_top)}{signs.draw(study.playback, view)}
