@@ -1,5 +1,5 @@
 // Finds the parts of a sculpture that may collide when a bucket swings.
-import ./plan { Bucket, Plan, Point, corner_of_overlap }
+import ./plan { Bucket, Plan, Point, corner_of_overlap, is_within, overlap }
 import ./scoop { room_to_swing }
 
 // Whether a point is in a bucket's room, or on its edge. That's from its back to 0.06 of its width
@@ -20,7 +20,7 @@ spec fn rooms_share_a_point(one: Bucket, other: Bucket) -> Bool {
 fn may_hit_nozzle(bucket: Bucket, nozzle: Point) -> Bool {
   claim result == is_in_room(bucket, nozzle.x, nozzle.height)
 
-  room_to_swing(bucket).encloses(nozzle)
+  is_within(nozzle, room_to_swing(bucket))
 }
 
 fn may_hit_bucket(bucket: Bucket, other: Bucket) -> Bool {
@@ -35,7 +35,7 @@ fn may_hit_bucket(bucket: Bucket, other: Bucket) -> Bool {
     rooms_share_a_point(bucket, other)
   }
 
-  room_to_swing(bucket).touches(room_to_swing(other))
+  overlap(room_to_swing(bucket), room_to_swing(other))
 }
 
 // The positions in the plan of the spouts and the later buckets that a bucket may collide with.

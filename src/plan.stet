@@ -18,20 +18,29 @@ pub type Capacity = Int where 1 <= it <= max_capacity
 
 pub data Point { x: Int, height: Int }
 
-// An upright rectangle, with its edges.
-pub data Bounds { left: Int, right: Int, floor: Int, top: Int }
-
-pub fn Bounds.encloses(self, point: Point) -> Bool {
-  @left <= point.x <= @right and @floor <= point.height <= @top
+// An upright rectangle, with its edges. Each edge is worked out only if it's needed, since every
+// pair of parts is compared, and most are far apart.
+pub trait Bounds {
+  left(self) -> Int
+  right(self) -> Int
+  floor(self) -> Int
+  top(self) -> Int
 }
 
-pub fn Bounds.touches(self, other: Bounds) -> Bool {
-  @left <= other.right and other.left <= @right and @floor <= other.top and other.floor <= @top
+pub fn is_within<T: Bounds>(point: Point, box: T) -> Bool {
+  box.left() <= point.x <= box.right() and box.floor() <= point.height <= box.top()
 }
 
-// If two rectangles touch, this point is in both.
-pub spec fn corner_of_overlap(one: Bounds, other: Bounds) -> Point {
-  Point { x: max(one.left, other.left), height: max(one.floor, other.floor) }
+pub fn overlap<T: Bounds>(one: T, other: T) -> Bool {
+  one.left() <= other.right()
+    and other.left() <= one.right()
+    and one.floor() <= other.top()
+    and other.floor() <= one.top()
+}
+
+// If two rectangles overlap, this point is in both.
+pub spec fn corner_of_overlap<T: Bounds>(one: T, other: T) -> Point {
+  Point { x: max(one.left(), other.left()), height: max(one.floor(), other.floor()) }
 }
 
 // So many drops in so many milliseconds. The clock can't tell apart drips that come any faster than
@@ -77,11 +86,14 @@ pub fn Spout.nozzle(self) -> Point {
 }
 
 pub fn Bucket.pivot(self) -> Point { Point { x: @x, height: @height } }
-
-pub fn Bucket.left(self) -> Int { @x - @width / 2 }
-pub fn Bucket.right(self) -> Int { @x + @width / 2 }
 pub fn Bucket.mouth(self) -> Int { @height + @width / 4 }
-pub fn Bucket.floor(self) -> Int { @height - @width / 4 }
+
+pub Bucket is Bounds {
+  fn left(self) -> Int { @x - @width / 2 }
+  fn right(self) -> Int { @x + @width / 2 }
+  fn floor(self) -> Int { @height - @width / 4 }
+  fn top(self) -> Int { @mouth() }
+}
 
 // Other claims use those four edges, so this ties them to the numbers in the plan. Every width that
 // can be written is a multiple of 4.
@@ -102,10 +114,6 @@ pub fn Bucket.lip(self) -> Point {
   Point { x: @x + @pours.sign * (@width / 2), height: @floor() }
 }
 
-fn Bucket.box(self) -> Bounds {
-  Bounds { left: @left(), right: @right(), floor: @floor(), top: @mouth() }
-}
-
 // Whether a point is in the bucket's box, or on its edge.
 pub spec fn is_in_box(bucket: Bucket, x: Int, height: Int) -> Bool {
   2 * (x - bucket.x).abs() <= bucket.width and 4 * (height - bucket.height).abs() <= bucket.width
@@ -114,7 +122,7 @@ pub spec fn is_in_box(bucket: Bucket, x: Int, height: Int) -> Bool {
 pub fn Bucket.encloses(self, point: Point) -> Bool {
   claim result == is_in_box(self, point.x, point.height)
 
-  @box().encloses(point)
+  is_within(point, self)
 }
 
 pub spec fn share_a_point(one: Bucket, other: Bucket) -> Bool {
@@ -127,7 +135,7 @@ pub spec fn share_a_point(one: Bucket, other: Bucket) -> Bool {
 pub fn Bucket.touches(self, other: Bucket) -> Bool {
   claim result == share_a_point(self, other)
 
-  spec corner = corner_of_overlap(@box(), other.box())
+  spec corner = corner_of_overlap(self, other)
   prove if @encloses(corner) and other.encloses(corner) { share_a_point(self, other) }
-  @box().touches(other.box())
+  overlap(self, other)
 }

@@ -39,12 +39,21 @@ pub fn depth_at(bucket: Bucket, x: Int) -> Int {
 }
 
 // The box that a bucket stays within, all through its swing.
-pub fn room_to_swing(bucket: Bucket) -> Bounds {
-  reach = bucket.width * lip_reach / 100
-  Bounds {
-    left: if bucket.pours is :left { bucket.x - reach } else { bucket.left() },
-    right: if bucket.pours is :left { bucket.right() } else { bucket.x + reach },
-    floor: bucket.floor(),
-    top: bucket.height + bucket.width * back_rise / 100,
+pub data Room { bucket: read Bucket }
+
+pub Room is Bounds {
+  fn left(self) -> Int {
+    if @bucket.pours is :left { @bucket.x - @reach() } else { @bucket.left() }
   }
+
+  fn right(self) -> Int {
+    if @bucket.pours is :left { @bucket.right() } else { @bucket.x + @reach() }
+  }
+
+  fn floor(self) -> Int { @bucket.floor() }
+  fn top(self) -> Int { @bucket.height + @bucket.width * back_rise / 100 }
 }
+
+pub fn room_to_swing(bucket: Bucket) -> Room { Room { bucket } }
+
+fn Room.reach(self) -> Int { @bucket.width * lip_reach / 100 }

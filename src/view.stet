@@ -20,7 +20,7 @@ pub fn View.new(plan: Plan) -> View {
 
   for bucket in plan.buckets {
     xs.extend([bucket.left(), bucket.right()])
-    heights.push(scoop.room_to_swing(bucket).top)
+    heights.push(scoop.room_to_swing(bucket).top())
   }
 
   (some(left), some(right), some(top)) =
